@@ -1,0 +1,53 @@
+// Pieces, and the kits that they're built from. Finishing a kit is the only way to get a piece.
+import ./part { Part, listed, recipe }
+
+// `inside` has every piece that really went into this one, and all that was inside those. `serial`
+// tells apart the pieces from one bench, and a frame hands its own on to the bicycle.
+pub type Piece {
+  pub readonly part: Part,
+  pub readonly inside: List<Part>,
+  pub readonly serial: Int,
+}
+  // Every finished piece, and so every bicycle, contains exactly its list of parts.
+  claim every kind: Part { @inside.count(it => it == kind) == listed(@part, kind) }
+
+// A product that's being put together.
+pub type Kit {
+  pub readonly product: Part,
+  pub readonly inside: List<Part>,
+  pub readonly missing: List<Part>,
+  pub readonly serial: Int,
+}
+  claim every kind: Part {
+    @inside.count(it => it == kind) + @missing.sum(it => brings(it, kind)) == listed(@product, kind)
+  }
+  claim every part in @missing { recipe(@product).has(part) }
+
+// How many parts of this kind come with one piece, counting the piece itself.
+spec fn brings(piece: Part, kind: Part) -> Int {
+  listed(piece, kind) + (if piece == kind { 1 } else { 0 })
+}
+
+pub fn Kit.new(product: Part, serial: Int) -> Kit {
+  claim result.product == product and result.missing == recipe(product) and result.serial == serial
+
+  Kit { product, inside: [], missing: recipe(product), serial }
+}
+
+pub fn Kit.add(edit self, piece: Piece) {
+  proved require @missing.has(piece.part)
+  claim @product == old @product and @missing.size == old @missing.size - 1
+
+  place = @missing.find(piece.part) else panic("the kit has no place for this piece")
+  _ = @missing.remove(place)
+  @inside.push(piece.part)
+  @inside.extend(piece.inside)
+  if piece.part is :frame | :bicycle { @serial = piece.serial }
+}
+
+pub fn Kit.finish(take self) -> Piece {
+  proved require @missing.is_empty()
+  claim result.part == @product and result.inside == @inside
+
+  Piece { part: @product, inside: @inside, serial: @serial }
+}

@@ -1,0 +1,154 @@
+// A belt, and the loop of cards that goes with it. A card is free at the supplier, is clipped to a
+// bin while that's filled, rides the belt with it, and travels back once the bin is empty.
+import ./kit { Piece }
+import ./part { Part }
+
+pub const most_cards = 6
+
+// Distances are in ticks of the belt's travel. This one is the room that a bin takes in a queue.
+const bin_room = 30
+const card_speed = 2
+
+pub type Length = Int where 1 <= it <= 100_000
+pub type CardCount = Int where 0 <= it <= most_cards
+
+// `to_go` is how far the bin is from the belt's end.
+pub data Bin { pieces: List<Piece>, to_go: Size }
+
+pub type Belt {
+  pub readonly from: Size,
+  pub readonly to: Size,
+  pub readonly part: Part,
+  pub readonly length: Length,
+  pub readonly issued: CardCount = 0,  // The cards that the user has put on this loop.
+  pub readonly free: Size = 0,
+  pub readonly filling: List<Piece>? = none,  // The open bin at the supplier.
+  pub readonly bins: List<Bin> = [],  // The first is nearest to the end.
+  pub readonly returning: List<Size> = [],  // How far each card is from the supplier.
+  pub readonly waited: Size = 0,  // How long there has been a free card and no open bin.
+}
+  // Every card that was issued is in one of the four places, and there are no others.
+  claim @free + (if @filling is none { 0 } else { 1 }) + @bins.size + @returning.size == @issued
+  claim every bin in @bins { not bin.pieces.is_empty() }
+  claim every bin in @bins { all_are(bin.pieces, @part) }
+  claim if @filling is some(pieces) { all_are(pieces, @part) }
+
+spec fn all_are(pieces: [Piece], part: Part) -> Bool {
+  every piece in pieces { piece.part == part }
+}
+
+// Whether two belts carry the same part between the same benches, with as many cards.
+pub spec fn is_same_loop(a: Belt, b: Belt) -> Bool {
+  a.from == b.from and a.to == b.to and a.part == b.part and a.issued == b.issued
+}
+
+pub fn Belt.new(from: Size, to: Size, part: Part, length: Length) -> Belt {
+  Belt { from, to, part, length }
+}
+
+// Whether the supplier holds one of this loop's cards.
+pub fn Belt.is_asking(self) -> Bool { @free > 0 or @filling is not none }
+
+// Whether a bin has reached the end, where pieces can be taken from it.
+pub fn Belt.has_delivery(self) -> Bool { not @bins.is_empty() and @bins[0].to_go == 0 }
+
+// Every piece on the belt or in its open bin.
+pub fn Belt.stock(self) -> List<Piece> { (@filling else []) + @bins.flat_map(bin => bin.pieces) }
+
+// ## The way round
+
+// Clips a free card to an empty bin.
+pub fn Belt.open_bin(edit self) {
+  proved require @free > 0 and @filling is none
+  claim is_same_loop(self, old self) and @free == old @free - 1 and @filling is not none
+
+  @free -= 1
+  @filling = some([])
+  @waited = 0
+}
+
+// Puts a new piece in the open bin, which sets off once it's full.
+pub fn Belt.put(edit self, take piece: Piece) {
+  proved require @filling is not none and piece.part == @part
+  claim is_same_loop(self, old self)
+
+  var pieces = @filling.take() else panic("no bin is open")
+  pieces.push(piece)
+  if pieces.size < @part.bin_size {
+    @filling = pieces
+  } else {
+    @bins.push(Bin { pieces, to_go: @length })
+  }
+}
+
+// Takes a piece from the bin at the end. Emptying the bin sends its card back.
+pub fn Belt.take_piece(edit self) -> Piece {
+  proved require @has_delivery()
+  claim is_same_loop(self, old self) and result.part == @part
+  claim @returning.size == old @returning.size + (if old @bins[0].pieces.size == 1 { 1 } else { 0 })
+
+  piece = @bins[0].pieces.pop() else panic("an empty bin was left on the belt")
+  if @bins[0].pieces.is_empty() {
+    _ = @bins.remove(0)
+    @returning.push(@length)
+  }
+
+  piece
+}
+
+// Moves the bins and the returning cards by one tick.
+pub fn Belt.run(edit self) {
+  claim is_same_loop(self, old self)
+
+  // Bins close up on a belt that's too short for them all.
+  room = min(bin_room, @length / max(@issued, 1))
+  for place, edit bin in @bins {
+    if bin.to_go > place * room { bin.to_go -= 1 }
+  }
+
+  for edit to_go in @returning { to_go = max(to_go - card_speed, 0) }
+  if @returning.first() == 0 {
+    _ = @returning.remove(0)
+    @free += 1
+  }
+
+  @waited = if @free > 0 and @filling is none { @waited + 1 } else { 0 }
+}
+
+// ## What the user can change
+
+pub fn Belt.add_card(edit self) {
+  claim identical(self, Belt { ..old self, issued: @issued, free: @free })
+  claim @issued == min(old @issued + 1, most_cards)
+
+  if @issued == most_cards { return }
+  @issued += 1
+  @free += 1
+}
+
+// Takes away the card that will be missed least. No bin may be without a card, so if they're all
+// on bins then the newest bin goes too, and its pieces are returned.
+pub fn Belt.remove_card(edit self) -> List<Piece> {
+  claim @from == old @from and @to == old @to and @part == old @part
+  claim @issued == max(old @issued - 1, 0)
+
+  if @issued == 0 { return [] }
+  @issued -= 1
+  if @free > 0 {
+    @free -= 1
+    return []
+  }
+
+  if @returning.pop() is not none { return [] }
+  if @filling.take() is some(pieces) { return pieces }
+  (@bins.pop() else panic("a card is missing")).pieces
+}
+
+// Everything on the belt stays the same share of the way along it.
+pub fn Belt.stretch(edit self, length: Length) {
+  claim is_same_loop(self, old self) and @length == length
+
+  for edit bin in @bins { bin.to_go = bin.to_go * length / @length }
+  for edit to_go in @returning { to_go = to_go * length / @length }
+  @length = length
+}

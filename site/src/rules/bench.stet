@@ -1,0 +1,44 @@
+// One bench, which picks up the pieces of a kit one at a time, and then builds its product.
+import ./kit { Kit, Piece }
+import ./part { Part }
+
+pub const pick_ticks = 10
+
+// `effort` is the time that has gone into the present pick or build.
+pub type Bench {
+  pub readonly kit: Kit,
+  pub readonly effort: Size = 0,
+  pub readonly made: Size = 0,
+  pub readonly ticks_worked: Size = 0,
+  pub is_paused: Bool = false,
+}
+
+pub fn Bench.new(product: Part) -> Bench { Bench { kit: Kit(product, 0) } }
+
+pub fn Bench.product(self) -> Part { @kit.product }
+
+pub fn Bench.is_shop(self) -> Bool { @product() == :ride }
+
+// Spends a tick, and says whether that has completed the pick or the build.
+pub fn Bench.toil(edit self) -> Bool {
+  @effort += 1
+  @ticks_worked += 1
+  @effort >= (if @kit.missing.is_empty() { @product().build_ticks } else { pick_ticks })
+}
+
+pub fn Bench.fit(edit self, piece: Piece) {
+  proved require @kit.missing.has(piece.part)
+
+  @kit.add(piece)
+  @effort = 0
+}
+
+// Hands over the product, and lays out an empty kit for the next one.
+pub fn Bench.finish(edit self) -> Piece {
+  proved require @kit.missing.is_empty()
+
+  @made += 1
+  @effort = 0
+  next = Kit(@product(), @made)
+  replace(edit @kit, next).finish()
+}

@@ -1,0 +1,208 @@
+// The whole floor: benches, the belts between them, and the riders who wait at the shop. Benches
+// and belts are known by their places in the two lists.
+import ./belt { Belt, Length, is_same_loop, most_cards }
+import ./bench { Bench }
+import ./kit { Piece }
+import ./part { Part, recipe }
+
+pub const longest_queue = 8
+pub const first_cards = 2
+
+pub type Factory {
+  pub readonly benches: List<Bench>,
+  pub readonly belts: List<Belt> = [],
+  pub readonly riders: Size = 0,
+  pub readonly sold: Size = 0,
+  pub readonly last_sale: Piece? = none,
+}
+  // A belt carries what one bench makes to a bench that can use it.
+  claim every belt in @belts { fits(belt, @benches) }
+
+spec fn fits(belt: Belt, benches: [Bench]) -> Bool {
+  belt.from < benches.size
+    and belt.to < benches.size
+    and belt.part == benches[belt.from].product()
+    and recipe(benches[belt.to].product()).has(belt.part)
+}
+
+// Whether both lists have the same belts in the same order, each with as many cards.
+spec fn are_same_loops(a: [Belt], b: [Belt]) -> Bool {
+  a.size == b.size and every i in 0..a.size { is_same_loop(a[i], b[i]) }
+}
+
+pub fn Factory.new(products: [Part]) -> Factory {
+  Factory { benches: products.map(product => Bench(product)) }
+}
+
+// ## Questions
+
+// Whether a bench holds a card. At the shop, a waiting rider does the job of one.
+pub fn Factory.is_asked(self, bench: Size) -> Bool {
+  if @benches[bench].is_shop() { return @riders > 0 }
+  @belts.any(belt => belt.from == bench and belt.is_asking())
+}
+
+// The first belt that has delivered something which a bench's kit is missing.
+pub fn Factory.supply_for(self, bench: Size) -> Size? {
+  missing = @benches[bench].kit.missing
+  @belts.find_where(belt => belt.to == bench and belt.has_delivery() and missing.has(belt.part))
+}
+
+pub fn Factory.can_work(self, bench: Size) -> Bool {
+  not @benches[bench].is_paused
+    and @is_asked(bench)
+    and (@benches[bench].kit.missing.is_empty() or @supply_for(bench) is not none)
+}
+
+// The belt whose open bin a bench is filling.
+pub fn Factory.order_for(self, bench: Size) -> Size? {
+  @belts.find_where(belt => belt.from == bench and belt.filling is not none)
+}
+
+pub fn Factory.belt_between(self, from: Size, to: Size) -> Size? {
+  @belts.find_where(belt => belt.from == from and belt.to == to)
+}
+
+pub fn Factory.can_supply(self, from: Size, to: Size) -> Bool {
+  from < @benches.size
+    and to < @benches.size
+    and recipe(@benches[to].product()).has(@benches[from].product())
+}
+
+// ## Time
+
+pub fn Factory.tick(edit self) {
+  // Time neither adds a card to a loop nor takes one away.
+  claim are_same_loops(@belts, old @belts)
+
+  // A bench that's paused, has no card or has nothing to pick up does nothing at all.
+  claim @benches.size == old @benches.size
+  claim every bench in 0..@benches.size {
+    (old self).can_work(bench) or identical(@benches[bench], (old @benches)[bench])
+  }
+
+  // Nothing is built without a card, and nothing is sold without a rider.
+  claim every bench in 0..@benches.size {
+    if @benches[bench].made != (old @benches)[bench].made { (old self).is_asked(bench) }
+  }
+
+  claim @sold + @riders == old @sold + old @riders
+
+  for bench in 0..@benches.size {
+    invariant @riders <= old @riders and gives_no_work(@belts, old @belts)
+    invariant every other in 0..@benches.size {
+      identical(@benches[other], (old @benches)[other])
+        or (other < bench and (old self).can_work(other))
+    }
+
+    if @can_work(bench) { @work(bench) }
+  }
+
+  for edit belt in @belts { belt.run() }
+}
+
+// Whether the belts have changed in no way that hands any bench a new card or a new delivery.
+spec fn gives_no_work(after: [Belt], before: [Belt]) -> Bool {
+  are_same_loops(after, before) and every i in 0..after.size {
+    (before[i].is_asking() or not after[i].is_asking())
+      and (before[i].has_delivery() or not after[i].has_delivery())
+  }
+}
+
+fn Factory.work(edit self, bench: Size) {
+  proved require bench < @benches.size and @can_work(bench)
+  claim gives_no_work(@belts, old @belts)
+  claim @riders <= old @riders and @sold + @riders == old @sold + old @riders
+  claim @benches.size == old @benches.size
+  claim every other in 0..@benches.size {
+    other == bench or identical(@benches[other], (old @benches)[other])
+  }
+
+  if not @benches[bench].is_shop() and @order_for(bench) is none { @take_order(bench) }
+  if not @benches[bench].toil() { return }
+  if @supply_for(bench) is some(belt) {
+    @benches[bench].fit(@belts[belt].take_piece())
+  } else if @order_for(bench) is some(belt) {
+    @belts[belt].put(@benches[bench].finish())
+  } else {
+    @last_sale = @benches[bench].finish()
+    @riders -= 1
+    @sold += 1
+  }
+}
+
+// Opens a bin for the card that has waited longest, so that no customer is starved.
+fn Factory.take_order(edit self, bench: Size) {
+  proved require @order_for(bench) is none
+
+  var chosen: Size? = none
+  for i, belt in @belts {
+    if belt.from != bench or belt.free == 0 { continue }
+    if chosen is some(best) and @belts[best].waited >= belt.waited { continue }
+    chosen = i
+  }
+
+  @belts[chosen else panic("the bench has no free card")].open_bin()
+}
+
+// Returns false if the queue is full, and the rider goes away.
+pub fn Factory.admit_rider(edit self) -> Bool {
+  claim identical(self, Factory { ..old self, riders: @riders })
+
+  if @riders >= longest_queue { return false }
+  @riders += 1
+  true
+}
+
+// ## What the user can change
+
+pub fn Factory.set_paused(edit self, bench: Size, is_paused: Bool) {
+  claim identical(@belts, old @belts)
+
+  @benches[bench].is_paused = is_paused
+}
+
+// Lays a new belt at the end of the list. If the two benches have one already, it keeps its cards
+// and takes the new length.
+pub fn Factory.lay_belt(edit self, from: Size, to: Size, length: Length) {
+  require @can_supply(from, to)
+  claim @belts.size
+    == old @belts.size + (if (old self).belt_between(from, to) is none { 1 } else { 0 })
+  claim every i in 0..old @belts.size { is_same_loop(@belts[i], (old @belts)[i]) }
+
+  if @belt_between(from, to) is some(belt) {
+    @belts[belt].stretch(length)
+    return
+  }
+
+  var belt = Belt(from, to, @benches[from].product(), length)
+  for _ in 0..first_cards { belt.add_card() }
+  @belts.push(belt)
+}
+
+// Returns the pieces that were on it.
+pub fn Factory.remove_belt(edit self, belt: Size) -> List<Piece> {
+  claim identical(@belts, (old @belts)[..belt] + (old @belts)[belt + 1..])
+
+  @belts.remove(belt).stock()
+}
+
+pub fn Factory.add_card(edit self, belt: Size) {
+  claim @belts[belt].issued == min((old @belts)[belt].issued + 1, most_cards)
+  claim only_changes(@belts, old @belts, belt)
+
+  @belts[belt].add_card()
+}
+
+// Returns the pieces of any bin that had to go with the card.
+pub fn Factory.remove_card(edit self, belt: Size) -> List<Piece> {
+  claim @belts[belt].issued == max((old @belts)[belt].issued - 1, 0)
+  claim only_changes(@belts, old @belts, belt)
+
+  @belts[belt].remove_card()
+}
+
+spec fn only_changes(after: [Belt], before: [Belt], changed: Int) -> Bool {
+  after.size == before.size
+    and every i in 0..after.size { i == changed or identical(after[i], before[i]) }
+}

@@ -1,0 +1,194 @@
+// The chain of shortages behind an idle bench. A bench that lacks a part leads upstream to its
+// supplier. One that lacks a card leads downstream, to the customer who hasn't emptied a bin.
+import ./belt { Belt }
+import ./factory { Factory }
+import ./part { Part }
+
+pub type Want = piece(Part) | card
+
+// One waiting bench, and the belt that should bring what it wants, if it has one.
+pub data Link { bench: Size, want: Want, belt: Size? }
+
+// The first three are about the bench where the chain ends, and the others about its last link.
+pub type Cause = paused | busy | no_riders | no_belt | no_cards | bin_on_its_way | card_on_its_way
+
+// `end` is the last bench that the chain reaches. If the touched bench is itself the cause, there
+// are no links.
+pub data Chain { links: List<Link>, end: Size, cause: Cause }
+
+pub fn trace(factory: Factory, touched: Size) -> Chain {
+  require touched < factory.benches.size
+  claim terminates
+  claim every link in result.links {
+    is_waiting(factory, link) and not factory.can_work(link.bench)
+  }
+
+  claim is_unbroken(factory, result.links, touched, result.end)
+  claim is_true_cause(factory, result)
+
+  var links = List<Link>(), bench = touched
+  loop {
+    invariant bench < factory.benches.size
+    invariant (links.last() is some(last) and leads_to(factory, last, bench)) or links.is_empty()
+    invariant is_unbroken(factory, links, touched, bench)
+    decreases steps_left(factory, bench)
+
+    link = link_at(factory, bench)
+      else return Chain { links, end: bench, cause: cause_at(factory, bench) }
+    links.push(link)
+    belt = link.belt else return Chain { links, end: bench, cause: :no_belt }
+    if cause_on(factory, belt, link.want) is some(cause) {
+      return Chain { links, end: bench, cause }
+    }
+
+    bench = if link.want == :card { factory.belts[belt].to } else { factory.belts[belt].from }
+  }
+}
+
+// A chain can't go round in a circle. It runs downstream while benches lack cards, and once it
+// turns upstream, every bench that it meets has one.
+spec fn steps_left(factory: Factory, bench: Size) -> Int {
+  rank = Int(factory.benches[bench].product())
+  if factory.is_asked(bench) { rank } else { 2 * Part.all.size - rank }
+}
+
+// What a bench is waiting for. It's none if it's paused, at work, or a shop with nobody to serve.
+pub fn want_of(factory: Factory, bench: Size) -> Want? {
+  here = factory.benches[bench]
+  if here.is_paused or factory.can_work(bench) { return none }
+  if factory.is_asked(bench) { return Want.piece(here.kit.missing[0]) }
+  if here.is_shop() { none } else { Want.card }
+}
+
+fn link_at(factory: Factory, bench: Size) -> Link? {
+  want = try want_of(factory, bench)
+  Link { bench, want, belt: likeliest_belt(factory, bench, want) }
+}
+
+// Where several belts could end the wait, the chain follows the one that's nearest to doing so.
+fn likeliest_belt(factory: Factory, bench: Size, want: Want) -> Size? {
+  claim match result {
+    some(i) => i < factory.belts.size and could_bring(factory.belts[i], bench, want)
+    none => every belt in factory.belts { not could_bring(belt, bench, want) }
+  }
+
+  var chosen: Size? = none
+  for i, belt in factory.belts {
+    if not could_bring(belt, bench, want) { continue }
+    if chosen is some(best) and promise(factory.belts[best], want) >= promise(belt, want) {
+      continue
+    }
+
+    chosen = i
+  }
+
+  chosen
+}
+
+fn could_bring(belt: Belt, bench: Size, want: Want) -> Bool {
+  match want {
+    :piece(part) => belt.to == bench and belt.part == part
+    :card => belt.from == bench
+  }
+}
+
+fn promise(belt: Belt, want: Want) -> Int {
+  is_coming = if want == :card { not belt.returning.is_empty() } else { not belt.bins.is_empty() }
+  if is_coming { 2 } else if belt.issued > 0 { 1 } else { 0 }
+}
+
+fn cause_at(factory: Factory, bench: Size) -> Cause {
+  if factory.benches[bench].is_paused { return :paused }
+  if factory.can_work(bench) { :busy } else { :no_riders }
+}
+
+// It's none if the belt has done its job, and the fault lies with the bench at its other end.
+fn cause_on(factory: Factory, index: Size, want: Want) -> Cause? {
+  belt = factory.belts[index]
+  if belt.issued == 0 { return Cause.no_cards }
+  if want == :card {
+    if not belt.returning.is_empty() { return Cause.card_on_its_way }
+    if belt.has_delivery() { none } else { Cause.bin_on_its_way }
+  } else {
+    if not belt.bins.is_empty() { return Cause.bin_on_its_way }
+    if belt.is_asking() { none } else { Cause.card_on_its_way }
+  }
+}
+
+// ## What a chain promises
+
+// A bench waits for a card if none of its cards is with it. It waits for a part if it has a card,
+// its kit lacks that part, and no belt has delivered anything that the kit lacks.
+spec fn is_waiting(factory: Factory, link: Link) -> Bool {
+  link.bench < factory.benches.size
+    and not factory.benches[link.bench].is_paused
+    and match link.want {
+      :card => every belt in factory.belts {
+        if belt.from == link.bench { belt.free == 0 and belt.filling is none }
+      }
+      :piece(part) => factory.is_asked(link.bench)
+        and factory.benches[link.bench].kit.missing.has(part)
+        and every belt in factory.belts {
+          if belt.to == link.bench and factory.benches[link.bench].kit.missing.has(belt.part) {
+            belt.bins.is_empty() or belt.bins[0].to_go > 0
+          }
+        }
+    }
+}
+
+// Whether a link's belt runs the right way from its bench, and carries what's wanted.
+spec fn has_right_belt(factory: Factory, link: Link) -> Bool {
+  index = link.belt else return false
+  index < factory.belts.size and match link.want {
+    :card => factory.belts[index].from == link.bench
+    :piece(part) => factory.belts[index].to == link.bench and factory.belts[index].part == part
+  }
+}
+
+// Whether `next` is the one to blame: a customer who sits on every card, or a supplier who holds a
+// card and has sent nothing.
+spec fn leads_to(factory: Factory, link: Link, next: Size) -> Bool {
+  index = link.belt else return false
+  has_right_belt(factory, link) and is_held_up_by(factory.belts[index], link.want, next)
+}
+
+spec fn is_held_up_by(belt: Belt, want: Want, bench: Size) -> Bool {
+  match want {
+    :card => belt.to == bench and belt.has_delivery() and belt.bins.size == belt.issued
+    :piece(_) => belt.from == bench and belt.is_asking() and belt.bins.is_empty()
+  }
+}
+
+// The chain starts at the touched bench, each link leads to the next, and the last one is at the
+// chain's end or leads to it.
+spec fn is_unbroken(factory: Factory, links: [Link], touched: Size, end: Size) -> Bool {
+  if links.is_empty() { return end == touched }
+  last = links[links.size - 1]
+  links[0].bench == touched
+    and (last.bench == end or leads_to(factory, last, end))
+    and every i in 1..links.size { leads_to(factory, links[i - 1], links[i].bench) }
+}
+
+spec fn is_true_cause(factory: Factory, chain: Chain) -> Bool {
+  match chain.cause {
+    :paused => factory.benches[chain.end].is_paused
+    :busy => factory.can_work(chain.end)
+    :no_riders => factory.benches[chain.end].is_shop() and factory.riders == 0
+    else => chain.links.last() is some(link)
+      and link.bench == chain.end
+      and is_stuck_by(factory, link, chain.cause)
+  }
+}
+
+spec fn is_stuck_by(factory: Factory, link: Link, cause: Cause) -> Bool {
+  index = link.belt
+    else return cause == :no_belt
+      and every belt in factory.belts { not could_bring(belt, link.bench, link.want) }
+  belt = factory.belts[index]
+  has_right_belt(factory, link) and match cause {
+    :no_cards => belt.issued == 0
+    :bin_on_its_way => not belt.bins.is_empty() and belt.bins[0].to_go > 0
+    :card_on_its_way => not belt.returning.is_empty()
+    else => false
+  }
+}

@@ -1,0 +1,78 @@
+import ./factory { Move, belt_of, busy_floor, full_floor, play, run_for }
+
+// Lets the floor run, with riders always waiting, until nothing more can move.
+fn settled(take factory: Factory) -> Factory {
+  for _ in 0..30 {
+    _ = factory.admit_rider()
+    run_for(edit factory, 400)
+  }
+
+  factory
+}
+
+// The benches that a chain passes, by what they make, and its cause.
+fn story(factory: Factory, touched: Part) -> (List<Part>, Part, Cause) {
+  chain = trace(factory, Int(touched))
+  (chain.links.map(link => Part.all[link.bench]), Part.all[chain.end], chain.cause)
+}
+
+test "an empty shop is traced upstream to the paused bench" {
+  var factory = full_floor()
+  factory.set_paused(Int(Part.screw), true)
+  stopped = settled(factory)
+  expect story(stopped, :ride) == ([:ride, :bicycle, :crank, :pedal], :screw, :paused)
+  expect trace(stopped, Int(Part.ride)).links.map(link => link.want)
+    == [:piece(:bicycle), :piece(:crank), :piece(:pedal), :piece(:screw)]
+  expect story(stopped, :screw) == ([], :screw, :paused)
+}
+
+test "a bench with no card is traced downstream, and then up another branch" {
+  var factory = full_floor()
+  factory.set_paused(Int(Part.cog), true)
+  expect story(settled(factory), :spoke) == ([:spoke, :wheel, :bicycle, :crank], :cog, :paused)
+}
+
+test "a chain can end at a loop with no cards, or where a belt is missing" {
+  var factory = full_floor()
+  tires = belt_of(factory, :tire, :wheel)
+  for _ in 0..2 { _ = factory.remove_card(tires) }
+  expect story(settled(factory), :bicycle) == ([:bicycle, :wheel], :wheel, :no_cards)
+  _ = factory.remove_belt(tires)
+  expect story(settled(factory), :bicycle) == ([:bicycle, :wheel], :wheel, :no_belt)
+  expect story(factory, :tire) == ([:tire], :tire, :no_belt)
+}
+
+test "a full floor is idle because nobody is buying" {
+  var factory = full_floor()
+  run_for(edit factory, 6000)
+  expect story(factory, :cog) == ([:cog, :crank, :bicycle], :ride, :no_riders)
+}
+
+test "a short wait is traced to the busy bench, the bin or the card" {
+  var factory = full_floor()
+  _ = factory.remove_card(belt_of(factory, :cog, :crank))
+  expect story(factory, :crank) == ([:crank], :cog, :busy)
+  run_for(edit factory, Part.cog.build_ticks + 5)
+  expect story(factory, :cog) == ([:cog], :cog, :bin_on_its_way)
+  run_for(edit factory, 50)
+  expect story(factory, :cog) == ([:cog], :cog, :card_on_its_way)
+}
+
+test "of two belts for one part, the chain follows the one that has cards" {
+  var factory = Factory([:tube, :tube, :rim, :wheel])
+  for (from, to) in [(0, 2), (1, 2), (2, 3)] { factory.lay_belt(from, to, 40) }
+  for _ in 0..2 { _ = factory.remove_card(0) }
+  expect trace(factory, 2).end == 1
+}
+
+test "a bench works in the next tick unless a chain shows it as idle" (moves: List<Move>) {
+  var factory = busy_floor()
+  for move in moves { _ = play(edit factory, move) }
+  var later = copy factory
+  later.tick()
+  for i, bench in factory.benches {
+    chain = trace(factory, i)
+    is_shown_busy = chain.links.is_empty() and chain.cause == :busy
+    expect later.benches[i].ticks_worked - bench.ticks_worked == (if is_shown_busy { 1 } else { 0 })
+  }
+}

@@ -1,0 +1,73 @@
+// Where everything stands. The floor is measured in units of about a hand's breadth, with y
+// running down, and a street runs along the bottom of it.
+import shading { Vec2, vec2 }
+import ../rules/part { Part }
+
+pub const world_size = vec2(176, 128)
+pub const floor_depth: F32 = 110
+
+const usual_half = vec2(7.5, 5.5)
+
+// A station's number is its bench's place in the factory. The spare ones begin with no belts.
+pub table Station | label: Str     | product: Part | center: Vec2   | half: Vec2 {
+  spokes          | "Spokes"       | :spoke        | vec2(13, 12)   | usual_half
+  tires           | "Tires"        | :tire         | vec2(42, 23)   | usual_half
+  tubes           | "Tubes"        | :tube         | vec2(13, 38)   | usual_half
+  spare_screws    | "Spare screws" | :screw        | vec2(13, 58)   | usual_half
+  screws          | "Screws"       | :screw        | vec2(13, 77)   | usual_half
+  pads            | "Pads"         | :pad          | vec2(49, 86)   | usual_half
+  cogs            | "Cogs"         | :cog          | vec2(13, 100)  | usual_half
+  rims            | "Rims"         | :rim          | vec2(56, 36)   | usual_half
+  pedals          | "Pedals"       | :pedal        | vec2(85, 92)   | usual_half
+  wheels          | "Wheels"       | :wheel        | vec2(92, 27)   | vec2(8, 7)
+  spare_wheels    | "Spare wheels" | :wheel        | vec2(114, 13)  | vec2(8, 7)
+  frames          | "Frames"       | :frame        | vec2(88, 47)   | vec2(9, 6)
+  handlebars      | "Handlebars"   | :handlebar    | vec2(64, 61)   | usual_half
+  saddles         | "Saddles"      | :saddle       | vec2(94, 73)   | usual_half
+  cranks          | "Cranks"       | :crank        | vec2(118, 91)  | usual_half
+  bicycles        | "Bicycles"     | :bicycle      | vec2(151, 53)  | vec2(17, 13)
+  shop            | "Shop"         | :ride         | vec2(150, 101) | vec2(12, 8)
+}
+
+// Whether a point is on the bench, or within `margin` of it.
+pub fn Station.covers(self, point: Vec2, margin: F32 = 0) -> Bool {
+  offset = (point - @center).abs()
+  offset.x <= @half.x + margin and offset.y <= @half.y + margin
+}
+
+pub fn station_at(point: Vec2) -> Station? {
+  Station.all.first_where(it => it.covers(point, margin: 1))
+}
+
+// A belt that's there from the start. Its path begins on one bench and ends on the other.
+pub data FirstBelt { from: Station, to: Station, cards: Int, path: List<Vec2> }
+
+fn belt(from: Station, to: Station, cards: Int, path: [(F32, F32)]) -> FirstBelt {
+  FirstBelt { from, to, cards, path: path.map(((x, y)) => vec2(x, y)) }
+}
+
+pub fn first_belts() -> List<FirstBelt> {
+  [
+    belt(:spokes, :wheels, 4, [(13, 11), (56, 9), (72, 22), (92, 22)]),
+    belt(:tires, :wheels, 3, [(42, 22), (60, 22), (68, 27), (92, 27)]),
+    belt(:tubes, :rims, 2, [(13, 33.5), (30, 33.5), (38, 36), (56, 36)]),
+    belt(:tubes, :frames, 4, [(13, 38.2), (30, 38.2), (44, 47.5), (88, 47.5)]),
+    belt(:tubes, :handlebars, 2, [(13, 43), (27, 43), (42, 58.5), (64, 58.5)]),
+    belt(:screws, :handlebars, 2, [(13, 72.3), (30, 72.3), (42, 63.5), (64, 63.5)]),
+    belt(:screws, :saddles, 3, [(13, 77), (34, 77), (54, 70.5), (94, 70.5)]),
+    belt(:screws, :pedals, 3, [(13, 81.7), (27, 81.7), (38, 97), (64, 97), (70, 94.5), (85, 94.5)]),
+    belt(:pads, :saddles, 2, [(49, 83.5), (64, 83.5), (74, 75.5), (94, 75.5)]),
+    belt(:pads, :pedals, 3, [(49, 88.5), (85, 89.5)]),
+    belt(:cogs, :cranks, 5, [
+      (13, 101), (34, 101), (44, 104.5), (104, 104.5), (117, 105), (118, 91),
+    ]),
+    belt(:rims, :wheels, 2, [(56, 37), (70, 37), (76, 32), (92, 32)]),
+    belt(:pedals, :cranks, 2, [(85, 92), (118, 90)]),
+    belt(:wheels, :bicycles, 5, [(92, 28), (112, 28), (122, 44), (151, 44)]),
+    belt(:frames, :bicycles, 3, [(88, 46), (106, 46), (116, 50), (151, 50)]),
+    belt(:handlebars, :bicycles, 4, [(64, 61), (100, 61), (116, 56), (151, 56)]),
+    belt(:saddles, :bicycles, 3, [(94, 73), (112, 73), (122, 62), (151, 62)]),
+    belt(:cranks, :bicycles, 3, [(118, 88), (133, 88), (142, 78), (142, 53)]),
+    belt(:bicycles, :shop, 3, [(160, 53), (160, 74), (167, 82), (154, 87), (154, 101)]),
+  ]
+}

@@ -1,0 +1,36 @@
+import shading { vec2 }
+import ./plan { first_belts }
+
+fn is_near(a: Vec2, b: Vec2) -> Bool { (a - b).length() < 0.15 }
+
+test "a straight route runs from just outside one bench to just outside the other" {
+  route = Route.between(:pedals, :cranks, [vec2(85, 91), vec2(118, 91)])
+  expect is_near(route.spot(0).at, vec2(94.9, 91)) and is_near(route.spot(1).at, vec2(108.1, 91))
+  expect is_near(route.spot(0.25).at, vec2(98.2, 91))
+    and is_near(route.spot(0.25).heading, vec2(1, 0))
+  expect 87 <= route.ticks() <= 89
+}
+
+test "a detour is followed, and takes longer" {
+  route = Route.between(:pedals, :cranks, [vec2(85, 60), vec2(118, 60)])
+  expect route.distance_to(vec2(101, 60)) < 1 and route.ticks() > 400
+}
+
+test "no belt of the plan passes under a bench" {
+  for belt in first_belts() {
+    route = Route.between(belt.from, belt.to, belt.path)
+    expect Station.all.all(
+      station => not route.points.any(point => station.covers(point, margin: 1.5))
+    )
+  }
+}
+
+test "any scribble makes a route between the two benches" (
+  from: Station,
+  to: Station,
+  scribble: List<(u8, u8)>,
+) {
+  route = Route.between(from, to, scribble.map(((x, y)) => vec2(F32(x), F32(y))))
+  expect from.covers(route.spot(0).at, margin: 2.5) and to.covers(route.spot(1).at, margin: 2.5)
+  expect route.points.all(point => point.is_finite())
+}

@@ -1,0 +1,50 @@
+// The factory together with the floor that it stands on.
+import shading { Vec2, mix }
+import ../rules/factory { Factory }
+import ./plan { Station, first_belts }
+import ./route { Route }
+
+pub const ticks_per_second = 60
+
+// There's a route for each of the factory's belts, and a `warmth` for each bench, which rises
+// toward 1.0 while the bench works.
+pub type World {
+  pub readonly factory: Factory,
+  pub readonly routes: List<Route> = [],
+  pub readonly warmth: List<F32>,
+  pub readonly ticks: Int = 0,
+}
+
+// The floor of the plan, with every bin empty.
+pub fn World.new() -> World {
+  var world = World {
+    factory: Factory(Station.all.map(station => station.product)),
+    warmth: Station.all.map(_ => F32(0)),
+  }
+
+  for belt, first in first_belts() {
+    world.lay_belt(first.from, first.to, first.path)
+    for _ in world.factory.belts[belt].issued..first.cards { world.factory.add_card(belt) }
+  }
+
+  world
+}
+
+pub fn World.tick(edit self) {
+  @ticks += 1
+  @factory.tick()
+  for bench, edit warmth in @warmth {
+    warmth = mix(warmth, if @factory.can_work(bench) { 1 } else { 0 }, 0.06)
+  }
+}
+
+pub fn World.run_for(edit self, seconds: Int) {
+  for _ in 0..seconds * ticks_per_second { @tick() }
+}
+
+pub fn World.lay_belt(edit self, from: Station, to: Station, path: [Vec2]) {
+  route = Route.between(from, to, path)
+  known = @factory.belt_between(Int(from), Int(to))
+  @factory.lay_belt(Int(from), Int(to), route.ticks())
+  if known is some(belt) { @routes[belt] = route } else { @routes.push(route) }
+}

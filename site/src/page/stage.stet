@@ -1,0 +1,67 @@
+// The canvas, and the name plates that lie over it.
+import browser
+import gpu
+import graphics
+import shading { vec2 }
+import ../draw/scene { draw_scene }
+import ../floor/plan { Station }
+import ./state
+import ./viewport { Viewport }
+
+// A hidden tab gets no frames, so a longer gap than this isn't caught up.
+const longest_frame_seconds = 0.25
+
+var screen: HTMLCanvasElement? = none
+var has_gpu: Bool? = none
+var viewport = Viewport {}
+
+// A browser may take its GPU away, as after a long sleep, and then have none for a while.
+task find_gpu {
+  loop {
+    @has_gpu = await gpu.start()
+    if @has_gpu == true {
+      await gpu.lost()
+      @has_gpu = none
+    }
+
+    await sleep(2s)
+  }
+}
+
+task play {
+  run while @has_gpu == true and @screen is some(canvas)
+
+  var last_frame = await Window.next_frame()
+  loop {
+    now = await Window.next_frame()
+    state.pass_time(min((now - last_frame) / 1000.0, longest_frame_seconds))
+    last_frame = now
+    graphics.resize_to_display(canvas)
+    @viewport.width = F64(max(canvas.client_width, 1))
+    @viewport.height = F64(max(canvas.client_height, 1))
+    draw_scene(canvas, @viewport.camera(), state.world)
+  }
+}
+
+pub view Stage() {
+  <section class="stage" aria-label="Factory floor">
+    <canvas
+      role="img"
+      aria-label="Benches joined by belts, which bring bins of parts together into bicycles."
+      on.mount={@screen = element}
+    ></canvas>
+    if @has_gpu == true {
+      <div class="plates" style.font-size="{@viewport.scale() * 1.9}px">
+        for station in Station.all { <NamePlate station={station}/> }
+      </div>
+    } else if @has_gpu == false {
+      <p class="alert">"This page needs a browser that has WebGPU."</p>
+    }
+  </section>
+}
+
+view NamePlate(station: Station) {
+  live place = @viewport.pixel_of(station.center + vec2(0, station.half.y))
+
+  <span style.left="{@place.0}px" style.top="{@place.1}px">{station.label}</span>
+}

@@ -19,3 +19,9 @@ test "the floor has benches with workers, lamps and names" {
   expect shows(tab, 19.0, 52.5, 0x6f9fdc)
   expect tab.count(css(".plates > *")) == 17 and tab.is_visible("Spare screws")
 }
+
+test "a bench with no pieces shows the ghost of its product" {
+  tab = open_floor()
+  look(tab)
+  expect shows(tab, 114.0, 8.8, 0x35619a) and shows(tab, 109.0, 8.8, 0x173a63)
+}

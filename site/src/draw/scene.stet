@@ -6,6 +6,7 @@ import ../floor/plan { Station }
 import ../floor/world { World }
 import ./benches { draw_bench, draw_worklight }
 import ./ground { ground_color }
+import ./kits { draw_kit }
 import ./palette
 import ./sketch { Sketch }
 
@@ -24,5 +25,6 @@ fn sketch_of(world: World) -> Sketch {
   var sketch = Sketch()
   for station in Station.all { draw_worklight(edit sketch, world, station) }
   for station in Station.all { draw_bench(edit sketch, world, station) }
+  for station in Station.all { draw_kit(edit sketch, world, station) }
   sketch
 }

@@ -25,3 +25,19 @@ test "a bench with no pieces shows the ghost of its product" {
   look(tab)
   expect shows(tab, 114.0, 8.8, 0x35619a) and shows(tab, 109.0, 8.8, 0x173a63)
 }
+
+test "a belt has free cards and an open bin at its start, and later full bins at its end" {
+  tab = open_floor()
+  look(tab)
+
+  // These are the bed of the belt for handlebars, and the cards that their bench can't yet use.
+  expect shows(tab, 85.0, 62.05, 0x364726)
+  expect shows(tab, 73.9, 59.0, 0xfff6dc) and shows(tab, 77.5, 59.0, 0xfff6dc)
+  expect shows(tab, 23.0, 101.0, 0x10161f)
+
+  // A cog has reached the bench for cranks, in a bin that carries a card.
+  wait(45s)
+  look(tab)
+  expect shows(tab, 108.8, 94.4, 0xf0a35e) and shows(tab, 106.3, 92.9, 0xfff6dc)
+  expect not shows(tab, 77.5, 59.0, 0xfff6dc)
+}

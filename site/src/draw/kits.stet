@@ -3,8 +3,9 @@
 import shading { Vec2, direction, fract, random, smoothstep, srgb, vec2 }
 import ../floor/plan { Station }
 import ../floor/world { World }
-import ../rules/bench { Bench }
+import ../rules/bench { Bench, pick_ticks }
 import ../rules/kit { Kit }
+import ../rules/part { Part }
 import ./benches { mat_center }
 import ./palette
 import ./parts { draw_bent_tube, draw_part, slots }
@@ -28,6 +29,7 @@ pub fn draw_kit(edit sketch: Sketch, world: World, station: Station) {
     draw_pieces(edit sketch, kit, pen, progress)
   }
 
+  if not kit.missing.is_empty() and bench.effort > 0 { draw_pick(edit sketch, world, station) }
   if progress > 0 and world.factory.can_work(Int(station)) {
     draw_sparks(edit sketch, pen, bench.ticks_worked + 977 * Int(station))
   }
@@ -86,6 +88,28 @@ fn draw_pieces(edit sketch: Sketch, kit: Kit, pen: Pen, progress: F32) {
       draw_part(edit sketch, slot.part, slot_pen(kit, pen, i, progress), serial: kit.serial)
     }
   }
+}
+
+// The piece that's on its way from a bin to its slot.
+fn draw_pick(edit sketch: Sketch, world: World, station: Station) {
+  index = world.factory.supply_for(Int(station)) else return
+  (bench, belt) = (world.factory.benches[Int(station)], world.factory.belts[index])
+  piece = belt.bins[0].pieces.last() else panic("a bin is never empty")
+  slot = next_slot(bench.kit, piece.part)
+  in_bin = Pen(world.routes[index].spot(1).at, 1.5)
+  pen = in_bin.toward(
+    slot_pen(bench.kit, mat_pen(station), slot, 0),
+    smoothstep(0, F32(pick_ticks), F32(bench.effort)),
+  )
+  draw_part(edit sketch, piece.part, pen, serial: piece.serial)
+}
+
+fn next_slot(kit: Kit, part: Part) -> Int {
+  for i, slot in slots(kit.product) {
+    if slot.part == part and not is_filled(kit, i) { return i }
+  }
+
+  panic("the kit isn't missing that part")
 }
 
 // Each burst comes from a new place on the work.

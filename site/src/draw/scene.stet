@@ -4,6 +4,7 @@ import graphics { Frame }
 import shading { Camera2d }
 import ../floor/plan { Station }
 import ../floor/world { World }
+import ./belts { draw_belt, draw_bins, draw_loose_cards }
 import ./benches { draw_bench, draw_worklight }
 import ./ground { ground_color }
 import ./kits { draw_kit }
@@ -24,7 +25,13 @@ pub fn draw_scene(canvas: HTMLCanvasElement, camera: Camera2d, world: World) {
 fn sketch_of(world: World) -> Sketch {
   var sketch = Sketch()
   for station in Station.all { draw_worklight(edit sketch, world, station) }
+  for i, belt in world.factory.belts {
+    draw_belt(edit sketch, belt, world.routes[i], world.ticks)
+    draw_bins(edit sketch, belt, world.routes[i])
+  }
+
   for station in Station.all { draw_bench(edit sketch, world, station) }
   for station in Station.all { draw_kit(edit sketch, world, station) }
+  for i, belt in world.factory.belts { draw_loose_cards(edit sketch, belt, world.routes[i]) }
   sketch
 }

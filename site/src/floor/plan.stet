@@ -9,24 +9,24 @@ pub const floor_depth: F32 = 110
 const usual_half = vec2(7.5, 5.5)
 
 // A station's number is its bench's place in the factory. The spare ones begin with no belts.
-pub table Station | label: Str     | product: Part | center: Vec2   | half: Vec2 {
-  spokes          | "Spokes"       | :spoke        | vec2(13, 12)   | usual_half
-  tires           | "Tires"        | :tire         | vec2(42, 23)   | usual_half
-  tubes           | "Tubes"        | :tube         | vec2(13, 38)   | usual_half
-  spare_screws    | "Spare screws" | :screw        | vec2(13, 58)   | usual_half
-  screws          | "Screws"       | :screw        | vec2(13, 77)   | usual_half
-  pads            | "Pads"         | :pad          | vec2(49, 86)   | usual_half
-  cogs            | "Cogs"         | :cog          | vec2(13, 100)  | usual_half
-  rims            | "Rims"         | :rim          | vec2(56, 36)   | usual_half
-  pedals          | "Pedals"       | :pedal        | vec2(85, 92)   | usual_half
-  wheels          | "Wheels"       | :wheel        | vec2(92, 27)   | vec2(8, 7)
-  spare_wheels    | "Spare wheels" | :wheel        | vec2(114, 13)  | vec2(8, 7)
-  frames          | "Frames"       | :frame        | vec2(88, 47)   | vec2(9, 6)
-  handlebars      | "Handlebars"   | :handlebar    | vec2(64, 61)   | usual_half
-  saddles         | "Saddles"      | :saddle       | vec2(94, 73)   | usual_half
-  cranks          | "Cranks"       | :crank        | vec2(118, 91)  | usual_half
-  bicycles        | "Bicycles"     | :bicycle      | vec2(151, 53)  | vec2(17, 13)
-  shop            | "Shop"         | :ride         | vec2(150, 101) | vec2(12, 8)
+pub table Station | label: Str     | product: Part | center: Vec2  | half: Vec2 {
+  spokes          | "Spokes"       | :spoke        | vec2(13, 12)  | usual_half
+  tires           | "Tires"        | :tire         | vec2(42, 23)  | usual_half
+  tubes           | "Tubes"        | :tube         | vec2(13, 38)  | usual_half
+  spare_screws    | "Spare screws" | :screw        | vec2(13, 58)  | usual_half
+  screws          | "Screws"       | :screw        | vec2(13, 77)  | usual_half
+  pads            | "Pads"         | :pad          | vec2(49, 86)  | usual_half
+  cogs            | "Cogs"         | :cog          | vec2(13, 100) | usual_half
+  rims            | "Rims"         | :rim          | vec2(56, 36)  | usual_half
+  pedals          | "Pedals"       | :pedal        | vec2(85, 92)  | usual_half
+  wheels          | "Wheels"       | :wheel        | vec2(92, 27)  | vec2(8, 7)
+  spare_wheels    | "Spare wheels" | :wheel        | vec2(114, 13) | vec2(8, 7)
+  frames          | "Frames"       | :frame        | vec2(88, 47)  | vec2(9, 6)
+  handlebars      | "Handlebars"   | :handlebar    | vec2(64, 61)  | usual_half
+  saddles         | "Saddles"      | :saddle       | vec2(94, 73)  | usual_half
+  cranks          | "Cranks"       | :crank        | vec2(118, 91) | usual_half
+  bicycles        | "Bicycles"     | :bicycle      | vec2(151, 53) | vec2(17, 13)
+  shop            | "Shop"         | :ride         | vec2(150, 98) | vec2(12, 8)
 }
 
 // Whether a point is on the bench, or within `margin` of it.
@@ -59,15 +59,15 @@ pub fn first_belts() -> List<FirstBelt> {
     belt(:pads, :saddles, 2, [(49, 83.5), (64, 83.5), (74, 75.5), (94, 75.5)]),
     belt(:pads, :pedals, 3, [(49, 88.5), (85, 89.5)]),
     belt(:cogs, :cranks, 5, [
-      (13, 101), (34, 101), (44, 104.5), (104, 104.5), (117, 105), (118, 91),
+      (13, 101), (34, 101), (44, 104.5), (92, 104.5), (102, 94.5), (118, 94.5),
     ]),
     belt(:rims, :wheels, 2, [(56, 37), (70, 37), (76, 32), (92, 32)]),
-    belt(:pedals, :cranks, 2, [(85, 92), (118, 90)]),
+    belt(:pedals, :cranks, 2, [(85, 91), (96, 91), (102, 88.5), (118, 88.5)]),
     belt(:wheels, :bicycles, 5, [(92, 28), (112, 28), (122, 44), (151, 44)]),
     belt(:frames, :bicycles, 3, [(88, 46), (106, 46), (116, 50), (151, 50)]),
     belt(:handlebars, :bicycles, 4, [(64, 61), (100, 61), (116, 56), (151, 56)]),
     belt(:saddles, :bicycles, 3, [(94, 73), (112, 73), (122, 62), (151, 62)]),
-    belt(:cranks, :bicycles, 3, [(118, 88), (133, 88), (142, 78), (142, 53)]),
-    belt(:bicycles, :shop, 3, [(160, 53), (160, 74), (167, 82), (154, 87), (154, 101)]),
+    belt(:cranks, :bicycles, 3, [(118, 90), (132, 90), (141, 78), (141, 53)]),
+    belt(:bicycles, :shop, 3, [(162, 53), (162, 74), (153.5, 83), (153.5, 98)]),
   ]
 }

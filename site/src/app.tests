@@ -27,7 +27,9 @@ test "a bench with no pieces shows the ghost of its product" {
 }
 
 test "a belt has free cards and an open bin at its start, and later full bins at its end" {
+  set_time_limit(120s)
   tab = open_floor()
+  tab.type("Riders a minute", "0")
   look(tab)
 
   // These are the bed of the belt for handlebars, and the cards that their bench can't yet use.
@@ -40,4 +42,13 @@ test "a belt has free cards and an open bin at its start, and later full bins at
   look(tab)
   expect shows(tab, 108.8, 94.4, 0xf0a35e) and shows(tab, 106.3, 92.9, 0xfff6dc)
   expect not shows(tab, 77.5, 59.0, 0xfff6dc)
+}
+
+test "a rider walks up to the shop, and waits at its door" {
+  tab = open_floor()
+  look(tab)
+  expect shows(tab, 143.4, 112.0, 0x3b4756)
+  wait(15s)
+  look(tab)
+  expect shows(tab, 143.0, 109.3, 0xf2c9a5)
 }

@@ -11,7 +11,7 @@ const hard_hat = srgb(0xf4ead2)
 
 // The pool of light on the floor round a bench that's at work.
 pub fn draw_worklight(edit sketch: Sketch, world: World, station: Station) {
-  light = palette.lamplight * (world.warmth[Int(station)] * 0.075)
+  light = palette.lamplight * (world.warmth[Int(station)] * 0.055)
   sketch.glow(station.center, station.half.x + 12, light)
 }
 

@@ -10,6 +10,7 @@ import ./ground { ground_color }
 import ./kits { draw_kit }
 import ./palette
 import ./sketch { Sketch }
+import ./street { draw_street }
 
 pub fn draw_scene(canvas: HTMLCanvasElement, camera: Camera2d, world: World) {
   sketch = sketch_of(world)
@@ -33,5 +34,6 @@ fn sketch_of(world: World) -> Sketch {
   for station in Station.all { draw_bench(edit sketch, world, station) }
   for station in Station.all { draw_kit(edit sketch, world, station) }
   for i, belt in world.factory.belts { draw_loose_cards(edit sketch, belt, world.routes[i]) }
+  draw_street(edit sketch, world.street)
   sketch
 }

@@ -48,7 +48,7 @@ fn belt(from: Station, to: Station, cards: Int, path: [(F32, F32)]) -> FirstBelt
 
 pub fn first_belts() -> List<FirstBelt> {
   [
-    belt(:spokes, :wheels, 4, [(13, 11), (56, 9), (72, 22), (92, 22)]),
+    belt(:spokes, :wheels, 5, [(13, 11), (56, 9), (72, 22), (92, 22)]),
     belt(:tires, :wheels, 3, [(42, 22), (60, 22), (68, 27), (92, 27)]),
     belt(:tubes, :rims, 2, [(13, 33.5), (30, 33.5), (38, 36), (56, 36)]),
     belt(:tubes, :frames, 4, [(13, 38.2), (30, 38.2), (44, 47.5), (88, 47.5)]),

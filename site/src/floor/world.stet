@@ -3,6 +3,7 @@ import shading { Vec2, mix }
 import ../rules/factory { Factory }
 import ./plan { Station, first_belts }
 import ./route { Route }
+import ./street { Demand, Street }
 
 pub const ticks_per_second = 60
 
@@ -11,6 +12,7 @@ pub const ticks_per_second = 60
 pub type World {
   pub readonly factory: Factory,
   pub readonly routes: List<Route> = [],
+  pub readonly street: Street = Street(),
   pub readonly warmth: List<F32>,
   pub readonly ticks: Int = 0,
 }
@@ -33,6 +35,7 @@ pub fn World.new() -> World {
 pub fn World.tick(edit self) {
   @ticks += 1
   @factory.tick()
+  @street.tick(edit @factory)
   for bench, edit warmth in @warmth {
     warmth = mix(warmth, if @factory.can_work(bench) { 1 } else { 0 }, 0.06)
   }
@@ -41,6 +44,8 @@ pub fn World.tick(edit self) {
 pub fn World.run_for(edit self, seconds: Int) {
   for _ in 0..seconds * ticks_per_second { @tick() }
 }
+
+pub fn World.set_demand(edit self, demand: Demand) { @street.demand = demand }
 
 pub fn World.lay_belt(edit self, from: Station, to: Station, path: [Vec2]) {
   route = Route.between(from, to, path)

@@ -1,4 +1,5 @@
 // The world that the page shows, and all that can change it.
+import ../floor/street { Demand }
 import ../floor/world { World, ticks_per_second }
 
 pub var world = World()
@@ -14,3 +15,5 @@ pub fn pass_time(seconds: F64) {
     @spare_ticks -= 1.0
   }
 }
+
+pub fn set_demand(demand: Demand) { @world.set_demand(demand) }

@@ -22,5 +22,17 @@ main { display: grid; grid-template: 100dvh / minmax(0, 1fr) 320px; }
 }
 
 /* The panel */
-aside { padding: 1.1rem 1.2rem; overflow-y: auto; background: #111b28; border-left: 1px solid #26364a; }
+aside {
+  display: flex;
+  flex-direction: column;
+  gap: 0.9rem;
+  padding: 1.1rem 1.2rem;
+  overflow-y: auto;
+  background: #111b28;
+  border-left: 1px solid #26364a;
+}
+aside > footer { display: grid; gap: 0.6rem; margin-top: auto; }
+.demand { display: grid; grid-template-columns: auto 1fr 1.3em; gap: 0.6rem; align-items: center; }
+.demand input { min-width: 0; }
+.demand output { text-align: right; font-variant-numeric: tabular-nums; }
 h1 { margin: 0; font-size: 1.7rem; font-weight: 400; color: #f4ead2; }

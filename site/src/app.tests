@@ -1,7 +1,11 @@
+import shading { vec2 }
 import test_tabs { css, open_tab, wait }
-import ./looking { look, open_floor, shows }
+import ./floor/plan { Station }
+import ./looking { look, open_floor, open_page, run_for, shows, world_after }
 
 with test_tabs
+
+const paper = 0xfff6dc
 
 test "a browser with no GPU is told so" {
   tab = open_tab("/")
@@ -9,46 +13,72 @@ test "a browser with no GPU is told so" {
   expect tab.is_visible("This page needs a browser that has WebGPU.")
 }
 
-test "the floor has benches with workers, lamps and names" {
-  tab = open_floor()
+test "the page draws again after its GPU is taken away" {
+  set_time_limit(120s)
+  tab = open_page()
+  tab.lose_gpu(missing_for: 1s)
+  wait(3s)
   look(tab)
-  expect shows(tab, 120.0, 35.0, 0x1d2c3c) and shows(tab, 2.0, 114.0, 0x3b4756)
-
-  // The spare bench for screws has no card, so its lamp is blue.
-  expect shows(tab, 7.2, 55.0, 0x173a63) and shows(tab, 12.0, 50.5, 0xf4ead2)
-  expect shows(tab, 19.0, 52.5, 0x6f9fdc)
-  expect tab.count(css(".plates > *")) == 17 and tab.is_visible("Spare screws")
+  expect shows(tab, vec2(7.2, 55), 0x173a63)
 }
 
-test "a bench with no pieces shows the ghost of its product" {
-  tab = open_floor()
-  look(tab)
-  expect shows(tab, 114.0, 8.8, 0x35619a) and shows(tab, 109.0, 8.8, 0x173a63)
-}
-
-test "a belt has free cards and an open bin at its start, and later full bins at its end" {
+test "an empty floor has benches, workers, lamps, names, belts and free cards" {
   set_time_limit(120s)
   tab = open_floor()
-  tab.type("Riders a minute", "0")
   look(tab)
+  expect shows(tab, vec2(120, 33), 0x1d2c3c) and shows(tab, vec2(2, 114), 0x3b4756)
+  expect shows(tab, vec2(7.2, 55), 0x173a63) and shows(tab, vec2(12, 50.5), 0xf4ead2)
+  expect tab.count(css(".plates > *")) == 17 and tab.is_visible("Spare screws")
 
-  // These are the bed of the belt for handlebars, and the cards that their bench can't yet use.
-  expect shows(tab, 85.0, 62.05, 0x364726)
-  expect shows(tab, 73.9, 59.0, 0xfff6dc) and shows(tab, 77.5, 59.0, 0xfff6dc)
-  expect shows(tab, 23.0, 101.0, 0x10161f)
+  // One bench has no card, one is at work, and one is short of parts.
+  expect shows(tab, vec2(19, 52.5), 0x6f9fdc)
+  expect shows(tab, vec2(19, 71.5), 0x55e08a)
+  expect shows(tab, vec2(166.5, 40), 0xffa826)
 
-  // A cog has reached the bench for cranks, in a bin that carries a card.
-  wait(45s)
-  look(tab)
-  expect shows(tab, 108.8, 94.4, 0xf0a35e) and shows(tab, 106.3, 92.9, 0xfff6dc)
-  expect not shows(tab, 77.5, 59.0, 0xfff6dc)
+  // A bench with no pieces shows the ghost of its product.
+  expect shows(tab, vec2(114, 8.8), 0x35619a) and shows(tab, vec2(109, 8.8), 0x173a63)
+
+  // The belt for handlebars has its four cards at its start.
+  expect shows(tab, vec2(85, 62.05), 0x364726)
+  expect shows(tab, vec2(73.9, 59), paper) and shows(tab, vec2(77.5, 59), paper)
+  expect not shows(tab, vec2(78.9, 59), paper)
 }
 
-test "a rider walks up to the shop, and waits at its door" {
-  tab = open_floor()
+test "bins, their parts and the returning cards are drawn where the rules have them" {
+  set_time_limit(120s)
+  (tab, world) = (open_floor(), world_after(35))
+  run_for(tab, 35)
   look(tab)
-  expect shows(tab, 143.4, 112.0, 0x3b4756)
-  wait(15s)
+  index =
+    world.factory.belt_between(Int(Station.cogs), Int(Station.cranks)) else panic("it's planned")
+  (belt, route) = (world.factory.belts[index], world.routes[index])
+  expect belt.bins.size >= 2 and belt.returning.size >= 1
+  for bin in belt.bins {
+    at = route.spot(1 - F32(bin.to_go) / F32(belt.length)).at
+    expect shows(tab, at + vec2(0.75, 0), 0xf0a35e) and shows(tab, at - vec2(1.7, 1.5), paper)
+  }
+
+  for to_go in belt.returning {
+    expect shows(tab, route.spot(F32(to_go) / F32(belt.length)).at - vec2(0, 2), paper)
+  }
+
+  // The bench for screws has just opened a bin for the pedals.
+  expect shows(tab, vec2(22.9, 81.7), 0x10161f)
+
+  // The fourth bicycle is on its bench, with a violet frame and both its tires.
+  expect shows(tab, vec2(151.5, 49.7), 0x9d7bff)
+  expect shows(tab, vec2(142.7, 60.9), 0xa58cf0) and shows(tab, vec2(159.2, 60.9), 0xa58cf0)
+}
+
+test "riders wait at the shop's door, and leave on bicycles of their own colors" {
+  set_time_limit(120s)
+  (tab, street) = (open_floor(), world_after(35).street)
   look(tab)
-  expect shows(tab, 143.0, 109.3, 0xf2c9a5)
+  expect shows(tab, vec2(146.6, 112), 0x3b4756)
+  run_for(tab, 35)
+  look(tab)
+  expect street.queue.size == 3 and street.cyclists.map(cyclist => cyclist.serial) == [0, 1]
+  expect shows(tab, vec2(street.queue[1].x - 0.5, 112), 0xaa99f8)
+  expect shows(tab, vec2(street.cyclists[0].x + 1.8, 123.45), 0xf2545b)
+  expect shows(tab, vec2(street.cyclists[1].x + 1.8, 122.25), 0x3fd0c9)
 }

@@ -1,12 +1,14 @@
 // Helpers for tests that open the page and look at its picture.
-import test_tabs { BrowserTab, TestColor, css, open_blank_tab, wait }
+import shading { Vec2 }
+import test_tabs { BrowserTab, css, open_blank_tab, wait }
+import ./floor/world { World }
 
 // At this size of window, the canvas is just the shape of the world, at five pixels to a unit.
 const window = (880 + 320, 640)
 const pixels_per_unit = 5.0
 
-// Drawing in software is slow, so it's left off until `look` is called.
-pub fn open_floor() -> BrowserTab {
+// The page as a visitor finds it. Drawing in software is slow, so it's off until `look` is called.
+pub fn open_page() -> BrowserTab {
   tab = open_blank_tab()
   tab.add_gpu()
   tab.resize(window.0, window.1)
@@ -17,19 +19,37 @@ pub fn open_floor() -> BrowserTab {
   tab
 }
 
+// The page with an empty floor and time stopped, so that it's the same as a new World.
+pub fn open_floor() -> BrowserTab {
+  tab = open_page()
+  tab.click("Stop")
+  tab.click("Start over")
+  tab
+}
+
+// Lets this much of the world's time pass, and stops it again.
+pub fn run_for(tab: BrowserTab, seconds: Int) {
+  tab.click("Fast")
+  wait(250ms * seconds)
+  tab.click("Stop")
+}
+
+// What the page's world should be after `run_for`, if nothing was touched.
+pub fn world_after(seconds: Int) -> World {
+  var world = World()
+  world.run_for(seconds)
+  world
+}
+
 pub fn look(tab: BrowserTab) {
   tab.set_gpu_drawing(true)
   wait(500ms)
   tab.set_gpu_drawing(false)
 }
 
-pub fn color_at(tab: BrowserTab, x: F64, y: F64) -> TestColor {
-  tab.color_at(css("canvas"), x * pixels_per_unit, y * pixels_per_unit)
-}
-
 // Whether the picture has about this color, which is written as in CSS, at a place in the world.
-pub fn shows(tab: BrowserTab, x: F64, y: F64, hex: Int) -> Bool {
-  seen = color_at(tab, x, y)
+pub fn shows(tab: BrowserTab, at: Vec2, hex: Int) -> Bool {
+  seen = tab.color_at(css("canvas"), F64(at.x) * pixels_per_unit, F64(at.y) * pixels_per_unit)
   wanted = [hex >> 16, (hex >> 8) & 255, hex & 255]
   every i, channel in [Int(seen.r), Int(seen.g), Int(seen.b)] { (channel - wanted[i]).abs() <= 14 }
 }

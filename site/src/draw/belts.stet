@@ -61,10 +61,12 @@ pub fn card_place(belt: Belt, route: Route, to_go: Int) -> Vec2 {
   beside(route.spot(F32(to_go) / F32(belt.length)))
 }
 
-pub fn draw_bins(edit sketch: Sketch, belt: Belt, route: Route) {
+// A piece that `is_being_picked` from the first bin is drawn in flight, and so is left out here.
+pub fn draw_bins(edit sketch: Sketch, belt: Belt, route: Route, is_being_picked: Bool) {
   if belt.filling is some(pieces) { draw_bin(edit sketch, route.spot(0).at, belt.part, pieces) }
-  for bin in reverse belt.bins {
-    draw_bin(edit sketch, bin_place(belt, route, bin.to_go), belt.part, bin.pieces)
+  for place, bin in reverse belt.bins {
+    shown = bin.pieces.size - (if place == 0 and is_being_picked { 1 } else { 0 })
+    draw_bin(edit sketch, bin_place(belt, route, bin.to_go), belt.part, bin.pieces[..shown])
   }
 }
 

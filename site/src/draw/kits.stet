@@ -29,7 +29,7 @@ pub fn draw_kit(edit sketch: Sketch, world: World, station: Station) {
     draw_pieces(edit sketch, kit, pen, progress)
   }
 
-  if not kit.missing.is_empty() and bench.effort > 0 { draw_pick(edit sketch, world, station) }
+  draw_pick(edit sketch, world, station)
   if progress > 0 and world.factory.can_work(Int(station)) {
     draw_sparks(edit sketch, pen, bench.ticks_worked + 977 * Int(station))
   }
@@ -90,9 +90,13 @@ fn draw_pieces(edit sketch: Sketch, kit: Kit, pen: Pen, progress: F32) {
   }
 }
 
+pub fn belt_being_picked(world: World, bench: Size) -> Size? {
+  if world.factory.benches[bench].effort > 0 { world.factory.supply_for(bench) } else { none }
+}
+
 // The piece that's on its way from a bin to its slot.
 fn draw_pick(edit sketch: Sketch, world: World, station: Station) {
-  index = world.factory.supply_for(Int(station)) else return
+  index = belt_being_picked(world, Int(station)) else return
   (bench, belt) = (world.factory.benches[Int(station)], world.factory.belts[index])
   piece = belt.bins[0].pieces.last() else panic("a bin is never empty")
   slot = next_slot(bench.kit, piece.part)

@@ -7,7 +7,7 @@ import ../floor/world { World }
 import ./belts { draw_belt, draw_bins, draw_loose_cards }
 import ./benches { draw_bench, draw_worklight }
 import ./ground { ground_color }
-import ./kits { draw_kit }
+import ./kits { belt_being_picked, draw_kit }
 import ./palette
 import ./sketch { Sketch }
 import ./street { draw_street }
@@ -28,7 +28,7 @@ fn sketch_of(world: World) -> Sketch {
   for station in Station.all { draw_worklight(edit sketch, world, station) }
   for i, belt in world.factory.belts {
     draw_belt(edit sketch, belt, world.routes[i], world.ticks)
-    draw_bins(edit sketch, belt, world.routes[i])
+    draw_bins(edit sketch, belt, world.routes[i], belt_being_picked(world, belt.to) == i)
   }
 
   for station in Station.all { draw_bench(edit sketch, world, station) }

@@ -68,6 +68,6 @@ pub fn first_belts() -> List<FirstBelt> {
     belt(:handlebars, :bicycles, 4, [(64, 61), (100, 61), (116, 56), (151, 56)]),
     belt(:saddles, :bicycles, 3, [(94, 73), (112, 73), (122, 62), (151, 62)]),
     belt(:cranks, :bicycles, 3, [(118, 90), (132, 90), (141, 78), (141, 53)]),
-    belt(:bicycles, :shop, 3, [(162, 53), (162, 74), (153.5, 83), (153.5, 98)]),
+    belt(:bicycles, :shop, 3, [(162, 53), (162, 74), (155.8, 83), (155.8, 98)]),
   ]
 }

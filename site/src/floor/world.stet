@@ -32,6 +32,13 @@ pub fn World.new() -> World {
   world
 }
 
+// The same floor once it has filled up, and bicycles are on the road.
+pub fn World.in_full_swing() -> World {
+  var world = World()
+  world.run_for(120)
+  world
+}
+
 pub fn World.tick(edit self) {
   @ticks += 1
   @factory.tick()

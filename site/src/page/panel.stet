@@ -1,11 +1,14 @@
 // The panel beside the floor.
 import ../floor/street { highest_demand }
-import ./state
+import ./state { Speed }
 
 pub view Panel() {
   <aside>
     <h1>"For Want of a Screw"</h1>
-    <DemandSlider/>
+    <footer>
+      <DemandSlider/>
+      <TimeControls/>
+    </footer>
   </aside>
 }
 
@@ -23,5 +26,18 @@ view DemandSlider() {
       on.input={state.set_demand(value)}
     />
     <output>"{@demand}"</output>
+  </div>
+}
+
+view TimeControls() {
+  <div class="row">
+    <div class="segmented" role="group" aria-label="Time">
+      for speed in Speed.all {
+        <button aria-pressed={state.speed == speed} on.click={state.set_speed(speed)}>
+          {speed.label}
+        </button>
+      }
+    </div>
+    <button class="ghost end" on.click={state.start_over()}>"Start over"</button>
   </div>
 }

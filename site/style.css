@@ -10,7 +10,8 @@ main { display: grid; grid-template: 100dvh / minmax(0, 1fr) 320px; }
 .stage canvas { position: absolute; width: 100%; height: 100%; touch-action: none; }
 .stage .alert { position: absolute; inset: 2rem 2rem auto; }
 .plates { pointer-events: none; user-select: none; }
-.plates > * {
+.plates > button {
+  min-height: 0;
   position: absolute;
   translate: -50% -42%;
   padding: 0.12em 0.5em;
@@ -36,3 +37,27 @@ aside > footer { display: grid; gap: 0.6rem; margin-top: auto; }
 .demand input { min-width: 0; }
 .demand output { text-align: right; font-variant-numeric: tabular-nums; }
 h1 { margin: 0; font-size: 1.7rem; font-weight: 400; color: #f4ead2; }
+h2 { margin: 0; font-size: 1.25rem; font-weight: 400; color: #f4ead2; }
+.inspector { display: grid; gap: 0.6rem; align-content: start; }
+.inspector p { margin: 0; color: #b8c6d6; }
+.inspector strong { color: #f4ead2; }
+.legend, .proverb { display: grid; gap: 0.3rem; margin: 0; padding: 0; list-style: none; }
+.legend { grid-template-columns: 1fr 1fr; color: #b8c6d6; }
+.proverb { font: 0.98rem/1.35 var(--font-heading); }
+.proverb .cause { font-style: italic; --lamp: #ff4d55; }
+.proverb .cause.lamp { color: #ffb3b0; }
+.lamp { position: relative; margin: 0; padding-left: 1.15rem; }
+.lamp::before {
+  content: "";
+  position: absolute;
+  inset: 0.42em auto auto 0;
+  width: 0.6rem;
+  height: 0.6rem;
+  border-radius: 50%;
+  background: var(--lamp);
+  box-shadow: 0 0 0.5rem var(--lamp);
+}
+.working { --lamp: #55e08a; }
+.short { --lamp: #ffa826; }
+.unasked { --lamp: #6f9fdc; }
+.stopped { --lamp: #ff4d55; }

@@ -53,3 +53,13 @@ pub fn shows(tab: BrowserTab, at: Vec2, hex: Int) -> Bool {
   wanted = [hex >> 16, (hex >> 8) & 255, hex & 255]
   every i, channel in [Int(seen.r), Int(seen.g), Int(seen.b)] { (channel - wanted[i]).abs() <= 14 }
 }
+
+pub fn point_at(tab: BrowserTab, at: Vec2) {
+  tab.point_at(css("canvas"), F64(at.x) * pixels_per_unit, F64(at.y) * pixels_per_unit)
+}
+
+pub fn touch(tab: BrowserTab, at: Vec2) {
+  point_at(tab, at)
+  tab.pointer_down()
+  tab.pointer_up()
+}

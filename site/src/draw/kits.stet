@@ -1,6 +1,6 @@
 // The work on a bench's mat. Pieces that haven't come yet are drawn as ghosts, and the others close
 // up as the product is built.
-import shading { Vec2, direction, fract, random, smoothstep, srgb, vec2 }
+import shading { Rgb, Vec2, direction, fract, random, smoothstep, srgb, vec2 }
 import ../floor/plan { Station }
 import ../floor/world { World }
 import ../rules/bench { Bench, pick_ticks }
@@ -106,6 +106,20 @@ fn draw_pick(edit sketch: Sketch, world: World, station: Station) {
     smoothstep(0, F32(pick_ticks), F32(bench.effort)),
   )
   draw_part(edit sketch, piece.part, pen, serial: piece.serial)
+}
+
+// Outlines the empty slot that a bench is waiting to fill.
+pub fn draw_wanted_piece(
+  edit sketch: Sketch,
+  world: World,
+  station: Station,
+  part: Part,
+  color: Rgb,
+) {
+  kit = world.factory.benches[Int(station)].kit
+  pen = slot_pen(kit, mat_pen(station), next_slot(kit, part), 0)
+  draw_part(edit sketch, part, Pen { ..pen, ghost: color, swell: 0.65 })
+  draw_part(edit sketch, part, Pen { ..pen, ghost: palette.night, swell: 0.1 })
 }
 
 fn next_slot(kit: Kit, part: Part) -> Int {

@@ -130,7 +130,7 @@ pub fn draw_bent_tube(edit sketch: Sketch, product: Part, pen: Pen, bend: F32) {
 
   sketch.polyline(
     points,
-    0.22 * pen.weight,
+    pen.width_of(0.22),
     pen.ghost else of_part(:tube).mix(of_part(product), bend),
   )
 }

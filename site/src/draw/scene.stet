@@ -10,30 +10,65 @@ import ./ground { ground_color }
 import ./kits { belt_being_picked, draw_kit }
 import ./palette
 import ./sketch { Sketch }
+import ./spotlight { Spotlight, draw_chain_glow, draw_chain_marks, draw_halo }
 import ./street { draw_street }
 
-pub fn draw_scene(canvas: HTMLCanvasElement, camera: Camera2d, world: World) {
-  sketch = sketch_of(world)
+// What the user has picked out on the floor.
+pub data Highlights { spotlight: Spotlight, bench: Station? }
+
+pub fn draw_scene(
+  canvas: HTMLCanvasElement,
+  camera: Camera2d,
+  world: World,
+  highlights: Highlights,
+) {
+  sketch = sketch_of(world, highlights)
   frame = Frame.new(canvas)
-  pixel = camera.size.y / F32(frame.height)
+  (pixel, shade) = (camera.size.y / F32(frame.height), highlights.spotlight.shade)
   frame.render_to_screen(palette.night, (edit pass) => {
     pass.camera = camera
-    pass.fill(fragment => ground_color(fragment.position_2d(), pixel))
+    pass.fill(fragment => ground_color(fragment.position_2d(), pixel).mix(palette.night, shade))
     sketch.draw(edit pass, pixel)
   })
 }
 
-fn sketch_of(world: World) -> Sketch {
+fn sketch_of(world: World, highlights: Highlights) -> Sketch {
   var sketch = Sketch()
+  spotlight = highlights.spotlight
+  sketch.dimness = spotlight.shade
   for station in Station.all { draw_worklight(edit sketch, world, station) }
+
+  sketch.dimness = 0
+  if highlights.bench is some(station) and not spotlight.has_links() {
+    draw_halo(edit sketch, station, palette.chosen)
+  }
+
+  draw_chain_glow(edit sketch, world, spotlight)
+  draw_machinery(edit sketch, world, spotlight)
+
+  sketch.dimness = spotlight.dimness_of_bench(Int(Station.shop))
+  draw_street(edit sketch, world.street)
+
+  sketch.dimness = 0
+  draw_chain_marks(edit sketch, world, spotlight)
+  sketch
+}
+
+fn draw_machinery(edit sketch: Sketch, world: World, spotlight: Spotlight) {
   for i, belt in world.factory.belts {
+    sketch.dimness = spotlight.dimness_of_belt(i)
     draw_belt(edit sketch, belt, world.routes[i], world.ticks)
     draw_bins(edit sketch, belt, world.routes[i], belt_being_picked(world, belt.to) == i)
   }
 
-  for station in Station.all { draw_bench(edit sketch, world, station) }
-  for station in Station.all { draw_kit(edit sketch, world, station) }
-  for i, belt in world.factory.belts { draw_loose_cards(edit sketch, belt, world.routes[i]) }
-  draw_street(edit sketch, world.street)
-  sketch
+  for i, station in Station.all {
+    sketch.dimness = spotlight.dimness_of_bench(i)
+    draw_bench(edit sketch, world, station)
+    draw_kit(edit sketch, world, station)
+  }
+
+  for i, belt in world.factory.belts {
+    sketch.dimness = spotlight.dimness_of_belt(i)
+    draw_loose_cards(edit sketch, belt, world.routes[i])
+  }
 }

@@ -52,6 +52,10 @@ pub fn World.run_for(edit self, seconds: Int) {
   for _ in 0..seconds * ticks_per_second { @tick() }
 }
 
+pub fn World.set_paused(edit self, station: Station, is_paused: Bool) {
+  @factory.set_paused(Int(station), is_paused)
+}
+
 pub fn World.set_demand(edit self, demand: Demand) { @street.demand = demand }
 
 pub fn World.lay_belt(edit self, from: Station, to: Station, path: [Vec2]) {

@@ -1,10 +1,12 @@
 // The panel beside the floor.
 import ../floor/street { highest_demand }
+import ./inspector { Inspector }
 import ./state { Speed }
 
 pub view Panel() {
   <aside>
     <h1>"For Want of a Screw"</h1>
+    <Inspector/>
     <footer>
       <DemandSlider/>
       <TimeControls/>

@@ -4,7 +4,7 @@ import gpu
 import graphics
 import shading { vec2 }
 import ../draw/scene { draw_scene }
-import ../floor/plan { Station }
+import ../floor/plan { Station, station_at }
 import ./state
 import ./viewport { Viewport }
 
@@ -39,7 +39,7 @@ task play {
     graphics.resize_to_display(canvas)
     @viewport.width = F64(max(canvas.client_width, 1))
     @viewport.height = F64(max(canvas.client_height, 1))
-    draw_scene(canvas, @viewport.camera(), state.world)
+    draw_scene(canvas, @viewport.camera(), state.world, state.highlights())
   }
 }
 
@@ -49,6 +49,7 @@ pub view Stage() {
       role="img"
       aria-label="Benches joined by belts, which bring bins of parts together into bicycles."
       on.mount={@screen = element}
+      on.pointerup={state.choose(station_at(@viewport.point_under(event.x, event.y)))}
     ></canvas>
     if @has_gpu == true {
       <div class="plates" style.font-size="{@viewport.scale() * 1.9}px">
@@ -60,8 +61,17 @@ pub view Stage() {
   </section>
 }
 
+// A plate lets the pointer through to the canvas, and is a button for the sake of the keyboard.
 view NamePlate(station: Station) {
   live place = @viewport.pixel_of(station.center + vec2(0, station.half.y))
 
-  <span style.left="{@place.0}px" style.top="{@place.1}px">{station.label}</span>
+  <button
+    class="plain"
+    style.left="{@place.0}px"
+    style.top="{@place.1}px"
+    aria-pressed={state.chosen == station}
+    on.click={state.choose(station)}
+  >
+    {station.label}
+  </button>
 }

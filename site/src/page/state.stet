@@ -1,6 +1,12 @@
 // The world that the page shows, and all that can change it.
+import ../draw/scene { Highlights }
+import ../draw/spotlight { Spotlight }
+import ../floor/plan { Station }
+import ../rules/chain { trace }
 import ../floor/street { Demand }
 import ../floor/world { World, ticks_per_second }
+
+const deepest_shade = 0.8
 
 pub table Speed | label: Str | factor: F64 {
   stopped       | "Stop"     | 0.0
@@ -10,6 +16,13 @@ pub table Speed | label: Str | factor: F64 {
 
 pub var world = World.in_full_swing()
 pub var speed = Speed.normal
+pub var chosen: Station? = none
+
+// The chain is traced afresh whenever the world changes, so it's never out of date.
+pub live chain = @chosen.map(station => trace(@world.factory, Int(station)))
+
+var seconds_since_touch = 0.0
+var shade = 0.0
 
 // The part of a tick that's left over from the last frame. It starts away from zero, so that
 // jitter in the frames' times doesn't make some run two ticks and others none.
@@ -21,10 +34,23 @@ pub fn pass_time(seconds: F64) {
     @world.tick()
     @spare_ticks -= 1.0
   }
+
+  @seconds_since_touch += seconds
+  is_tracing = highlights().spotlight.has_links()
+  @shade = (@shade + seconds * (if is_tracing { 2.0 } else { -1.0 })).clamp(0.0, deepest_shade)
 }
+
+pub fn highlights() -> Highlights {
+  spotlight = Spotlight { chain: @chain, age: F32(@seconds_since_touch), shade: F32(@shade) }
+  Highlights { spotlight, bench: @chosen }
+}
+
+pub fn choose(station: Station?) { (@chosen, @seconds_since_touch) = (station, 0.0) }
+
+pub fn set_paused(station: Station, is_paused: Bool) { @world.set_paused(station, is_paused) }
 
 pub fn set_demand(demand: Demand) { @world.set_demand(demand) }
 
-pub fn set_speed(chosen: Speed) { @speed = chosen }
+pub fn set_speed(wanted: Speed) { @speed = wanted }
 
-pub fn start_over() { @world = World() }
+pub fn start_over() { (@world, @chosen) = (World(), none) }

@@ -1,0 +1,53 @@
+// The part of the panel that's about whatever was touched.
+import ../floor/plan { Station }
+import ../rules/chain { Chain }
+import ./state
+import ./words { cause_in_words, link_in_words }
+
+pub view Inspector() {
+  <section class="inspector" aria-label="Inspector">
+    if state.chosen is some(station) { <BenchInspector station={station}/> } else { <Legend/> }
+  </section>
+}
+
+view Legend() {
+  <p>
+    "Every bin carries a card. Empty the bin, and its card flies back to ask for more. Nothing is made until one does."
+  </p>
+  <p><strong>"Touch an idle bench"</strong>" to see what it's waiting for."</p>
+  <ul class="legend">
+    <li class="lamp working">"At work"</li>
+    <li class="lamp short">"Short of a part"</li>
+    <li class="lamp unasked">"Has no card"</li>
+    <li class="lamp stopped">"Paused"</li>
+  </ul>
+}
+
+view BenchInspector(station: Station) {
+  live is_paused = state.world.factory.benches[Int(station)].is_paused
+
+  <header class="row">
+    <h2>{station.label}</h2>
+    <button
+      class="small end"
+      class.primary={@is_paused}
+      on.click={state.set_paused(station, not @is_paused)}
+    >
+      if @is_paused { "Resume" } else { "Pause" }
+    </button>
+  </header>
+  if state.chain is some(chain) { <Proverb chain={chain}/> }
+}
+
+view Proverb(chain: Chain) {
+  <ol class="proverb">
+    for i, link in chain.links key i {
+      <li class="lamp" class.unasked={link.want == :card} class.short={link.want != :card}>
+        {link_in_words(link)}
+      </li>
+    }
+    <li class="cause" class.lamp={not chain.links.is_empty()}>
+      {cause_in_words(state.world.factory, chain)}
+    </li>
+  </ol>
+}

@@ -61,3 +61,10 @@ h2 { margin: 0; font-size: 1.25rem; font-weight: 400; color: #f4ead2; }
 .short { --lamp: #ffa826; }
 .unasked { --lamp: #6f9fdc; }
 .stopped { --lamp: #ff4d55; }
+.chips { display: flex; flex-wrap: wrap; gap: 0.3rem; }
+.chips button { min-height: 0; padding: 0.15rem 0.5rem; font-size: 0.85rem; }
+.cards { display: flex; gap: 0.4rem; align-items: center; }
+.cards output { min-width: 4.2rem; text-align: center; font-size: 1.1rem; color: #f4ead2; }
+.census { display: grid; gap: 0.15rem; margin: 0; padding: 0; list-style: none; color: #b8c6d6; }
+.census li { margin: 0; font-variant-numeric: tabular-nums; }
+.toasts { --toasts-inset: auto auto 1rem 1rem; }

@@ -1,4 +1,5 @@
 // For Want of a Screw: a bicycle factory where parts move only when a card asks for them.
+import widgets/toasts
 import ./page/panel { Panel }
 import ./page/stage { Stage }
 
@@ -6,5 +7,6 @@ view Page() {
   <main class="dark">
     <Stage/>
     <Panel/>
+    <toasts.ToastList/>
   </main>
 }

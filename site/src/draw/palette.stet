@@ -11,7 +11,7 @@ pub const dark_wood = srgb(0x80583a)
 pub const blueprint = srgb(0x173a63)
 pub const steel = srgb(0xc9d5df)
 pub const ink = srgb(0x10161f)
-pub const chosen = srgb(0xe8f0ff)
+pub const chosen = srgb(0xb4c4d8)
 pub const lamplight = srgb(0xffd9a0)
 
 // A bench's lamp shows one of these.

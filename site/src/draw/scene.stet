@@ -3,18 +3,18 @@ import browser
 import graphics { Frame }
 import shading { Camera2d }
 import ../floor/plan { Station }
-import ../floor/world { World }
+import ../floor/world { Thing, World }
 import ./belts { draw_belt, draw_bins, draw_loose_cards }
 import ./benches { draw_bench, draw_worklight }
 import ./ground { ground_color }
 import ./kits { belt_being_picked, draw_kit }
 import ./palette
 import ./sketch { Sketch }
-import ./spotlight { Spotlight, draw_chain_glow, draw_chain_marks, draw_halo }
+import ./spotlight { Spotlight, draw_belt_glow, draw_chain_glow, draw_chain_marks, draw_halo }
 import ./street { draw_street }
 
 // What the user has picked out on the floor.
-pub data Highlights { spotlight: Spotlight, bench: Station? }
+pub data Highlights { spotlight: Spotlight, chosen: Thing? }
 
 pub fn draw_scene(
   canvas: HTMLCanvasElement,
@@ -39,8 +39,8 @@ fn sketch_of(world: World, highlights: Highlights) -> Sketch {
   for station in Station.all { draw_worklight(edit sketch, world, station) }
 
   sketch.dimness = 0
-  if highlights.bench is some(station) and not spotlight.has_links() {
-    draw_halo(edit sketch, station, palette.chosen)
+  if highlights.chosen is some(thing) and not spotlight.has_links() {
+    draw_choice(edit sketch, world, thing)
   }
 
   draw_chain_glow(edit sketch, world, spotlight)
@@ -52,6 +52,15 @@ fn sketch_of(world: World, highlights: Highlights) -> Sketch {
   sketch.dimness = 0
   draw_chain_marks(edit sketch, world, spotlight)
   sketch
+}
+
+fn draw_choice(edit sketch: Sketch, world: World, thing: Thing) {
+  match thing {
+    :bench(station) => draw_halo(edit sketch, station, palette.chosen)
+    :belt(from, to) => if world.belt_between(from, to) is some(belt) {
+      draw_belt_glow(edit sketch, world.routes[belt], palette.chosen)
+    }
+  }
 }
 
 fn draw_machinery(edit sketch: Sketch, world: World, spotlight: Spotlight) {

@@ -1,12 +1,19 @@
 // The part of the panel that's about whatever was touched.
 import ../floor/plan { Station }
 import ../rules/chain { Chain }
+import ./belt_inspector { BeltButtons, BeltInspector }
 import ./state
 import ./words { cause_in_words, link_in_words }
 
 pub view Inspector() {
   <section class="inspector" aria-label="Inspector">
-    if state.chosen is some(station) { <BenchInspector station={station}/> } else { <Legend/> }
+    match state.chosen {
+      some(:bench(station)) => <BenchInspector station={station}/>
+      some(:belt(from, to)) => if state.world.belt_between(from, to) is some(index) {
+        <BeltInspector index={index}/>
+      }
+      none => <Legend/>
+    }
   </section>
 }
 
@@ -14,7 +21,12 @@ view Legend() {
   <p>
     "Every bin carries a card. Empty the bin, and its card flies back to ask for more. Nothing is made until one does."
   </p>
-  <p><strong>"Touch an idle bench"</strong>" to see what it's waiting for."</p>
+  <p>
+    <strong>"Touch an idle bench"</strong>
+    " to see what it's waiting for. "
+    <strong>"Touch a belt"</strong>
+    " to change its cards."
+  </p>
   <ul class="legend">
     <li class="lamp working">"At work"</li>
     <li class="lamp short">"Short of a part"</li>
@@ -36,6 +48,7 @@ view BenchInspector(station: Station) {
       if @is_paused { "Resume" } else { "Pause" }
     </button>
   </header>
+  <BeltButtons station={station}/>
   if state.chain is some(chain) { <Proverb chain={chain}/> }
 }
 

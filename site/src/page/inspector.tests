@@ -59,3 +59,40 @@ test "a bench with no card is traced in blue, and the chain ends when its cause 
   tab.click("Resume")
   expect tab.texts(css(".proverb li")) == ["It's at work, and wants for nothing."]
 }
+
+test "a touched belt is lit, and its cards can be added, counted and removed" {
+  set_time_limit(120s)
+  tab = open_floor()
+  run_for(tab, 35)
+  touch(tab, vec2(70, 104.5))
+  expect tab.texts(css("h2")) == ["Cogs → Cranks"] and tab.is_visible("5 cards")
+  expect tab.texts(css(".census li")) == [
+    "0 free at the supplier",
+    "0 on a bin that's being filled",
+    "3 on bins along the belt",
+    "2 on the way back",
+  ]
+  look(tab)
+  expect shows(tab, vec2(70, 106.6), 0xb4c4d8)
+
+  tab.click("Add a card")
+  expect tab.is_visible("6 cards") and tab.is_visible("1 free at the supplier")
+  expect tab.is_disabled("Add a card")
+  for _ in 0..3 { tab.click("Remove a card") }
+  expect tab.is_visible("3 cards") and not tab.is_visible("1 cog went for scrap.")
+  tab.click("Remove a card")
+  expect tab.is_visible("2 on bins along the belt") and tab.is_visible("1 cog went for scrap.")
+}
+
+test "a belt that's taken up is gone from the floor, and is named as the cause" {
+  set_time_limit(120s)
+  tab = open_floor()
+  tab.press_in("Handlebars", "enter")
+  tab.click("to Bicycles")
+  tab.click("Take up the belt")
+  tab.press_in("Handlebars", "enter")
+  expect tab.is_visible("And all because no belt leaves the handlebar bench.")
+  touch(tab, vec2(120, 33))
+  look(tab)
+  expect shows(tab, vec2(85, 62.05), 0x1d2c3c)
+}

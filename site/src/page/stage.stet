@@ -4,7 +4,8 @@ import gpu
 import graphics
 import shading { vec2 }
 import ../draw/scene { draw_scene }
-import ../floor/plan { Station, station_at }
+import ../floor/plan { Station }
+import ../floor/world { Thing }
 import ./state
 import ./viewport { Viewport }
 
@@ -49,7 +50,7 @@ pub view Stage() {
       role="img"
       aria-label="Benches joined by belts, which bring bins of parts together into bicycles."
       on.mount={@screen = element}
-      on.pointerup={state.choose(station_at(@viewport.point_under(event.x, event.y)))}
+      on.pointerup={state.choose(state.world.thing_at(@viewport.point_under(event.x, event.y)))}
     ></canvas>
     if @has_gpu == true {
       <div class="plates" style.font-size="{@viewport.scale() * 1.9}px">
@@ -69,8 +70,8 @@ view NamePlate(station: Station) {
     class="plain"
     style.left="{@place.0}px"
     style.top="{@place.1}px"
-    aria-pressed={state.chosen == station}
-    on.click={state.choose(station)}
+    aria-pressed={state.chosen == Thing.bench(station)}
+    on.click={state.choose(Thing.bench(station))}
   >
     {station.label}
   </button>

@@ -1,10 +1,12 @@
 // The world that the page shows, and all that can change it.
+import widgets/toasts
+import ../rules/kit { Piece }
 import ../draw/scene { Highlights }
 import ../draw/spotlight { Spotlight }
 import ../floor/plan { Station }
 import ../rules/chain { trace }
 import ../floor/street { Demand }
-import ../floor/world { World, ticks_per_second }
+import ../floor/world { Thing, World, ticks_per_second }
 
 const deepest_shade = 0.8
 
@@ -16,10 +18,14 @@ pub table Speed | label: Str | factor: F64 {
 
 pub var world = World.in_full_swing()
 pub var speed = Speed.normal
-pub var chosen: Station? = none
+pub var chosen: Thing? = none
 
 // The chain is traced afresh whenever the world changes, so it's never out of date.
-pub live chain = @chosen.map(station => trace(@world.factory, Int(station)))
+pub live chain = if @chosen is some(:bench(station)) {
+  some(trace(@world.factory, Int(station)))
+} else {
+  none
+}
 
 var seconds_since_touch = 0.0
 var shade = 0.0
@@ -42,12 +48,26 @@ pub fn pass_time(seconds: F64) {
 
 pub fn highlights() -> Highlights {
   spotlight = Spotlight { chain: @chain, age: F32(@seconds_since_touch), shade: F32(@shade) }
-  Highlights { spotlight, bench: @chosen }
+  Highlights { spotlight, chosen: @chosen }
 }
 
-pub fn choose(station: Station?) { (@chosen, @seconds_since_touch) = (station, 0.0) }
+pub fn choose(thing: Thing?) { (@chosen, @seconds_since_touch) = (thing, 0.0) }
 
 pub fn set_paused(station: Station, is_paused: Bool) { @world.set_paused(station, is_paused) }
+
+pub fn add_card(belt: Size) { @world.add_card(belt) }
+
+pub fn remove_card(belt: Size) { report_scrap(@world.remove_card(belt)) }
+
+pub fn remove_belt(belt: Size) {
+  report_scrap(@world.remove_belt(belt))
+  choose(none)
+}
+
+fn report_scrap(pieces: [Piece]) {
+  part = pieces.first()?.part else return
+  toasts.show("{pieces.size.with_noun(part.name, part.plural)} went for scrap.")
+}
 
 pub fn set_demand(demand: Demand) { @world.set_demand(demand) }
 

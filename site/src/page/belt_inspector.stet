@@ -1,0 +1,56 @@
+// The controls for belts and their cards.
+import icons { Icon }
+import ../floor/plan { Station }
+import ../floor/world { Thing, ticks_per_second }
+import ../rules/belt { most_cards }
+import ./state
+
+pub view BeltInspector(index: Size) {
+  belt = state.world.factory.belts.get(index) else return
+  seconds = F64(belt.length) / F64(ticks_per_second)
+
+  <h2>"{Station.all[belt.from].label} → {Station.all[belt.to].label}"</h2>
+  <p>
+    "A bin holds {belt.part.bin_size.with_noun(belt.part.name, belt.part.plural)}, and rides for {seconds.to_fixed(1)} seconds."
+  </p>
+  <div class="cards">
+    <button
+      class="icon"
+      aria-label="Remove a card"
+      disabled={belt.issued == 0}
+      on.click={state.remove_card(index)}
+    >
+      <Icon name={icons.minus}/>
+    </button>
+    <output>{belt.issued.with_noun("card", "cards")}</output>
+    <button
+      class="icon"
+      aria-label="Add a card"
+      disabled={belt.issued == most_cards}
+      on.click={state.add_card(index)}
+    >
+      <Icon name={icons.plus}/>
+    </button>
+    <button class="ghost small end" on.click={state.remove_belt(index)}>"Take up the belt"</button>
+  </div>
+  <ul class="census">
+    <li>"{belt.free} free at the supplier"</li>
+    <li>"{if belt.filling is none { 0 } else { 1 }} on a bin that's being filled"</li>
+    <li>"{belt.bins.size} on bins along the belt"</li>
+    <li>"{belt.returning.size} on the way back"</li>
+  </ul>
+}
+
+// A button for each of a bench's belts, so that they can be reached without a pointer.
+pub view BeltButtons(station: Station) {
+  <div class="chips" role="group" aria-label="Belts">
+    for from in Station.all {
+      if state.world.belt_between(from, station) is none { continue }
+      <button on.click={state.choose(Thing.belt(from, station))}>"from {from.label}"</button>
+    }
+    for to in Station.all {
+      if state.world.belt_between(station, to) is none { continue }
+      <button on.click={state.choose(Thing.belt(station, to))}>"to {to.label}"</button>
+    }
+  </div>
+}

@@ -8,6 +8,7 @@ main { display: grid; grid-template: 100dvh / minmax(0, 1fr) 320px; }
 /* The floor */
 .stage { position: relative; overflow: hidden; }
 .stage canvas { position: absolute; width: 100%; height: 100%; touch-action: none; }
+.stage .pointing { cursor: pointer; }
 .stage .alert { position: absolute; inset: 2rem 2rem auto; }
 .plates { pointer-events: none; user-select: none; }
 .plates > button {
@@ -63,6 +64,7 @@ h2 { margin: 0; font-size: 1.25rem; font-weight: 400; color: #f4ead2; }
 .stopped { --lamp: #ff4d55; }
 .chips { display: flex; flex-wrap: wrap; gap: 0.3rem; }
 .chips button { min-height: 0; padding: 0.15rem 0.5rem; font-size: 0.85rem; }
+.chips .unlaid { color: #93a4b8; background: none; border: 1px dashed #4a5d75; }
 .cards { display: flex; gap: 0.4rem; align-items: center; }
 .cards output { min-width: 4.2rem; text-align: center; font-size: 1.1rem; color: #f4ead2; }
 .census { display: grid; gap: 0.15rem; margin: 0; padding: 0; list-style: none; color: #b8c6d6; }

@@ -3,6 +3,7 @@ import browser
 import graphics { Frame }
 import shading { Camera2d }
 import ../floor/plan { Station }
+import ../floor/stroke { Stroke }
 import ../floor/world { Thing, World }
 import ./belts { draw_belt, draw_bins, draw_loose_cards }
 import ./benches { draw_bench, draw_worklight }
@@ -14,7 +15,7 @@ import ./spotlight { Spotlight, draw_belt_glow, draw_chain_glow, draw_chain_mark
 import ./street { draw_street }
 
 // What the user has picked out on the floor.
-pub data Highlights { spotlight: Spotlight, chosen: Thing? }
+pub data Highlights { spotlight: Spotlight, chosen: Thing?, stroke: Stroke? = none }
 
 pub fn draw_scene(
   canvas: HTMLCanvasElement,
@@ -44,6 +45,7 @@ fn sketch_of(world: World, highlights: Highlights) -> Sketch {
   }
 
   draw_chain_glow(edit sketch, world, spotlight)
+  if highlights.stroke is some(stroke) { draw_targets(edit sketch, world, stroke) }
   draw_machinery(edit sketch, world, spotlight)
 
   sketch.dimness = spotlight.dimness_of_bench(Int(Station.shop))
@@ -51,6 +53,7 @@ fn sketch_of(world: World, highlights: Highlights) -> Sketch {
 
   sketch.dimness = 0
   draw_chain_marks(edit sketch, world, spotlight)
+  if highlights.stroke is some(stroke) { draw_stroke(edit sketch, stroke) }
   sketch
 }
 
@@ -61,6 +64,20 @@ fn draw_choice(edit sketch: Sketch, world: World, thing: Thing) {
       draw_belt_glow(edit sketch, world.routes[belt], palette.chosen)
     }
   }
+}
+
+// Lights the benches where the belt that's being drawn could end.
+fn draw_targets(edit sketch: Sketch, world: World, stroke: Stroke) {
+  for station in Station.all {
+    if stroke.can_end_at(world.factory, station) {
+      draw_halo(edit sketch, station, palette.working)
+    }
+  }
+}
+
+fn draw_stroke(edit sketch: Sketch, stroke: Stroke) {
+  sketch.polyline(stroke.points, 2.4, palette.night)
+  sketch.polyline(stroke.points, 1.6, palette.of_part(stroke.from.product))
 }
 
 fn draw_machinery(edit sketch: Sketch, world: World, spotlight: Spotlight) {

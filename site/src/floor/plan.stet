@@ -71,3 +71,8 @@ pub fn first_belts() -> List<FirstBelt> {
     belt(:bicycles, :shop, 3, [(162, 53), (162, 74), (155.8, 83), (155.8, 98)]),
   ]
 }
+
+// The path for a belt that's laid without being drawn. It's empty for a straight one.
+pub fn usual_path(from: Station, to: Station) -> List<Vec2> {
+  first_belts().first_where(belt => belt.from == from and belt.to == to)?.path else []
+}

@@ -1,5 +1,5 @@
 // The line that a belt follows across the floor.
-import shading { Vec2, saturate }
+import shading { Vec2, saturate, vec2 }
 import ../rules/belt { Length }
 import ./plan { Station }
 
@@ -8,6 +8,7 @@ pub const belt_speed: F32 = 0.15
 
 // A belt ends this far from its bench, which leaves room for a bin there.
 const bench_gap: F32 = 2.4
+const clearance: F32 = 4.5
 const point_spacing: F32 = 1.5
 const smoothing_rounds = 14
 
@@ -24,10 +25,34 @@ pub fn Route.between(from: Station, to: Station, path: [Vec2]) -> Route {
   end = points.find_where(point => to.covers(point, margin: bench_gap)) else panic("it ends there")
   start = points[..=end].find_last_where(point => from.covers(point, margin: bench_gap))
     else panic("it starts there")
-  Route.along(points[start..=end])
+  var kept = List<Vec2>()
+  kept.extend(points[start..=end])
+  for station in Station.all {
+    if station != from and station != to { steer_round(edit kept, station) }
+  }
+
+  Route.along(kept)
 }
 
-pub fn Route.along(path: [Vec2]) -> Route {
+// Pushes each stretch that runs into a bench out to the nearer side of it.
+fn steer_round(edit points: List<Vec2>, station: Station) {
+  var first = 1
+  while first < points.size - 1 {
+    var end = first
+    while end < points.size - 1 and station.covers(points[end], margin: clearance) { end += 1 }
+    if points[first..end].any(point => station.covers(point, margin: 1.5)) {
+      side = (points[end] - points[first - 1]).perpendicular().normalize() else vec2(0, 1)
+      step = side * (if side.dot(points[first] - station.center) < 0 { -0.1 } else { 0.1 })
+      for edit point in points[first..end] {
+        while station.covers(point, margin: clearance) { point += step }
+      }
+    }
+
+    first = end + 1
+  }
+}
+
+fn Route.along(path: [Vec2]) -> Route {
   require not path.is_empty()
 
   var points = evenly_spaced(path, point_spacing)

@@ -34,3 +34,8 @@ test "any scribble makes a route between the two benches" (
   expect from.covers(route.spot(0).at, margin: 2.5) and to.covers(route.spot(1).at, margin: 2.5)
   expect route.points.all(point => point.is_finite())
 }
+
+test "a belt that's drawn through another bench goes round it" {
+  route = Route.between(:rims, :spare_wheels, [])
+  expect not route.points.any(point => Station.wheels.covers(point, margin: 1))
+}

@@ -1,6 +1,6 @@
 // The controls for belts and their cards.
 import icons { Icon }
-import ../floor/plan { Station }
+import ../floor/plan { Station, usual_path }
 import ../floor/world { Thing, ticks_per_second }
 import ../rules/belt { most_cards }
 import ./state
@@ -41,16 +41,31 @@ pub view BeltInspector(index: Size) {
   </ul>
 }
 
-// A button for each of a bench's belts, so that they can be reached without a pointer.
+// A button for each belt that a bench has or could have, so that all can be done without a pointer.
 pub view BeltButtons(station: Station) {
   <div class="chips" role="group" aria-label="Belts">
     for from in Station.all {
-      if state.world.belt_between(from, station) is none { continue }
-      <button on.click={state.choose(Thing.belt(from, station))}>"from {from.label}"</button>
+      <BeltButton from={from} to={station} label="from {from.label}"/>
     }
     for to in Station.all {
-      if state.world.belt_between(station, to) is none { continue }
-      <button on.click={state.choose(Thing.belt(station, to))}>"to {to.label}"</button>
+      <BeltButton from={station} to={to} label="to {to.label}"/>
     }
   </div>
+}
+
+view BeltButton(from: Station, to: Station, label: Str) {
+  live is_laid = state.world.belt_between(from, to) is not none
+  live could_be_laid = state.world.factory.can_supply(Int(from), Int(to))
+
+  if @is_laid {
+    <button on.click={state.choose(Thing.belt(from, to))}>{label}</button>
+  } else if @could_be_laid {
+    <button
+      class="unlaid"
+      aria-label="Lay a belt {label}"
+      on.click={state.lay_belt(from, to, usual_path(from, to))}
+    >
+      "+ {label}"
+    </button>
+  }
 }

@@ -25,7 +25,9 @@ view Legend() {
     <strong>"Touch an idle bench"</strong>
     " to see what it's waiting for. "
     <strong>"Touch a belt"</strong>
-    " to change its cards."
+    " to change its cards. "
+    <strong>"Drag from bench to bench"</strong>
+    " to draw a belt."
   </p>
   <ul class="legend">
     <li class="lamp working">"At work"</li>

@@ -3,18 +3,17 @@ import browser
 import gpu
 import graphics
 import shading { vec2 }
-import ../draw/scene { draw_scene }
+import ../draw/scene { Highlights, draw_scene }
 import ../floor/plan { Station }
 import ../floor/world { Thing }
+import ./pointer
 import ./state
-import ./viewport { Viewport }
 
 // A hidden tab gets no frames, so a longer gap than this isn't caught up.
 const longest_frame_seconds = 0.25
 
 var screen: HTMLCanvasElement? = none
 var has_gpu: Bool? = none
-var viewport = Viewport {}
 
 // A browser may take its GPU away, as after a long sleep, and then have none for a while.
 task find_gpu {
@@ -38,9 +37,9 @@ task play {
     state.pass_time(min((now - last_frame) / 1000.0, longest_frame_seconds))
     last_frame = now
     graphics.resize_to_display(canvas)
-    @viewport.width = F64(max(canvas.client_width, 1))
-    @viewport.height = F64(max(canvas.client_height, 1))
-    draw_scene(canvas, @viewport.camera(), state.world, state.highlights())
+    pointer.resize(F64(max(canvas.client_width, 1)), F64(max(canvas.client_height, 1)))
+    highlights = Highlights { ..state.highlights(), stroke: pointer.shown_stroke }
+    draw_scene(canvas, pointer.viewport.camera(), state.world, highlights)
   }
 }
 
@@ -50,10 +49,14 @@ pub view Stage() {
       role="img"
       aria-label="Benches joined by belts, which bring bins of parts together into bicycles."
       on.mount={@screen = element}
-      on.pointerup={state.choose(state.world.thing_at(@viewport.point_under(event.x, event.y)))}
+      class.pointing={pointer.is_over_something}
+      on.pointerdown={pointer.press(event)}
+      on.pointermove={pointer.move(event)}
+      on.pointerup={pointer.lift(event)}
+      on.pointercancel={pointer.cancel(event)}
     ></canvas>
     if @has_gpu == true {
-      <div class="plates" style.font-size="{@viewport.scale() * 1.9}px">
+      <div class="plates" style.font-size="{pointer.viewport.scale() * 1.9}px">
         for station in Station.all { <NamePlate station={station}/> }
       </div>
     } else if @has_gpu == false {
@@ -64,7 +67,7 @@ pub view Stage() {
 
 // A plate lets the pointer through to the canvas, and is a button for the sake of the keyboard.
 view NamePlate(station: Station) {
-  live place = @viewport.pixel_of(station.center + vec2(0, station.half.y))
+  live place = pointer.viewport.pixel_of(station.center + vec2(0, station.half.y))
 
   <button
     class="plain"

@@ -1,5 +1,8 @@
 // The world that the page shows, and all that can change it.
+import shading { Vec2 }
 import widgets/toasts
+import ../floor/stroke { Stroke }
+import ./words { mistake_in_words }
 import ../rules/kit { Piece }
 import ../draw/scene { Highlights }
 import ../draw/spotlight { Spotlight }
@@ -54,6 +57,21 @@ pub fn highlights() -> Highlights {
 pub fn choose(thing: Thing?) { (@chosen, @seconds_since_touch) = (thing, 0.0) }
 
 pub fn set_paused(station: Station, is_paused: Bool) { @world.set_paused(station, is_paused) }
+
+pub fn lay_belt(from: Station, to: Station, path: [Vec2]) {
+  @world.lay_belt(from, to, path)
+  choose(Thing.belt(from, to))
+}
+
+pub fn finish_stroke(stroke: Stroke) {
+  // A tap with an unsteady hand begins a stroke, but never leaves its bench.
+  if stroke.target() == stroke.from { return choose(Thing.bench(stroke.from)) }
+  drawn = stroke.finish(@world.factory) catch mistake {
+    return toasts.show(mistake_in_words(stroke.from, mistake))
+  }
+
+  lay_belt(drawn.from, drawn.to, drawn.path)
+}
 
 pub fn add_card(belt: Size) { @world.add_card(belt) }
 

@@ -1,5 +1,6 @@
 // Tells a chain of shortages in the words of the old proverb.
 import ../floor/plan { Station }
+import ../floor/stroke { Mistake }
 import ../rules/chain { Chain, Link }
 import ../rules/factory { Factory }
 
@@ -47,5 +48,13 @@ fn reason(factory: Factory, chain: Chain, last: Link) -> Text {
     :bin_on_its_way => "a bin of {belt.part.plural} is still on its way to {bench_name(belt.to)}"
     :card_on_its_way => "a card is still on its way back to {bench_name(belt.from)}"
     :no_belt => panic("the link has a belt")
+  }
+}
+
+pub fn mistake_in_words(from: Station, mistake: Mistake) -> Text {
+  match mistake {
+    :ends_nowhere => "A belt has to end on another bench."
+    :no_use(_) if from == :shop => "The shop takes only bicycles."
+    :no_use(to) => "There's no use for {from.product.plural} at {bench_name(Int(to))}."
   }
 }

@@ -1,0 +1,42 @@
+// A belt that the user is still drawing.
+import shading { Vec2, vec2 }
+import ../rules/factory { Factory }
+import ./plan { Station, floor_depth, station_at, world_size }
+
+const most_points = 600
+const wall_gap: F32 = 2.5
+
+pub type Stroke { pub readonly from: Station, pub readonly points: List<Vec2> }
+  where points.size >= 2
+
+// A belt for a world to lay.
+pub data Drawn { from: Station, to: Station, path: List<Vec2> }
+
+pub type Mistake = ends_nowhere | no_use(Station)
+
+pub fn Stroke.new(from: Station, at: Vec2) -> Stroke { Stroke { from, points: [at, at] } }
+
+// The last point follows the pointer, and is left behind once it's a step from the one before.
+pub fn Stroke.reach(edit self, pointer: Vec2) {
+  at = pointer.max(vec2(wall_gap, wall_gap)).min(vec2(world_size.x, floor_depth) - wall_gap)
+  last = @points.size - 1
+  if @points.size < most_points and (@points[last] - @points[last - 1]).length() >= 1 {
+    @points.push(at)
+  } else {
+    @points[last] = at
+  }
+}
+
+// A belt can be drawn from either end, and runs toward the bench that can use the part.
+pub fn Stroke.can_end_at(self, factory: Factory, to: Station) -> Bool {
+  factory.can_supply(Int(@from), Int(to)) or factory.can_supply(Int(to), Int(@from))
+}
+
+pub fn Stroke.target(self) -> Station? { station_at(@points[@points.size - 1]) }
+
+pub fn Stroke.finish(self, factory: Factory) -> Drawn {
+  to = @target() else fail Mistake.ends_nowhere
+  if not @can_end_at(factory, to) { fail Mistake.no_use(to) }
+  if factory.can_supply(Int(@from), Int(to)) { return Drawn { from: @from, to, path: @points } }
+  Drawn { from: to, to: @from, path: @points.reversed() }
+}

@@ -1,0 +1,52 @@
+// What the pointer does on the canvas. A tap chooses a thing, and a drag from a bench draws a belt.
+import extra/gestures
+import ../floor/plan { station_at }
+import ../floor/stroke { Stroke }
+import ./state
+import ./viewport { Viewport }
+
+pub var viewport = Viewport {}
+pub var is_over_something = false
+
+// There's a stroke from the moment that a bench is pressed, but it's only shown once it has moved.
+var stroke: Stroke? = none
+var has_moved = false
+var pointers = gestures.Pointers.new()
+
+pub live shown_stroke = if @has_moved { @stroke } else { none }
+
+pub fn resize(width: F64, height: F64) {
+  if (width, height) != (@viewport.width, @viewport.height) {
+    @viewport = Viewport { ..@viewport, width, height }
+  }
+}
+
+pub fn press(event: PointerEvent) {
+  if event.button != 0 { return }
+  @pointers.press(event)
+  at = @viewport.point_under(event.x, event.y)
+  @stroke = if @pointers.count() == 1 { station_at(at).map(from => Stroke(from, at)) } else { none }
+  @has_moved = false
+}
+
+pub fn move(event: PointerEvent) {
+  at = @viewport.point_under(event.x, event.y)
+  @is_over_something = state.world.thing_at(at) is not none
+  if @pointers.move(event) is none { return }
+  @has_moved = true
+  if edit @stroke is some(drawing) { drawing.reach(at) }
+}
+
+pub fn lift(event: PointerEvent) {
+  drawn = @stroke.take()
+  if @pointers.lift(event) {
+    state.choose(state.world.thing_at(@viewport.point_under(event.x, event.y)))
+  } else if drawn is some(finished) {
+    state.finish_stroke(finished)
+  }
+}
+
+pub fn cancel(event: PointerEvent) {
+  @pointers.cancel(event)
+  @stroke = none
+}

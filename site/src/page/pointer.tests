@@ -1,0 +1,60 @@
+import shading { Vec2, vec2 }
+import test_tabs { BrowserTab, css }
+import ../floor/plan { Station }
+import ../looking { look, open_floor, point_at, run_for, shows, touch }
+
+with test_tabs
+
+fn begin_drag(tab: BrowserTab, path: [Vec2]) {
+  point_at(tab, path[0])
+  tab.pointer_down()
+  for at in path[1..] { point_at(tab, at) }
+}
+
+test "a belt that's drawn from the spare bench follows the drag, and ends a stoppage" {
+  set_time_limit(120s)
+  tab = open_floor()
+  touch(tab, Station.screws.center)
+  tab.click("Pause")
+  touch(tab, vec2(120, 33))
+  begin_drag(tab, [vec2(13, 58), vec2(28, 58), vec2(28, 66), vec2(64, 66)])
+  look(tab)
+
+  // The stroke shows, and so do the benches that could use screws.
+  expect shows(tab, vec2(28, 60), 0xffd24a)
+  expect shows(tab, vec2(79.5, 85.9), 0x55e08a) and not shows(tab, vec2(82, 40.4), 0x55e08a)
+
+  tab.pointer_up()
+  expect tab.texts(css("h2")) == ["Spare screws → Handlebars"] and tab.is_visible("2 cards")
+  run_for(tab, 25)
+  touch(tab, vec2(85, 61))
+  expect tab.is_visible("0 free at the supplier")
+  touch(tab, vec2(120, 33))
+  look(tab)
+  expect shows(tab, vec2(36, 65), 0x4b4024)
+}
+
+test "a drag that can't be a belt says why, and one along an old belt moves it" {
+  set_time_limit(120s)
+  tab = open_floor()
+  begin_drag(tab, [Station.tires.center, Station.frames.center])
+  tab.pointer_up()
+  expect tab.is_visible("There's no use for tires at the frame bench.")
+  begin_drag(tab, [Station.tires.center, vec2(120, 33)])
+  tab.pointer_up()
+  expect tab.is_visible("A belt has to end on another bench.")
+
+  begin_drag(tab, [Station.shop.center, vec2(172, 98), vec2(172, 70), vec2(160, 53)])
+  tab.pointer_up()
+  expect tab.texts(css("h2")) == ["Bicycles → Shop"] and tab.is_visible("3 cards")
+  touch(tab, vec2(158, 80))
+  expect tab.count(css("h2")) == 0
+}
+
+test "a belt can be laid from the keyboard" {
+  set_time_limit(120s)
+  tab = open_floor()
+  tab.press_in("Spare wheels", "enter")
+  tab.press_in("Lay a belt from Rims", "enter")
+  expect tab.texts(css("h2")) == ["Rims → Spare wheels"]
+}

@@ -70,3 +70,9 @@ h2 { margin: 0; font-size: 1.25rem; font-weight: 400; color: #f4ead2; }
 .census { display: grid; gap: 0.15rem; margin: 0; padding: 0; list-style: none; color: #b8c6d6; }
 .census li { margin: 0; font-variant-numeric: tabular-nums; }
 .toasts { --toasts-inset: auto auto 1rem 1rem; }
+
+/* On a screen that's held upright, the panel goes below the floor. */
+@media (max-aspect-ratio: 1) {
+  main { grid-template: min(80vw, 58dvh) minmax(0, 1fr) / 100%; height: 100dvh; }
+  aside { border-left: none; border-top: 1px solid #26364a; }
+}

@@ -1,4 +1,5 @@
 // What the pointer does on the canvas. A tap chooses a thing, and a drag from a bench draws a belt.
+// Any other drag pans, and a pinch or the wheel zooms.
 import extra/gestures
 import ../floor/plan { station_at }
 import ../floor/stroke { Stroke }
@@ -32,9 +33,9 @@ pub fn press(event: PointerEvent) {
 pub fn move(event: PointerEvent) {
   at = @viewport.point_under(event.x, event.y)
   @is_over_something = state.world.thing_at(at) is not none
-  if @pointers.move(event) is none { return }
+  motion = @pointers.move(event) else return
   @has_moved = true
-  if edit @stroke is some(drawing) { drawing.reach(at) }
+  if edit @stroke is some(drawing) { drawing.reach(at) } else { @viewport.follow(motion) }
 }
 
 pub fn lift(event: PointerEvent) {
@@ -49,4 +50,13 @@ pub fn lift(event: PointerEvent) {
 pub fn cancel(event: PointerEvent) {
   @pointers.cancel(event)
   @stroke = none
+}
+
+pub fn turn_wheel(event: PointerEvent) {
+  @viewport.follow(gestures.wheel(event, always_zooms: true))
+}
+
+pub fn zoom_by(scale: F64) {
+  middle = gestures.Motion { x: @viewport.width / 2.0, y: @viewport.height / 2.0, scale }
+  @viewport.follow(middle)
 }

@@ -58,3 +58,28 @@ test "a belt can be laid from the keyboard" {
   tab.press_in("Lay a belt from Rims", "enter")
   expect tab.texts(css("h2")) == ["Rims → Spare wheels"]
 }
+
+test "zooming and panning move the picture, the names and what a touch finds together" {
+  set_time_limit(120s)
+  tab = open_floor()
+  tab.click("Zoom in")
+
+  // The middle half of the world now fills the canvas, and this drags its corner into view.
+  begin_drag(tab, [vec2(20, 30), vec2(150, 120)])
+  tab.pointer_up()
+  look(tab)
+  expect shows(tab, vec2(19, 52.5) * 2, 0x6f9fdc)
+  plate = tab.bounding_box("Tires")
+  expect (plate.x + plate.width / 2.0 - 420.0).abs() < 2.0
+    and plate.y < 285.0 < plate.y + plate.height
+  touch(tab, Station.tires.center * 2)
+  expect tab.texts(css("h2")) == ["Tires"]
+}
+
+test "on a phone, the panel is below the floor and neither spills over" {
+  set_time_limit(120s)
+  tab = open_floor()
+  tab.resize(390, 800)
+  expect tab.bounding_box(css("aside")).y == tab.bounding_box(css("canvas")).height
+  expect not tab.overflows_horizontally(css("aside"))
+}

@@ -1,5 +1,6 @@
 // The canvas, and the name plates that lie over it.
 import browser
+import extra/zoomable/buttons
 import gpu
 import graphics
 import shading { vec2 }
@@ -8,6 +9,7 @@ import ../floor/plan { Station }
 import ../floor/world { Thing }
 import ./pointer
 import ./state
+import ./viewport { closest_zoom }
 
 // A hidden tab gets no frames, so a longer gap than this isn't caught up.
 const longest_frame_seconds = 0.25
@@ -54,11 +56,13 @@ pub view Stage() {
       on.pointermove={pointer.move(event)}
       on.pointerup={pointer.lift(event)}
       on.pointercancel={pointer.cancel(event)}
+      on.wheel.prevent={pointer.turn_wheel(event)}
     ></canvas>
     if @has_gpu == true {
-      <div class="plates" style.font-size="{pointer.viewport.scale() * 1.9}px">
+      <div class="plates" style.font-size="{pointer.viewport.pixels_per_unit() * 1.9}px">
         for station in Station.all { <NamePlate station={station}/> }
       </div>
+      <buttons.Buttons can_zoom_in={pointer.viewport.zoom.scale < closest_zoom} can_zoom_out={pointer.viewport.zoom.scale > 1.0} on.zoom={pointer.zoom_by(value)}/>
     } else if @has_gpu == false {
       <p class="alert">"This page needs a browser that has WebGPU."</p>
     }

@@ -6,7 +6,7 @@ import ../floor/plan { Station }
 import ../floor/stroke { Stroke }
 import ../floor/world { Thing, World }
 import ./belts { draw_belt, draw_bins, draw_loose_cards }
-import ./benches { draw_bench, draw_worklight }
+import ./benches { draw_bench, draw_pause_sign, draw_worklight }
 import ./ground { ground_color }
 import ./kits { belt_being_picked, draw_kit }
 import ./palette
@@ -84,6 +84,11 @@ fn draw_machinery(edit sketch: Sketch, world: World, spotlight: Spotlight) {
   for i, belt in world.factory.belts {
     sketch.dimness = spotlight.dimness_of_belt(i)
     draw_belt(edit sketch, belt, world.routes[i], world.ticks)
+  }
+
+  // Bins go above all the belts, so that none is hidden where belts cross.
+  for i, belt in world.factory.belts {
+    sketch.dimness = spotlight.dimness_of_belt(i)
     draw_bins(edit sketch, belt, world.routes[i], belt_being_picked(world, belt.to) == i)
   }
 
@@ -91,6 +96,7 @@ fn draw_machinery(edit sketch: Sketch, world: World, spotlight: Spotlight) {
     sketch.dimness = spotlight.dimness_of_bench(i)
     draw_bench(edit sketch, world, station)
     draw_kit(edit sketch, world, station)
+    if world.factory.benches[i].is_paused { draw_pause_sign(edit sketch, station) }
   }
 
   for i, belt in world.factory.belts {

@@ -39,14 +39,14 @@ pub fn station_at(point: Vec2) -> Station? {
   Station.all.first_where(it => it.covers(point, margin: 1))
 }
 
-// A belt that's there from the start. Its path begins on one bench and ends on the other.
-pub data FirstBelt { from: Station, to: Station, cards: Int, path: List<Vec2> }
+// A belt of the plan, with the cards that it starts with. Its path begins on one bench and ends on the other.
+pub data PlannedBelt { from: Station, to: Station, cards: Int, path: List<Vec2> }
 
-fn belt(from: Station, to: Station, cards: Int, path: [(F32, F32)]) -> FirstBelt {
-  FirstBelt { from, to, cards, path: path.map(((x, y)) => vec2(x, y)) }
+fn belt(from: Station, to: Station, cards: Int, path: [(F32, F32)]) -> PlannedBelt {
+  PlannedBelt { from, to, cards, path: path.map(((x, y)) => vec2(x, y)) }
 }
 
-pub fn first_belts() -> List<FirstBelt> {
+pub fn first_belts() -> List<PlannedBelt> {
   [
     belt(:spokes, :wheels, 5, [(13, 11), (56, 9), (72, 22), (92, 22)]),
     belt(:tires, :wheels, 3, [(42, 22), (60, 22), (68, 27), (92, 27)]),
@@ -74,5 +74,15 @@ pub fn first_belts() -> List<FirstBelt> {
 
 // The path for a belt that's laid without being drawn. It's empty for a straight one.
 pub fn usual_path(from: Station, to: Station) -> List<Vec2> {
-  first_belts().first_where(belt => belt.from == from and belt.to == to)?.path else []
+  (first_belts() + spare_belts()).first_where(belt => belt.from == from and belt.to == to)?.path else []
+}
+
+// These paths are kept clear for the spare bench for wheels.
+fn spare_belts() -> List<PlannedBelt> {
+  [
+    belt(:spokes, :spare_wheels, 0, [(13, 7), (24, 7), (32, 3.6), (84, 3.6), (96, 7.5), (114, 7.5)]),
+    belt(:tires, :spare_wheels, 0, [(42, 17.5), (54, 17.5), (74, 9), (90, 9), (98, 12.3), (114, 12.3)]),
+    belt(:rims, :spare_wheels, 0, [(56, 32), (67, 32), (74, 14), (92, 13.5), (100, 17.5), (114, 17.5)]),
+    belt(:spare_wheels, :bicycles, 0, [(114, 17), (126, 17), (127, 31), (139, 33), (139, 53)]),
+  ]
 }

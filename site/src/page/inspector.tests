@@ -30,9 +30,9 @@ test "touching the shop lights the chain to a paused bench, and tells it in word
   expect shows(tab, vec2(79.5, 85.9), amber) and shows(tab, vec2(55, 99.1), amber)
   expect shows(tab, vec2(87.2, 91.6), 0x0d1520)
 
-  // The cause has a red lamp and a red ring, and its worker has left the stool.
+  // The cause has a red lamp, ring and sign, and its worker has left the stool.
   expect shows(tab, vec2(19, 71.5), red) and shows(tab, vec2(4, 77), red)
-  expect shows(tab, vec2(12, 68.9), 0x80583a)
+  expect shows(tab, vec2(12, 68.9), 0x80583a) and shows(tab, vec2(14.1, 76.6), red)
 
   // A bench that's not in the chain is dimmed, until the touch is let go.
   expect shows(tab, vec2(7.2, 55), 0x0f2035)

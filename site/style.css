@@ -11,14 +11,14 @@ main { display: grid; grid-template: 100dvh / minmax(0, 1fr) 320px; }
 .stage .pointing { cursor: pointer; }
 .stage .alert { position: absolute; inset: 2rem 2rem auto; }
 .plates { pointer-events: none; user-select: none; }
-.plates > button {
+.plates > * { position: absolute; white-space: nowrap; }
+.plates > span { translate: -50% -50%; font: 0.9em/1 system-ui, sans-serif; color: #b8c6d6; }
+.plates > strong, .plates > button {
   min-height: 0;
-  position: absolute;
   translate: -50% -42%;
   padding: 0.12em 0.5em;
   border-radius: 0.35em;
   font: 600 1em/1.15 system-ui, sans-serif;
-  white-space: nowrap;
   color: #f4ead2;
   background: #2a1e16;
 }
@@ -39,6 +39,11 @@ aside > footer { display: grid; gap: 0.6rem; margin-top: auto; }
 .demand output { text-align: right; font-variant-numeric: tabular-nums; }
 h1 { margin: 0; font-size: 1.7rem; font-weight: 400; color: #f4ead2; }
 h2 { margin: 0; font-size: 1.25rem; font-weight: 400; color: #f4ead2; }
+.figures { display: grid; grid-template-columns: 1fr 1fr; gap: 0.35rem 0.9rem; margin: 0; padding-bottom: 0.8rem; border-bottom: 1px solid #26364a; }
+.figures dt { font-size: 0.82rem; font-weight: 400; color: #93a4b8; }
+.figures dd { display: flex; justify-content: space-between; margin: 0; font-size: 1.3rem; line-height: 1.2; font-variant-numeric: tabular-nums; }
+.figures svg { width: 6rem; height: 1.5rem; }
+.figures polyline { fill: none; stroke: var(--lamp); stroke-width: 1.5px; vector-effect: non-scaling-stroke; }
 .inspector { display: grid; gap: 0.6rem; align-content: start; }
 .inspector p { margin: 0; color: #b8c6d6; }
 .inspector strong { color: #f4ead2; }

@@ -28,7 +28,7 @@ test "an empty floor has benches, workers, lamps, names, belts and free cards" {
   look(tab)
   expect shows(tab, vec2(120, 33), 0x1d2c3c) and shows(tab, vec2(2, 114), 0x3b4756)
   expect shows(tab, vec2(7.2, 55), 0x173a63) and shows(tab, vec2(12, 50.5), 0xf4ead2)
-  expect tab.count(css(".plates > *")) == 17 and tab.is_visible("Spare screws")
+  expect tab.count(css(".plates > button")) == 17 and tab.is_visible("Spare screws")
 
   // One bench has no card, one is at work, and one is short of parts.
   expect shows(tab, vec2(19, 52.5), 0x6f9fdc)
@@ -81,4 +81,21 @@ test "riders wait at the shop's door, and leave on bicycles of their own colors"
   expect shows(tab, vec2(street.queue[1].x - 0.5, 112), 0xaa99f8)
   expect shows(tab, vec2(street.cyclists[0].x + 1.8, 123.45), 0xf2545b)
   expect shows(tab, vec2(street.cyclists[1].x + 1.8, 122.25), 0x3fd0c9)
+}
+
+test "the board lays out the parts of the last bicycle, and the figures add up" {
+  set_time_limit(120s)
+  tab = open_floor()
+  expect tab.texts(css("dd")) == ["0", "0", "0", "59"] and tab.is_visible("No bicycle sold yet")
+  run_for(tab, 33)
+  look(tab)
+  expect tab.is_visible("Inside bicycle no. 2")
+  expect tab.texts(css(".plates > span"))
+    == ["12 spokes", "9 tubes", "5 screws", "3 pads", "2 tires", "1 cog"]
+
+  // The ninth tube is there, and there's no tenth.
+  expect shows(tab, vec2(169.1, 10), 0x45d6c0) and shows(tab, vec2(171, 10), 0x14202f)
+  stock = world_after(33).factory.belts
+    .sum(belt => belt.bins.sum(bin => bin.pieces.size) + (belt.filling?.size else 0))
+  expect tab.texts(css("dd")) == ["2", "{stock}", "0", "59"]
 }

@@ -28,7 +28,9 @@ pub fn draw_bench(edit sketch: Sketch, world: World, station: Station) {
 pub fn draw_pause_sign(edit sketch: Sketch, station: Station) {
   center = mat_center(station)
   sketch.box(center, station.half - vec2(1, 1.2), 0.6, palette.night, alpha: 0.6)
-  for side in [F32(-1), 1] { sketch.box(center + vec2(side * 1.1, 0), vec2(0.65, 2), 0.3, palette.stopped) }
+  for side in [F32(-1), 1] {
+    sketch.box(center + vec2(side * 1.1, 0), vec2(0.65, 2), 0.3, palette.stopped)
+  }
 }
 
 // The mat leaves room for a name plate along the bench's front edge.

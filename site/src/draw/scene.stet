@@ -7,6 +7,7 @@ import ../floor/stroke { Stroke }
 import ../floor/world { Thing, World }
 import ./belts { draw_belt, draw_bins, draw_loose_cards }
 import ./benches { draw_bench, draw_pause_sign, draw_worklight }
+import ./board { draw_board }
 import ./ground { ground_color }
 import ./kits { belt_being_picked, draw_kit }
 import ./palette
@@ -37,6 +38,7 @@ fn sketch_of(world: World, highlights: Highlights) -> Sketch {
   var sketch = Sketch()
   spotlight = highlights.spotlight
   sketch.dimness = spotlight.shade
+  draw_board(edit sketch, world.factory.last_sale, world.history.ticks_since_sale())
   for station in Station.all { draw_worklight(edit sketch, world, station) }
 
   sketch.dimness = 0

@@ -39,7 +39,8 @@ pub fn station_at(point: Vec2) -> Station? {
   Station.all.first_where(it => it.covers(point, margin: 1))
 }
 
-// A belt of the plan, with the cards that it starts with. Its path begins on one bench and ends on the other.
+// A belt of the plan, with the cards that it starts with. Its path begins on one bench and ends on
+// the other.
 pub data PlannedBelt { from: Station, to: Station, cards: Int, path: List<Vec2> }
 
 fn belt(from: Station, to: Station, cards: Int, path: [(F32, F32)]) -> PlannedBelt {
@@ -74,15 +75,22 @@ pub fn first_belts() -> List<PlannedBelt> {
 
 // The path for a belt that's laid without being drawn. It's empty for a straight one.
 pub fn usual_path(from: Station, to: Station) -> List<Vec2> {
-  (first_belts() + spare_belts()).first_where(belt => belt.from == from and belt.to == to)?.path else []
+  (first_belts() + spare_belts()).first_where(belt => belt.from == from and belt.to == to)?.path
+    else []
 }
 
 // These paths are kept clear for the spare bench for wheels.
 fn spare_belts() -> List<PlannedBelt> {
   [
-    belt(:spokes, :spare_wheels, 0, [(13, 7), (24, 7), (32, 3.6), (84, 3.6), (96, 7.5), (114, 7.5)]),
-    belt(:tires, :spare_wheels, 0, [(42, 17.5), (54, 17.5), (74, 9), (90, 9), (98, 12.3), (114, 12.3)]),
-    belt(:rims, :spare_wheels, 0, [(56, 32), (67, 32), (74, 14), (92, 13.5), (100, 17.5), (114, 17.5)]),
+    belt(:spokes, :spare_wheels, 0, [
+      (13, 7), (24, 7), (32, 3.6), (84, 3.6), (96, 7.5), (114, 7.5),
+    ]),
+    belt(:tires, :spare_wheels, 0, [
+      (42, 17.5), (54, 17.5), (74, 9), (90, 9), (98, 12.3), (114, 12.3),
+    ]),
+    belt(:rims, :spare_wheels, 0, [
+      (56, 32), (67, 32), (74, 14), (92, 13.5), (100, 17.5), (114, 17.5),
+    ]),
     belt(:spare_wheels, :bicycles, 0, [(114, 17), (126, 17), (127, 31), (139, 33), (139, 53)]),
   ]
 }

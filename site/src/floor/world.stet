@@ -2,6 +2,7 @@
 import shading { Vec2, mix }
 import ../rules/factory { Factory }
 import ../rules/kit { Piece }
+import ./history { History }
 import ./plan { Station, first_belts, station_at }
 import ./route { Route }
 import ./street { Demand, Street }
@@ -22,6 +23,7 @@ pub type World {
   pub readonly routes: List<Route> = [],
   pub readonly street: Street = Street(),
   pub readonly warmth: List<F32>,
+  pub readonly history: History = History(),
   pub readonly ticks: Int = 0,
 }
 
@@ -50,6 +52,7 @@ pub fn World.in_full_swing() -> World {
 pub fn World.tick(edit self) {
   @ticks += 1
   @factory.tick()
+  @history.observe(@factory)
   @street.tick(edit @factory)
   for bench, edit warmth in @warmth {
     warmth = mix(warmth, if @factory.can_work(bench) { 1 } else { 0 }, 0.06)

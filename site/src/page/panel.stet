@@ -1,11 +1,13 @@
 // The panel beside the floor.
 import ../floor/street { highest_demand }
+import ./figures { Figures }
 import ./inspector { Inspector }
 import ./state { Speed }
 
 pub view Panel() {
   <aside>
     <h1>"For Want of a Screw"</h1>
+    <Figures/>
     <Inspector/>
     <footer>
       <DemandSlider/>

@@ -1,12 +1,10 @@
-// The canvas, and the name plates that lie over it.
+// The canvas, and the loop that draws on it.
 import browser
-import extra/zoomable/buttons
 import gpu
 import graphics
-import shading { vec2 }
+import extra/zoomable/buttons
 import ../draw/scene { Highlights, draw_scene }
-import ../floor/plan { Station }
-import ../floor/world { Thing }
+import ./plates { Plates }
 import ./pointer
 import ./state
 import ./viewport { closest_zoom }
@@ -59,27 +57,14 @@ pub view Stage() {
       on.wheel.prevent={pointer.turn_wheel(event)}
     ></canvas>
     if @has_gpu == true {
-      <div class="plates" style.font-size="{pointer.viewport.pixels_per_unit() * 1.9}px">
-        for station in Station.all { <NamePlate station={station}/> }
-      </div>
-      <buttons.Buttons can_zoom_in={pointer.viewport.zoom.scale < closest_zoom} can_zoom_out={pointer.viewport.zoom.scale > 1.0} on.zoom={pointer.zoom_by(value)}/>
+      <Plates/>
+      <buttons.Buttons
+        can_zoom_in={pointer.viewport.zoom.scale < closest_zoom}
+        can_zoom_out={pointer.viewport.zoom.scale > 1.0}
+        on.zoom={pointer.zoom_by(value)}
+      />
     } else if @has_gpu == false {
       <p class="alert">"This page needs a browser that has WebGPU."</p>
     }
   </section>
-}
-
-// A plate lets the pointer through to the canvas, and is a button for the sake of the keyboard.
-view NamePlate(station: Station) {
-  live place = pointer.viewport.pixel_of(station.center + vec2(0, station.half.y))
-
-  <button
-    class="plain"
-    style.left="{@place.0}px"
-    style.top="{@place.1}px"
-    aria-pressed={state.chosen == Thing.bench(station)}
-    on.click={state.choose(Thing.bench(station))}
-  >
-    {station.label}
-  </button>
 }

@@ -1,7 +1,7 @@
 // Which part of the world the canvas shows.
+import shading { Camera2d, Vec2, vec2 }
 import extra/gestures { Motion }
 import extra/zoomable/zoom { Extent, Zoom, drawn_at, point_at }
-import shading { Camera2d, Vec2, vec2 }
 import ../floor/plan { world_size }
 
 pub const closest_zoom = 6.0
@@ -31,7 +31,10 @@ pub fn Viewport.point_under(self, x: F64, y: F64) -> Vec2 {
 
 pub fn Viewport.pixel_of(self, point: Vec2) -> (F64, F64) {
   share = (point / world_size).to_f64()
-  (drawn_at(share.x, @zoom.x, @zoom.scale, @across()), drawn_at(share.y, @zoom.y, @zoom.scale, @down()))
+  (
+    drawn_at(share.x, @zoom.x, @zoom.scale, @across()),
+    drawn_at(share.y, @zoom.y, @zoom.scale, @down()),
+  )
 }
 
 pub fn Viewport.follow(edit self, motion: Motion) {

@@ -1,0 +1,54 @@
+// The words that lie over the canvas.
+import shading { Vec2, vec2 }
+import ../draw/board { board_center, board_half, rows }
+import ../floor/plan { Station }
+import ../floor/world { Thing }
+import ./pointer
+import ./state
+
+pub view Plates() {
+  <div class="plates" style.font-size="{pointer.viewport.pixels_per_unit() * 1.9}px">
+    for station in Station.all { <NamePlate station={station}/> }
+    <BoardCaptions/>
+  </div>
+}
+
+// A plate lets the pointer through to the canvas, and is a button for the sake of the keyboard.
+view NamePlate(station: Station) {
+  live place = pointer.viewport.pixel_of(station.center + vec2(0, station.half.y))
+  live is_chosen = state.chosen == Thing.bench(station)
+
+  <button
+    class="plain"
+    style.left="{@place.0}px"
+    style.top="{@place.1}px"
+    aria-pressed={@is_chosen}
+    on.click={state.choose(Thing.bench(station))}
+  >
+    {station.label}
+  </button>
+}
+
+view BoardCaptions() {
+  live place = pointer.viewport.pixel_of(board_center + vec2(0, board_half.y))
+  live sold = state.world.factory.sold
+  live inside = state.world.factory.last_sale?.inside else []
+
+  <strong style.left="{@place.0}px" style.top="{@place.1}px">
+    if @sold == 0 { "No bicycle sold yet" } else { "Inside bicycle no. {@sold}" }
+  </strong>
+  for row in rows key row.part {
+    count = @inside.count(part => part == row.part)
+    if count == 0 { continue }
+    <Caption
+      at={board_center + row.middle + vec2(0, 4.4)}
+      words={count.with_noun(row.part.name, row.part.plural)}
+    />
+  }
+}
+
+view Caption(at: Vec2, words: Str) {
+  live place = pointer.viewport.pixel_of(at)
+
+  <span style.left="{@place.0}px" style.top="{@place.1}px">{words}</span>
+}

@@ -28,12 +28,12 @@ aside {
   display: flex;
   flex-direction: column;
   gap: 0.9rem;
-  padding: 1.1rem 1.2rem;
+  padding: 1rem 1.2rem 0;
   overflow-y: auto;
   background: #111b28;
   border-left: 1px solid #26364a;
 }
-aside > footer { display: grid; gap: 0.6rem; margin-top: auto; }
+aside > footer { position: sticky; bottom: 0; display: grid; gap: 0.5rem; margin-top: -0.5rem; padding: 0.5rem 0 0.9rem; background: inherit; }
 .demand { display: grid; grid-template-columns: auto 1fr 1.3em; gap: 0.6rem; align-items: center; }
 .demand input { min-width: 0; }
 .demand output { text-align: right; font-variant-numeric: tabular-nums; }
@@ -74,6 +74,12 @@ h2 { margin: 0; font-size: 1.25rem; font-weight: 400; color: #f4ead2; }
 .cards output { min-width: 4.2rem; text-align: center; font-size: 1.1rem; color: #f4ead2; }
 .census { display: grid; gap: 0.15rem; margin: 0; padding: 0; list-style: none; color: #b8c6d6; }
 .census li { margin: 0; font-variant-numeric: tabular-nums; }
+.lessons { margin-top: auto; padding: 0.1rem 0.8rem 0.7rem; border-radius: 0.6rem; background: #18263a; }
+.lessons [role=tab] { flex: 1; justify-content: center; min-height: 2rem; padding: 0; }
+.lessons [role=tabpanel] { display: grid; gap: 0.3rem; justify-items: start; margin: 0; padding: 0.5rem 0 0; }
+.lessons h3 { margin: 0; font: 1.05rem var(--font-heading); color: #f4ead2; }
+.lessons p { margin: 0; font-size: 0.93rem; line-height: 1.35; }
+.lessons .moral { color: #9fe8b8; }
 .toasts { --toasts-inset: auto auto 1rem 1rem; }
 
 /* On a screen that's held upright, the panel goes below the floor. */

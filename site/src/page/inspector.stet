@@ -1,5 +1,6 @@
 // The part of the panel that's about whatever was touched.
 import ../floor/plan { Station }
+import ../floor/world { Thing }
 import ../rules/chain { Chain }
 import ./belt_inspector { BeltButtons, BeltInspector }
 import ./state
@@ -65,4 +66,7 @@ view Proverb(chain: Chain) {
       {cause_in_words(state.world.factory, chain)}
     </li>
   </ol>
+  if chain.cause == :no_cards and chain.links.last()?.belt is some(index) and state.world.factory.belts.get(index) is some(belt) {
+    <button class="small" on.click={state.choose(Thing.belt(Station.all[belt.from], Station.all[belt.to]))}>"Go to that belt"</button>
+  }
 }

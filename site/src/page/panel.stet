@@ -2,6 +2,7 @@
 import ../floor/street { highest_demand }
 import ./figures { Figures }
 import ./inspector { Inspector }
+import ./lesson_card { LessonCard }
 import ./state { Speed }
 
 pub view Panel() {
@@ -9,6 +10,7 @@ pub view Panel() {
     <h1>"For Want of a Screw"</h1>
     <Figures/>
     <Inspector/>
+    <LessonCard/>
     <footer>
       <DemandSlider/>
       <TimeControls/>

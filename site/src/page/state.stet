@@ -1,15 +1,16 @@
 // The world that the page shows, and all that can change it.
 import shading { Vec2 }
 import widgets/toasts
-import ../floor/stroke { Stroke }
-import ./words { mistake_in_words }
-import ../rules/kit { Piece }
 import ../draw/scene { Highlights }
 import ../draw/spotlight { Spotlight }
+import ../floor/lessons { Fault, Lesson, hide_fault }
 import ../floor/plan { Station }
-import ../rules/chain { trace }
 import ../floor/street { Demand }
+import ../floor/stroke { Stroke }
 import ../floor/world { Thing, World, ticks_per_second }
+import ../rules/chain { trace }
+import ../rules/kit { Piece }
+import ./words { mistake_in_words }
 
 const deepest_shade = 0.8
 
@@ -22,6 +23,8 @@ pub table Speed | label: Str | factor: F64 {
 pub var world = World.in_full_swing()
 pub var speed = Speed.normal
 pub var chosen: Thing? = none
+pub var passed = Set<Lesson>()
+var fault: Fault? = none
 
 // The chain is traced afresh whenever the world changes, so it's never out of date.
 pub live chain = if @chosen is some(:bench(station)) {
@@ -44,9 +47,18 @@ pub fn pass_time(seconds: F64) {
     @spare_ticks -= 1.0
   }
 
+  mark_lessons()
   @seconds_since_touch += seconds
   is_tracing = highlights().spotlight.has_links()
   @shade = (@shade + seconds * (if is_tracing { 2.0 } else { -1.0 })).clamp(0.0, deepest_shade)
+}
+
+fn mark_lessons() {
+  for lesson in Lesson.all {
+    if @passed.has(lesson) or not lesson.is_done(@world, @chain, @fault) { continue }
+    _ = @passed.add(lesson)
+    toasts.show("Lesson {Int(lesson) + 1} is done: {lesson.title}.", kind: :success)
+  }
 }
 
 pub fn highlights() -> Highlights {
@@ -91,4 +103,10 @@ pub fn set_demand(demand: Demand) { @world.set_demand(demand) }
 
 pub fn set_speed(wanted: Speed) { @speed = wanted }
 
-pub fn start_over() { (@world, @chosen) = (World(), none) }
+pub fn hide_a_fault() {
+  choose(none)
+  @fault = hide_fault(edit @world, Random.below(1000))
+  toasts.show(if @fault is none { "There are no cards to hide." } else { "Two minutes later, something is wrong…" })
+}
+
+pub fn start_over() { (@world, @chosen, @fault) = (World(), none, none) }

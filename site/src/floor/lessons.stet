@@ -1,0 +1,91 @@
+// Five things for a learner to try, and how to tell that each has been done.
+import ../rules/chain { Chain }
+import ./plan { Station }
+import ./world { World }
+
+const lean_cards = 42
+const lean_sales = 18
+const rush_sales = 32
+
+pub table Lesson | title: Str {
+  shortage       | "One missing piece"
+  pull           | "Nothing without a card"
+  fault          | "Find the fault"
+  lean           | "Run lean"
+  rush           | "Rush hour"
+}
+
+pub fn Lesson.task(self) -> Text {
+  match self {
+    :shortage =>
+      "Touch Screws, and pause it. Let the riders queue (Fast helps), and then touch the Shop."
+    :pull =>
+      "With no bench paused, slide the riders down to 0. When every lamp is blue, touch a bench."
+    :fault => "Have one loop's cards taken away while you aren't looking. Trace the stoppage, and give that belt a card."
+    :lean => "Sell {lean_sales} bicycles in two minutes, with no more than {lean_cards} cards on the floor. Which loops can spare some?"
+    :rush => "Call more riders, and sell {rush_sales} bicycles in two minutes. You'll have to draw belts for the spare wheel bench."
+  }
+}
+
+pub table moral(lesson: Lesson) -> Str {
+  :shortage => "The cheapest part stops the line as surely as the dearest."
+  :pull     => "Each card fills one bin, and no more. The cards set a limit on stock, and only a sale sets them moving."
+  :fault    => "Most idle benches aren't the problem. Keep asking why until you reach the one that is."
+  :lean     => "A loop needs just enough cards to cover its round trip. Any more only hold stock."
+  :rush     => "Only help for the slowest bench sells more. After that, something else is the slowest."
+}
+
+// The belt whose cards were hidden.
+pub data Fault { from: Station, to: Station }
+
+// `chain` is the one that the learner is looking at.
+pub fn Lesson.is_done(self, world: World, chain: Chain?, fault: Fault?) -> Bool {
+  match self {
+    :shortage => chain is some(shown)
+      and shown.cause == :paused
+      and shown.links.first()?.bench == Int(Station.shop)
+    :pull => chain?.cause == :no_riders and is_at_rest(world)
+    :fault => fault is some(hidden)
+      and world.belt_between(hidden.from, hidden.to) is some(belt)
+      and world.factory.belts[belt].issued > 0
+    :lean => world.history.sold_in(2) >= lean_sales and most_cards_lately(world) <= lean_cards
+    :rush => world.history.sold_in(2) >= rush_sales
+  }
+}
+
+// How near the learner is, for the lessons that are measured.
+pub fn Lesson.progress(self, world: World) -> Text? {
+  sold = world.history.sold_in(2)
+  match self {
+    :lean => "Last two minutes: {sold} sold, with up to {most_cards_lately(world)} cards."
+    :rush => "Last two minutes: {sold} sold."
+    else => none
+  }
+}
+
+fn is_at_rest(world: World) -> Bool {
+  Station.all.all(station => not world.factory.is_asked(Int(station)))
+    and world.factory.belts.all(belt => belt.returning.is_empty())
+}
+
+fn most_cards_lately(world: World) -> Int {
+  now = world.factory.belts.sum(belt => Int(belt.issued))
+  max(now, world.history.recent(2).map(sample => sample.cards).max() else 0)
+}
+
+// Takes every card from one loop, which `dice` chooses, and skips ahead until that has been felt.
+// It's none if there were no cards to take.
+pub fn hide_fault(edit world: World, dice: Size) -> Fault? {
+  carded =
+    List.filled_by(world.factory.belts.size, i => i).filter(i => world.factory.belts[i].issued > 0)
+  if carded.is_empty() { return none }
+  belt = carded[dice % carded.size]
+  fault = Fault {
+    from: Station.all[world.factory.belts[belt].from],
+    to: Station.all[world.factory.belts[belt].to],
+  }
+
+  for _ in 0..world.factory.belts[belt].issued { _ = world.remove_card(belt) }
+  world.run_for(120)
+  fault
+}

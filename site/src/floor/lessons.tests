@@ -1,0 +1,74 @@
+import ../rules/chain { trace }
+import ./plan { usual_path }
+
+fn done(world: World, touched: Station, fault: Fault? = none) -> List<Lesson> {
+  Lesson.all.filter(lesson => lesson.is_done(world, trace(world.factory, Int(touched)), fault))
+}
+
+test "no lesson does itself, however many riders come" {
+  var world = World.in_full_swing()
+  world.set_demand(each(10, 20))
+  for _ in 0..60 {
+    world.run_for(5)
+    for station in Station.all { expect done(world, station) == [] }
+  }
+}
+
+test "pausing the screws and touching the shop does the first lesson" {
+  var world = World.in_full_swing()
+  world.set_paused(:screws, true)
+  world.run_for(90)
+  expect done(world, :shop) == [:shortage] and done(world, :screws) == []
+}
+
+test "sending the riders away does the second" {
+  var world = World.in_full_swing()
+  world.set_demand(0)
+  world.run_for(90)
+  expect done(world, :spokes) == [:pull]
+}
+
+test "a hidden fault can be traced from the shop, wherever it is, and a card mends it" {
+  var world = World.in_full_swing()
+  belt = each(0..19)
+  fault = hide_fault(edit world, belt)
+  chain = trace(world.factory, Int(Station.shop))
+  expect chain.cause == :no_cards and chain.links.last()?.belt == belt
+  expect done(world, :shop, fault: fault) == []
+  world.add_card(belt)
+  expect done(world, :shop, fault: fault) == [:fault]
+}
+
+test "there's no fault to hide on a floor with no belts" {
+  var world = World()
+  for _ in 0..19 { _ = world.remove_belt(0) }
+  expect hide_fault(edit world, 3) is none
+}
+
+test "the floor can run lean with a card less on most loops, once it has kept that up" {
+  var world = World.in_full_swing()
+  for belt in 0..19 {
+    if world.factory.belts[belt].part != :rim { _ = world.remove_card(belt) }
+  }
+
+  expect done(world, :shop) == []
+  world.run_for(125)
+  expect done(world, :shop) == [:lean]
+}
+
+test "the rush is met by the spare bench, with another card on each loop" {
+  var world = World.in_full_swing()
+  world.set_demand(20)
+  for (from, to) in [
+    (Station.spokes, Station.spare_wheels),
+    (:tires, :spare_wheels),
+    (:rims, :spare_wheels),
+    (:spare_wheels, :bicycles),
+  ] {
+    world.lay_belt(from, to, usual_path(from, to))
+  }
+
+  for belt in 0..world.factory.belts.size { world.add_card(belt) }
+  world.run_for(240)
+  expect done(world, :shop) == [:rush]
+}

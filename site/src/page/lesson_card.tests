@@ -1,0 +1,29 @@
+import test_tabs { css, role, wait }
+import ../looking { open_page }
+
+with test_tabs
+
+test "a hidden fault stops the shop, and mending it passes the lesson" {
+  set_time_limit(120s)
+  tab = open_page()
+  tab.click("Stop")
+  tab.click(role(:tab, "3"))
+  tab.click("Hide a fault")
+  tab.press_in("Shop", "enter")
+  expect tab.has_text(css(".cause"), "has no cards.") and tab.count(css(".moral")) == 0
+
+  tab.click("Go to that belt")
+  expect tab.is_visible("0 cards")
+  tab.click("Add a card")
+  wait(250ms)
+  expect tab.texts(role(:tab)) == ["1", "2", "3 ✓", "4", "5"]
+  expect tab.has_text(css(".moral"), "Keep asking why")
+}
+
+test "a measured lesson shows how near it is" {
+  set_time_limit(120s)
+  tab = open_page()
+  tab.click("Start over")
+  tab.click(role(:tab, "4"))
+  expect tab.is_visible("Last two minutes: 0 sold, with up to 59 cards.")
+}

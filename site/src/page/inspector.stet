@@ -66,7 +66,14 @@ view Proverb(chain: Chain) {
       {cause_in_words(state.world.factory, chain)}
     </li>
   </ol>
-  if chain.cause == :no_cards and chain.links.last()?.belt is some(index) and state.world.factory.belts.get(index) is some(belt) {
-    <button class="small" on.click={state.choose(Thing.belt(Station.all[belt.from], Station.all[belt.to]))}>"Go to that belt"</button>
+  if chain.cause == :no_cards
+      and chain.links.last()?.belt is some(index)
+      and state.world.factory.belts.get(index) is some(belt) {
+    <button
+      class="small"
+      on.click={state.choose(Thing.belt(Station.all[belt.from], Station.all[belt.to]))}
+    >
+      "Go to that belt"
+    </button>
   }
 }

@@ -29,7 +29,10 @@ pub type Belt {
 }
   // Every card that was issued is in one of the four places, and there are no others.
   claim @free + (if @filling is none { 0 } else { 1 }) + @bins.size + @returning.size == @issued
-  claim every bin in @bins { not bin.pieces.is_empty() }
+  // Stock can't pile up: each card stands for one bin, and no bin is overfilled.
+  claim every bin in @bins { 1 <= bin.pieces.size <= @part.bin_size }
+  claim if @filling is some(pieces) { pieces.size < @part.bin_size }
+  // A belt carries only its own part.
   claim every bin in @bins { all_are(bin.pieces, @part) }
   claim if @filling is some(pieces) { all_are(pieces, @part) }
 

@@ -1,7 +1,7 @@
 // The chain of shortages behind an idle bench. A bench that lacks a part leads upstream to its
 // supplier. One that lacks a card leads downstream, to the customer who hasn't emptied a bin.
 import ./belt { Belt }
-import ./factory { Factory }
+import ./factory { Factory, holds_card }
 import ./part { Part }
 
 pub type Want = piece(Part) | card
@@ -126,7 +126,7 @@ spec fn is_waiting(factory: Factory, link: Link) -> Bool {
       :card => every belt in factory.belts {
         if belt.from == link.bench { belt.free == 0 and belt.filling is none }
       }
-      :piece(part) => factory.is_asked(link.bench)
+      :piece(part) => holds_card(factory, link.bench)
         and factory.benches[link.bench].kit.missing.has(part)
         and every belt in factory.belts {
           if belt.to == link.bench and factory.benches[link.bench].kit.missing.has(belt.part) {

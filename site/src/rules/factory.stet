@@ -83,7 +83,7 @@ pub fn Factory.tick(edit self) {
 
   // Nothing is built without a card, and nothing is sold without a rider.
   claim every bench in 0..@benches.size {
-    if @benches[bench].made != (old @benches)[bench].made { (old self).is_asked(bench) }
+    if @benches[bench].made != (old @benches)[bench].made { holds_card(old self, bench) }
   }
 
   claim @sold + @riders == old @sold + old @riders
@@ -99,6 +99,14 @@ pub fn Factory.tick(edit self) {
   }
 
   for edit belt in @belts { belt.run() }
+}
+
+// This says what `is_asked` should, without relying on it.
+pub spec fn holds_card(factory: Factory, bench: Size) -> Bool {
+  if factory.benches[bench].kit.product == :ride { return factory.riders > 0 }
+  any belt in factory.belts {
+    belt.from == bench and (belt.free > 0 or belt.filling is not none)
+  }
 }
 
 // Whether the belts have changed in no way that hands any bench a new card or a new delivery.

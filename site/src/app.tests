@@ -99,3 +99,10 @@ test "the board lays out the parts of the last bicycle, and the figures add up" 
     .sum(belt => belt.bins.sum(bin => bin.pieces.size) + (belt.filling?.size else 0))
   expect tab.texts(css("dd")) == ["2", "{stock}", "0", "59"]
 }
+
+test "the page opens with bicycles already being sold, and survives being poked at random" {
+  set_time_limit(240s)
+  tab = open_page()
+  expect tab.is_visible("Inside bicycle no. 17")
+  tab.run_random_steps(25)
+}

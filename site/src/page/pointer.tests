@@ -83,3 +83,15 @@ test "on a phone, the panel is below the floor and neither spills over" {
   expect tab.bounding_box(css("aside")).y == tab.bounding_box(css("canvas")).height
   expect not tab.overflows_horizontally(css("aside"))
 }
+
+test "a second finger turns a drag from a bench into a pinch, and no belt is laid" {
+  set_time_limit(120s)
+  tab = open_floor()
+  tab.finger_down(css("canvas"), 65.0, 290.0)
+  tab.finger_move(css("canvas"), 320.0, 305.0)
+  tab.finger_down(css("canvas"), 400.0, 305.0, finger: 2)
+  tab.finger_move(css("canvas"), 500.0, 305.0, finger: 2)
+  tab.finger_up(finger: 2)
+  tab.finger_up()
+  expect tab.count(css("h2")) == 0 and tab.is_enabled("Zoom out")
+}

@@ -1,0 +1,39 @@
+import shading { vec2 }
+import ../rules/chain { trace }
+import ./sketch { is_finite }
+
+type Change = wait(u8) | pause(Station) | strip_cards(u8) | take_up(u8) | lay(u8, List<(u8, u8)>)
+
+fn apply(edit world: World, change: Change) {
+  belts = world.factory.belts.size
+  match change {
+    :wait(ticks) => for _ in 0..Int(ticks) * 3 { world.tick() }
+    :pause(station) => world.set_paused(station, true)
+    :strip_cards(n) if belts > 0 => for _ in 0..3 { _ = world.remove_card(Int(n) % belts) }
+    :take_up(n) if belts > 0 => _ = world.remove_belt(Int(n) % belts)
+    :lay(n, path) => {
+      pairs = Station.all
+        .flat_map(from => Station.all.map(to => (from, to)))
+        .filter(((from, to)) => world.factory.can_supply(Int(from), Int(to)))
+      (from, to) = pairs[Int(n) % pairs.size]
+      world.lay_belt(from, to, path.map(((x, y)) => vec2(F32(x), F32(y))))
+    }
+    else => {}
+  }
+}
+
+test "any floor can be sketched with any chain lit, and each belt keeps its own route" (
+  changes: List<Change>,
+  touched: Station,
+) {
+  set_time_limit(120s)
+  var world = World()
+  world.run_for(20)
+  for change in changes { apply(edit world, change) }
+  spotlight = Spotlight { chain: trace(world.factory, Int(touched)), age: 2 }
+  expect is_finite(sketch_of(world, Highlights { spotlight, chosen: Thing.bench(touched) }))
+  for i, belt in world.factory.belts {
+    expect belt.length == world.routes[i].ticks()
+    expect Station.all[belt.from].covers(world.routes[i].spot(0).at, margin: 2.5)
+  }
+}

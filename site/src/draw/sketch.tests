@@ -1,0 +1,14 @@
+// Whether every shape has a place and a size, since one NaN can blot the picture.
+pub fn is_finite(sketch: Sketch) -> Bool {
+  sketch.shapes.all(
+    shape => shape.center.is_finite() and shape.axis.is_finite() and shape.half.is_finite()
+  )
+}
+
+test "a line of no length is a disc" {
+  var sketch = Sketch()
+  sketch.line(vec2(5, 5), vec2(5, 5), 2, black)
+  expect is_finite(sketch)
+  expect sketch.shapes[0].coverage(vec2(5.6, 5.6), 0.1) == 1
+  expect sketch.shapes[0].coverage(vec2(5.9, 5.9), 0.1) == 0
+}

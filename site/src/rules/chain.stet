@@ -28,8 +28,9 @@ pub fn trace(factory: Factory, touched: Size) -> Chain {
 
   var links = List<Link>(), bench = touched
   loop {
-    invariant bench < factory.benches.size
     invariant (links.last() is some(last) and leads_to(factory, last, bench)) or links.is_empty()
+
+    // The links so far run unbroken from the touched bench to this one.
     invariant is_unbroken(factory, links, touched, bench)
     decreases steps_left(factory, bench)
 

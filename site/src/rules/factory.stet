@@ -89,11 +89,9 @@ pub fn Factory.tick(edit self) {
   claim @sold + @riders == old @sold + old @riders
 
   for bench in 0..@benches.size {
+    // No bench gives work to a later one within a tick, so one that was idle at its start stays
+    // idle.
     invariant @riders <= old @riders and gives_no_work(@belts, old @belts)
-    invariant every other in 0..@benches.size {
-      identical(@benches[other], (old @benches)[other])
-        or (other < bench and (old self).can_work(other))
-    }
 
     if @can_work(bench) { @work(bench) }
   }

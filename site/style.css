@@ -80,10 +80,13 @@ h2 { margin: 0; font-size: 1.25rem; font-weight: 400; color: #f4ead2; }
 .lessons h3 { margin: 0; font: 1.05rem var(--font-heading); color: #f4ead2; }
 .lessons p { margin: 0; font-size: 0.93rem; line-height: 1.35; }
 .lessons .moral { color: #9fe8b8; }
-.toasts { --toasts-inset: auto auto 1rem 1rem; }
+
+/* Notices go over the board in the corner, where they cover nothing that can be touched. */
+.toasts { --toasts-inset: 1rem calc(320px + 1rem) auto auto; width: 17rem; }
 
 /* On a screen that's held upright, the panel goes below the floor. */
 @media (max-aspect-ratio: 1) {
   main { grid-template: min(80vw, 58dvh) minmax(0, 1fr) / 100%; height: 100dvh; }
+  .toasts { --toasts-inset: auto 1rem 6rem auto; }
   aside { border-left: none; border-top: 1px solid #26364a; }
 }

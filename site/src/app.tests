@@ -1,6 +1,7 @@
 import shading { vec2 }
 import test_tabs { css, open_tab, wait }
 import ./floor/plan { Station }
+import ./floor/world { World }
 import ./looking { look, open_floor, open_page, run_for, shows, world_after }
 
 with test_tabs
@@ -62,6 +63,9 @@ test "bins, their parts and the returning cards are drawn where the rules have t
     expect shows(tab, route.spot(F32(to_go) / F32(belt.length)).at - vec2(0, 2), paper)
   }
 
+  // Both pads show in the full bin that waits at the bench for saddles.
+  expect shows(tab, vec2(84.5, 76.3), 0xff7f6b) and shows(tab, vec2(84.5, 74.7), 0xff7f6b)
+
   // The bench for screws has just opened a bin for the pedals.
   expect shows(tab, vec2(22.9, 81.7), 0x10161f)
 
@@ -105,4 +109,24 @@ test "the page opens with bicycles already being sold, and survives being poked 
   tab = open_page()
   expect tab.is_visible("Inside bicycle no. 17")
   tab.run_random_steps(25)
+}
+
+test "a rider who finds the queue full is counted, and walks home under a cloud" {
+  set_time_limit(120s)
+  var world = World(), seconds = 0
+  world.set_paused(:shop, true)
+  world.set_demand(20)
+  while not world.street.leaving.any(walker => walker.x < 176) {
+    world.run_for(1)
+    seconds += 1
+  }
+
+  tab = open_floor()
+  tab.press_in("Shop", "enter")
+  tab.click("Pause")
+  tab.type("Riders a minute", "20")
+  run_for(tab, seconds)
+  look(tab)
+  expect tab.texts(css("dd"))[2] == "{world.street.turned_away}"
+  expect shows(tab, vec2(world.street.leaving[0].x + 0.5, 106.9), 0x848d94)
 }

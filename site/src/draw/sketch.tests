@@ -12,3 +12,10 @@ test "a line of no length is a disc" {
   expect sketch.shapes[0].coverage(vec2(5.6, 5.6), 0.1) == 1
   expect sketch.shapes[0].coverage(vec2(5.9, 5.9), 0.1) == 0
 }
+
+// The color of the topmost shape that covers a point, as the shader would find it.
+pub fn top_color(sketch: Sketch, at: Vec2) -> Rgb? {
+  sketch.shapes
+    .last_where(shape => shape.color.a == 1 and shape.coverage(at, 0.01) == 1)?.color
+    .rgb()
+}

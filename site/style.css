@@ -33,17 +33,48 @@ aside {
   background: #111b28;
   border-left: 1px solid #26364a;
 }
-aside > footer { position: sticky; bottom: 0; display: grid; gap: 0.5rem; margin-top: -0.5rem; padding: 0.5rem 0 0.9rem; background: inherit; }
+aside > footer {
+  position: sticky;
+  bottom: 0;
+  display: grid;
+  gap: 0.5rem;
+  margin-top: -0.5rem;
+  padding: 0.5rem 0 0.9rem;
+  background: inherit;
+}
 .demand { display: grid; grid-template-columns: auto 1fr 1.3em; gap: 0.6rem; align-items: center; }
 .demand input { min-width: 0; }
 .demand output { text-align: right; font-variant-numeric: tabular-nums; }
 h1 { margin: 0; font-size: 1.7rem; font-weight: 400; color: #f4ead2; }
 h2 { margin: 0; font-size: 1.25rem; font-weight: 400; color: #f4ead2; }
-.figures { display: grid; grid-template-columns: 1fr 1fr; gap: 0.35rem 0.9rem; margin: 0; padding-bottom: 0.8rem; border-bottom: 1px solid #26364a; }
+
+/* The figures */
+.figures {
+  display: grid;
+  grid-template-columns: 1fr 1fr;
+  gap: 0.35rem 0.9rem;
+  margin: 0;
+  padding-bottom: 0.8rem;
+  border-bottom: 1px solid #26364a;
+}
 .figures dt { font-size: 0.82rem; font-weight: 400; color: #93a4b8; }
-.figures dd { display: flex; justify-content: space-between; margin: 0; font-size: 1.3rem; line-height: 1.2; font-variant-numeric: tabular-nums; }
-.figures svg { width: 6rem; height: 1.5rem; }
-.figures polyline { fill: none; stroke: var(--lamp); stroke-width: 1.5px; vector-effect: non-scaling-stroke; }
+.figures dd {
+  display: flex;
+  justify-content: space-between;
+  margin: 0;
+  font-size: 1.3rem;
+  line-height: 1.2;
+  font-variant-numeric: tabular-nums;
+}
+.figures svg { width: 5.2rem; height: 1.5rem; }
+.figures polyline {
+  fill: none;
+  stroke: var(--lamp);
+  stroke-width: 1.5px;
+  vector-effect: non-scaling-stroke;
+}
+
+/* The inspector */
 .inspector { display: grid; gap: 0.6rem; align-content: start; }
 .inspector p { margin: 0; color: #b8c6d6; }
 .inspector strong { color: #f4ead2; }
@@ -74,9 +105,22 @@ h2 { margin: 0; font-size: 1.25rem; font-weight: 400; color: #f4ead2; }
 .cards output { min-width: 4.2rem; text-align: center; font-size: 1.1rem; color: #f4ead2; }
 .census { display: grid; gap: 0.15rem; margin: 0; padding: 0; list-style: none; color: #b8c6d6; }
 .census li { margin: 0; font-variant-numeric: tabular-nums; }
-.lessons { margin-top: auto; padding: 0.1rem 0.8rem 0.7rem; border-radius: 0.6rem; background: #18263a; }
+
+/* The lessons */
+.lessons {
+  margin-top: auto;
+  padding: 0.1rem 0.8rem 0.7rem;
+  border-radius: 0.6rem;
+  background: #18263a;
+}
 .lessons [role=tab] { flex: 1; justify-content: center; min-height: 2rem; padding: 0; }
-.lessons [role=tabpanel] { display: grid; gap: 0.3rem; justify-items: start; margin: 0; padding: 0.5rem 0 0; }
+.lessons [role=tabpanel] {
+  display: grid;
+  gap: 0.3rem;
+  justify-items: start;
+  margin: 0;
+  padding: 0.5rem 0 0;
+}
 .lessons h3 { margin: 0; font: 1.05rem var(--font-heading); color: #f4ead2; }
 .lessons p { margin: 0; font-size: 0.93rem; line-height: 1.35; }
 .lessons .moral { color: #9fe8b8; }

@@ -2,7 +2,7 @@
 import math { pi }
 import shading { Vec2, smoothstep, srgb, vec2 }
 import ../rules/kit { Piece }
-import ../rules/part { Part }
+import ../rules/part { Part, listed }
 import ./palette
 import ./parts { draw_part }
 import ./pen { Pen }
@@ -24,19 +24,20 @@ pub const rows: List<Row> = [
   Row { part: :cog, middle: vec2(15.6, 5.4), spacing: 0, size: 2.1 },
 ]
 
-// After each sale, the parts are hung up one after another.
+// After each sale, the parts are hung up one after another. Until the first, the board shows the
+// ghosts of the list.
 pub fn draw_board(edit sketch: Sketch, sale: Piece?, ticks_since_sale: Int) {
   sketch.shadow(board_center, board_half, 0.6)
   sketch.box(board_center, board_half, 1.2, felt)
   sketch.box(board_center, board_half, 1.2, palette.paint(sale?.serial else 0) * 0.5, outline: 0.45)
-  inside = sale?.inside else return
+  ghost = if sale is none { some(palette.concrete * 2) } else { none }
   var hung = 0
   for row in rows {
-    count = inside.count(part => part == row.part)
+    count = sale?.inside.count(part => part == row.part) else listed(:bicycle, row.part)
     for i in 0..count {
       at = board_center + row.middle + vec2((F32(i) - F32(count - 1) / 2) * row.spacing, 0)
       size = row.size * (0.5 + 0.5 * smoothstep(0, 12, F32(ticks_since_sale - hung)))
-      draw_part(edit sketch, row.part, Pen(at, size, angle: F32(pi / 2)))
+      draw_part(edit sketch, row.part, Pen { ..Pen(at, size, angle: F32(pi / 2)), ghost })
       hung += 1
     }
   }

@@ -37,6 +37,7 @@ pub fn Kit.new(product: Part, serial: Int) -> Kit {
 pub fn Kit.add(edit self, piece: Piece) {
   proved require @missing.has(piece.part)
   claim @product == old @product and @missing.size == old @missing.size - 1
+  claim @inside == old @inside + [piece.part] + piece.inside
 
   place = @missing.find(piece.part) else panic("the kit has no place for this piece")
   _ = @missing.remove(place)

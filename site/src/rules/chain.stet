@@ -25,6 +25,7 @@ pub fn trace(factory: Factory, touched: Size) -> Chain {
 
   claim is_unbroken(factory, result.links, touched, result.end)
   claim is_true_cause(factory, result)
+  claim every link in result.links { follows_nearest(factory, link) }
 
   var links = List<Link>(), bench = touched
   loop {
@@ -191,5 +192,28 @@ spec fn is_stuck_by(factory: Factory, link: Link, cause: Cause) -> Bool {
     :bin_on_its_way => not belt.bins.is_empty() and belt.bins[0].to_go > 0
     :card_on_its_way => not belt.returning.is_empty()
     else => false
+  }
+}
+
+// ## Which belt a chain follows
+
+// If what a link wants is on its way on any belt, then the link's own belt has the nearest. Where
+// two are as near, it's the one that was laid first.
+spec fn follows_nearest(factory: Factory, link: Link) -> Bool {
+  every rival, belt in factory.belts {
+    if has_right_belt(factory, Link { ..link, belt: rival }) {
+      every way in ways_to_go(belt, link.want) {
+        link.belt is some(chosen) and any nearest in ways_to_go(factory.belts[chosen], link.want) {
+          nearest < way or (nearest == way and chosen <= rival)
+        }
+      }
+    }
+  }
+}
+
+spec fn ways_to_go(belt: Belt, want: Want) -> [Size] {
+  match want {
+    :card => belt.returning
+    :piece(_) => belt.bins.map(bin => bin.to_go)
   }
 }

@@ -74,12 +74,19 @@ fn likeliest_belt(factory: Factory, bench: Size, want: Want) -> Size? {
     none => every belt in factory.belts { not could_bring(belt, bench, want) }
   }
 
+  claim follows_nearest(factory, Link { bench, want, belt: result })
+
   var chosen: Size? = none
   for i, belt in factory.belts {
-    if not could_bring(belt, bench, want) { continue }
-    if chosen is some(best) and promise(factory.belts[best], want) >= promise(belt, want) {
-      continue
+    invariant every rival in 0..i {
+      if could_bring(factory.belts[rival], bench, want) {
+        chosen is some(best)
+          and (rank(factory.belts[best], want), best) <= (rank(factory.belts[rival], want), rival)
+      }
     }
+
+    if not could_bring(belt, bench, want) { continue }
+    if chosen is some(best) and rank(factory.belts[best], want) <= rank(belt, want) { continue }
 
     chosen = i
   }
@@ -94,9 +101,11 @@ fn could_bring(belt: Belt, bench: Size, want: Want) -> Bool {
   }
 }
 
-fn promise(belt: Belt, want: Want) -> Int {
-  is_coming = if want == :card { not belt.returning.is_empty() } else { not belt.bins.is_empty() }
-  if is_coming { 2 } else if belt.issued > 0 { 1 } else { 0 }
+// The chain follows the belt whose rank is lowest.
+fn rank(belt: Belt, want: Want) -> (Int, Size) {
+  nearest = if want == :card { belt.returning.min() } else { belt.bins.map(bin => bin.to_go).min() }
+  if nearest is some(to_go) { return (1, to_go) }
+  (if belt.issued > 0 { 2 } else { 3 }, 0)
 }
 
 fn cause_at(factory: Factory, bench: Size) -> Cause {

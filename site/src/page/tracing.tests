@@ -1,4 +1,5 @@
 // Which belt the chain follows, where several could end a wait.
+import shading { vec2 }
 import test_tabs { BrowserTab, css, wait }
 import ../floor/plan { Station, usual_path }
 import ../floor/route { Route }
@@ -8,6 +9,7 @@ with test_tabs
 
 const amber = 0xffa826
 const blue = 0x6f9fdc
+const red = 0xff4d55
 
 fn lay_belts(tab: BrowserTab, bench: Str, labels: [Str]) {
   for label in labels {
@@ -22,6 +24,11 @@ fn floor_with_spare_wheels() -> BrowserTab {
   tab
 }
 
+fn pause(tab: BrowserTab, bench: Str) {
+  tab.press_in(bench, "enter")
+  tab.click("Pause")
+}
+
 fn proverb_at(tab: BrowserTab, station: Station) -> List<Text> {
   touch(tab, station.center)
   wait(500ms)
@@ -32,6 +39,11 @@ fn proverb_at(tab: BrowserTab, station: Station) -> List<Text> {
 fn is_lit(tab: BrowserTab, from: Station, to: Station, color: Int) -> Bool {
   spot = Route.between(from, to, usual_path(from, to)).spot(0.3)
   shows(tab, spot.at + spot.heading.perpendicular() * 2.1, color)
+}
+
+// The beacon is a ring round the bench, and this looks at its left side.
+fn has_beacon(tab: BrowserTab, station: Station) -> Bool {
+  shows(tab, station.center - vec2(station.half.x + 1.5, 0), red)
 }
 
 test "of three cards on their way back, the chain follows the nearest" {
@@ -57,4 +69,70 @@ test "of two bins on their way, the chain follows the nearer" {
   ]
   look(tab)
   expect is_lit(tab, :spare_wheels, :bicycles, amber) and not is_lit(tab, :wheels, :bicycles, amber)
+}
+
+test "the shop is traced to the spare bench that's building its wheel, and not to the paused one" {
+  set_time_limit(120s)
+  tab = floor_with_spare_wheels()
+  pause(tab, "Wheels")
+  run_for(tab, 45)
+  expect proverb_at(tab, :shop) == [
+    "For want of a bicycle, the rider waits.",
+    "For want of a wheel, the bicycle waits.",
+    "And all because the spare wheel bench is still at work.",
+  ]
+  look(tab)
+  expect is_lit(tab, :spare_wheels, :bicycles, amber) and not is_lit(tab, :wheels, :bicycles, amber)
+  expect has_beacon(tab, :spare_wheels) and not has_beacon(tab, :wheels)
+}
+
+test "a bench with no card is traced past a paused customer, to a bin that's on its way" {
+  set_time_limit(120s)
+  tab = floor_with_spare_wheels()
+  pause(tab, "Wheels")
+  run_for(tab, 16)
+  expect proverb_at(tab, :tires) == [
+    "For want of a card, the tire waits.",
+    "For want of a rim, the spare wheel waits.",
+    "And all because a bin of rims is still on its way to the spare wheel bench.",
+  ]
+}
+
+test "the pedals are traced to the spare screws while the screws are paused" {
+  set_time_limit(120s)
+  tab = open_floor()
+  lay_belts(tab, "Spare screws", ["to Handlebars", "to Saddles", "to Pedals"])
+  pause(tab, "Screws")
+  run_for(tab, 23)
+  expect proverb_at(tab, :pedals) == [
+    "For want of a screw, the pedal waits.",
+    "And all because the spare screw bench is still at work.",
+  ]
+}
+
+test "a shop with no rider is blamed before a paused bench that has a spare" {
+  set_time_limit(120s)
+  tab = floor_with_spare_wheels()
+  pause(tab, "Wheels")
+  tab.type("Riders a minute", "0")
+  run_for(tab, 120)
+  expect proverb_at(tab, :tires) == [
+    "For want of a card, the tire waits.",
+    "For want of a card, the spare wheel waits.",
+    "For want of a card, the bicycle waits.",
+    "And all because no rider is at the shop.",
+  ]
+}
+
+test "when a bench and its spare are both paused, the one whose belt was laid first is blamed" {
+  set_time_limit(120s)
+  tab = floor_with_spare_wheels()
+  pause(tab, "Wheels")
+  pause(tab, "Spare wheels")
+  run_for(tab, 120)
+  expect proverb_at(tab, :shop) == [
+    "For want of a bicycle, the rider waits.",
+    "For want of a wheel, the bicycle waits.",
+    "And all because the wheel bench is paused.",
+  ]
 }

@@ -26,6 +26,12 @@ pub fn trace(factory: Factory, touched: Size) -> Chain {
   claim is_unbroken(factory, result.links, touched, result.end)
   claim is_true_cause(factory, result)
   claim every link in result.links { follows_nearest(factory, link) }
+  claim every link in result.links { follows_likeliest(factory, link) }
+
+  // A fault is blamed only if there's no way round it.
+  claim if result.cause is :paused | :no_belt | :no_cards {
+    every link in result.links { has_only_dead_ends(factory, link) }
+  }
 
   var links = List<Link>(), bench = touched
   loop {
@@ -224,5 +230,56 @@ spec fn ways_to_go(belt: Belt, want: Want) -> [Size] {
   match want {
     :card => belt.returning
     :piece(_) => belt.bins.map(bin => bin.to_go)
+  }
+}
+
+// If what a link wants isn't on its way on any belt, then none has a better outlook than the link's
+// own. Where two are as good, it's the one that was laid first.
+spec fn follows_likeliest(factory: Factory, link: Link) -> Bool {
+  chosen = link.belt else return true
+  if not ways_to_go(factory.belts[chosen], link.want).is_empty() { return true }
+  own = outlook(factory, factory.belts[chosen], link.want)
+  every rival, belt in factory.belts {
+    if has_right_belt(factory, Link { ..link, belt: rival }) {
+      (own, chosen) <= (outlook(factory, belt, link.want), rival)
+    }
+  }
+}
+
+// The numbers are those of the rule in README.md.
+spec fn outlook(factory: Factory, belt: Belt, want: Want) -> Int {
+  if can_lead_to(factory, belt, want, :motion) { return 2 }
+  if can_lead_to(factory, belt, want, :idle_shop) { return 3 }
+  if belt.issued > 0 { 4 } else { 5 }
+}
+
+// Whether every way on from a link ends at a paused bench, a missing belt or a loop with no cards.
+spec fn has_only_dead_ends(factory: Factory, link: Link) -> Bool {
+  every rival, belt in factory.belts {
+    if has_right_belt(factory, Link { ..link, belt: rival }) {
+      not can_lead_to(factory, belt, link.want, :motion)
+        and not can_lead_to(factory, belt, link.want, :idle_shop)
+    }
+  }
+}
+
+// The two ways for a chain to end with nothing at fault.
+type Goal = motion | idle_shop
+
+// Whether any chain that begins along this belt ends at the goal, whichever belts it takes later.
+spec fn can_lead_to(factory: Factory, belt: Belt, want: Want, goal: Goal) -> Bool {
+  next = if want == :card { belt.to } else { belt.from }
+  if not is_held_up_by(belt, want, next) { return goal == :motion and belt.issued > 0 }
+  can_reach(factory, next, goal)
+}
+
+spec fn can_reach(factory: Factory, bench: Size, goal: Goal) -> Bool {
+  want = want_of(factory, bench) else return match goal {
+    :motion => factory.can_work(bench)
+    :idle_shop => not factory.benches[bench].is_paused and not holds_card(factory, bench)
+  }
+
+  any belt in factory.belts {
+    could_bring(belt, bench, want) and can_lead_to(factory, belt, want, goal)
   }
 }

@@ -76,3 +76,23 @@ test "a bench works in the next tick unless a chain shows it as idle" (moves: Li
     expect later.benches[i].ticks_worked - bench.ticks_worked == (if is_shown_busy { 1 } else { 0 })
   }
 }
+
+test "when a chain blames a fault, its benches finish nothing however long they're left" (
+  paused: Part,
+  moves: List<Move>,
+) {
+  set_time_limit(120s)
+  var factory = full_floor(spares: [:screw, :wheel])
+  factory.set_paused(Int(paused), true)
+  for _ in 0..5 { _ = factory.admit_rider() }
+  run_for(edit factory, 1300)
+  for move in moves { _ = play(edit factory, move) }
+  later = settled(factory)
+  for touched in 0..factory.benches.size {
+    chain = trace(factory, touched)
+    if chain.cause is not (:paused | :no_belt | :no_cards) { continue }
+    for link in chain.links {
+      expect later.benches[link.bench].made == factory.benches[link.bench].made
+    }
+  }
+}

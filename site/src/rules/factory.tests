@@ -1,10 +1,11 @@
 import ./part { listed }
 
-// A bench for every part, with a short belt wherever one fits. A part's number is its bench's.
-pub fn full_floor() -> Factory {
-  var factory = Factory(Part.all)
-  for from in 0..Part.all.size {
-    for to in 0..Part.all.size {
+// A bench for every part, with a short belt wherever one fits. A part's number is its bench's,
+// and any spare benches come after those.
+pub fn full_floor(spares: [Part] = []) -> Factory {
+  var factory = Factory(Part.all + spares)
+  for from in 0..factory.benches.size {
+    for to in 0..factory.benches.size {
       if factory.can_supply(from, to) { factory.lay_belt(from, to, 40) }
     }
   }

@@ -20,14 +20,27 @@ These are proved, in site/src/rules, for any floor and anything that a user does
 - **Nothing is built without a card.** A bench that holds no free card, and none on the bin that it's filling, finishes nothing. Each card stands for one bin, which is never overfilled. At the shop a waiting rider does the job of a card, and each sale takes one rider from the queue.
 - **Cards are conserved.** Each card of a loop is free, on a bin or on its way back. Time never changes how many a loop has. Adding or removing a card changes that loop by one, within its limits, and leaves the others alone.
 - **Every link in a chain is really waiting.** Its bench isn't paused, and does nothing in the next tick. Either it holds no card, or it lacks the part that's named and has nothing that it can pick up. The chain starts at the touched bench, each link leads along its belt to whoever is holding it up, tracing always comes to an end, and the cause that it gives is true.
+- **Every link follows the belt that the rule below picks.** So a chain blames a paused bench, a missing belt or a loop without cards only when, at each of its links, every belt that could end the wait leads to one of those too.
 
 The proofs would also pass for a factory that never moved. These are only tested:
 - Benches that can work do, the floor keeps up with the usual demand, and each lesson can be done.
+- When a chain blames one of those three, its benches finish nothing until the user changes something.
 - No part is lost or doubled: all that was made is on the floor, sold or scrapped.
 - The picture, the words and the figures match the rules' state. The page's tests look in the picture for benches, lamps, kits, belts, bins, cards, riders, the lit chain and its beacon.
 - Drawing belts, the street, and zooming.
 
-Where a bench lacks several parts, the chain follows the first in its recipe. Where several belts could end a wait, it follows the one that's nearest to doing so. It's traced afresh on each frame, so stop time to study one on a busy floor.
+## Which way a chain goes
+Where a bench lacks several parts, the chain follows the first in its recipe. At every link, of the belts that could end the wait, it follows the first that fits:
+
+1. A belt on which the wanted thing is on its way: a bin for a bench that lacks a part, or a returning card for one that lacks a card. Of several, it takes the one with the least way to go.
+2. A belt through which the chain ends at something moving: a bench at work, or a bin or card on its way.
+3. A belt through which the chain ends at a shop with no rider.
+4. Any other belt that has cards.
+5. A belt with no cards.
+
+Ties go to the belt that was laid first. Moving a belt doesn't change its turn, but one that's taken up and laid again comes last.
+
+The rule goes by the floor as it stands, and isn't a forecast: another belt may turn out to end the wait sooner. The chain is traced afresh on each frame, so stop time to study one on a busy floor.
 
 ## The code
 - site/src/rules has the factory, in whole numbers. Start with belt.stet and factory.stet.

@@ -16,6 +16,12 @@ pub type Cause = paused | busy | no_riders | no_belt | no_cards | bin_on_its_way
 // are no links.
 pub data Chain { links: List<Link>, end: Size, cause: Cause }
 
+// A belt's number in README.md's rule for choosing one, and then the way to go. Lower is better.
+type Rank = (Int, Size)
+
+// A belt that a link could follow, and the rest of the chain if it did.
+data Lead { belt: Size, rank: Rank, rest: Chain }
+
 pub fn trace(factory: Factory, touched: Size) -> Chain {
   require touched < factory.benches.size
   claim terminates
@@ -33,29 +39,50 @@ pub fn trace(factory: Factory, touched: Size) -> Chain {
     every link in result.links { has_only_dead_ends(factory, link) }
   }
 
-  var links = List<Link>(), bench = touched
-  loop {
-    invariant (links.last() is some(last) and leads_to(factory, last, bench)) or links.is_empty()
+  // If there's any way to something moving, the chain ends at one, and failing that at an idle
+  // shop.
+  claim is_best_ending(
+    result.cause,
+    can_reach(factory, touched, :motion),
+    can_reach(factory, touched, :idle_shop),
+  )
+  decreases steps_left(factory, touched)
 
-    // The links so far run unbroken from the touched bench to this one.
-    invariant is_unbroken(factory, links, touched, bench)
-    decreases steps_left(factory, bench)
+  want = want_of(factory, touched)
+    else return Chain { links: [], end: touched, cause: cause_at(factory, touched) }
 
-    link = link_at(factory, bench)
-      else return Chain { links, end: bench, cause: cause_at(factory, bench) }
-    links.push(link)
-    belt = link.belt else return Chain { links, end: bench, cause: :no_belt }
-    if cause_on(factory, belt, link.want) is some(cause) {
-      return Chain { links, end: bench, cause }
+  // Trace along each belt that could end the wait, and keep the first of those that rank best.
+  var best: Lead? = none
+  for index, belt in factory.belts {
+    invariant if best is some(lead) { lead.belt < index and is_sound(factory, touched, want, lead) }
+    invariant every rival in 0..index {
+      if could_bring(factory.belts[rival], touched, want) {
+        best is some(lead)
+          and (lead.rank, lead.belt) <= (standing(factory, factory.belts[rival], want), rival)
+      }
     }
 
-    bench = if link.want == :card { factory.belts[belt].to } else { factory.belts[belt].from }
+    if not could_bring(belt, touched, want) { continue }
+    rest = match cause_on(factory, index, want) {
+      some(cause) => Chain { links: [], end: touched, cause }
+      none => trace(factory, far_end(belt, want))
+    }
+
+    rank = rank_of(belt, want, rest.cause)
+    prove rank == standing(factory, belt, want)
+    if best is some(lead) and lead.rank <= rank { continue }
+    best = Lead { belt: index, rank, rest }
   }
+
+  link = Link { bench: touched, want, belt: best?.belt }
+  rest = best?.rest else Chain { links: [], end: touched, cause: :no_belt }
+  Chain { ..rest, links: [link] + rest.links }
 }
 
 // A chain can't go round in a circle. It runs downstream while benches lack cards, and once it
 // turns upstream, every bench that it meets has one.
 spec fn steps_left(factory: Factory, bench: Size) -> Int {
+  if bench >= factory.benches.size { return 0 }
   rank = Int(factory.benches[bench].product())
   if factory.is_asked(bench) { rank } else { 2 * Part.all.size - rank }
 }
@@ -68,38 +95,6 @@ pub fn want_of(factory: Factory, bench: Size) -> Want? {
   if here.is_shop() { none } else { Want.card }
 }
 
-fn link_at(factory: Factory, bench: Size) -> Link? {
-  want = try want_of(factory, bench)
-  Link { bench, want, belt: likeliest_belt(factory, bench, want) }
-}
-
-// Where several belts could end the wait, the chain follows the one that's nearest to doing so.
-fn likeliest_belt(factory: Factory, bench: Size, want: Want) -> Size? {
-  claim match result {
-    some(i) => i < factory.belts.size and could_bring(factory.belts[i], bench, want)
-    none => every belt in factory.belts { not could_bring(belt, bench, want) }
-  }
-
-  claim follows_nearest(factory, Link { bench, want, belt: result })
-
-  var chosen: Size? = none
-  for i, belt in factory.belts {
-    invariant every rival in 0..i {
-      if could_bring(factory.belts[rival], bench, want) {
-        chosen is some(best)
-          and (rank(factory.belts[best], want), best) <= (rank(factory.belts[rival], want), rival)
-      }
-    }
-
-    if not could_bring(belt, bench, want) { continue }
-    if chosen is some(best) and rank(factory.belts[best], want) <= rank(belt, want) { continue }
-
-    chosen = i
-  }
-
-  chosen
-}
-
 fn could_bring(belt: Belt, bench: Size, want: Want) -> Bool {
   match want {
     :piece(part) => belt.to == bench and belt.part == part
@@ -107,11 +102,19 @@ fn could_bring(belt: Belt, bench: Size, want: Want) -> Bool {
   }
 }
 
-// The chain follows the belt whose rank is lowest.
-fn rank(belt: Belt, want: Want) -> (Int, Size) {
+fn far_end(belt: Belt, want: Want) -> Size {
+  if want == :card { belt.to } else { belt.from }
+}
+
+// `cause` is where the chain through this belt ends.
+fn rank_of(belt: Belt, want: Want, cause: Cause) -> Rank {
   nearest = if want == :card { belt.returning.min() } else { belt.bins.map(bin => bin.to_go).min() }
   if nearest is some(to_go) { return (1, to_go) }
-  (if belt.issued > 0 { 2 } else { 3 }, 0)
+  match cause {
+    :busy | :bin_on_its_way | :card_on_its_way => (2, 0)
+    :no_riders => (3, 0)
+    :paused | :no_belt | :no_cards => (if belt.issued > 0 { 4 } else { 5 }, 0)
+  }
 }
 
 fn cause_at(factory: Factory, bench: Size) -> Cause {
@@ -218,9 +221,11 @@ spec fn follows_nearest(factory: Factory, link: Link) -> Bool {
   every rival, belt in factory.belts {
     if has_right_belt(factory, Link { ..link, belt: rival }) {
       every way in ways_to_go(belt, link.want) {
-        link.belt is some(chosen) and any nearest in ways_to_go(factory.belts[chosen], link.want) {
-          nearest < way or (nearest == way and chosen <= rival)
-        }
+        link.belt is some(chosen)
+          and chosen < factory.belts.size
+          and any nearest in ways_to_go(factory.belts[chosen], link.want) {
+            nearest < way or (nearest == way and chosen <= rival)
+          }
       }
     }
   }
@@ -237,6 +242,7 @@ spec fn ways_to_go(belt: Belt, want: Want) -> [Size] {
 // own. Where two are as good, it's the one that was laid first.
 spec fn follows_likeliest(factory: Factory, link: Link) -> Bool {
   chosen = link.belt else return true
+  if not has_right_belt(factory, link) { return false }
   if not ways_to_go(factory.belts[chosen], link.want).is_empty() { return true }
   own = outlook(factory, factory.belts[chosen], link.want)
   every rival, belt in factory.belts {
@@ -268,12 +274,27 @@ type Goal = motion | idle_shop
 
 // Whether any chain that begins along this belt ends at the goal, whichever belts it takes later.
 spec fn can_lead_to(factory: Factory, belt: Belt, want: Want, goal: Goal) -> Bool {
-  next = if want == :card { belt.to } else { belt.from }
-  if not is_held_up_by(belt, want, next) { return goal == :motion and belt.issued > 0 }
-  can_reach(factory, next, goal)
+  decreases (
+    if is_held_up_by(belt, want, far_end(belt, want)) {
+      steps_left(factory, far_end(belt, want)) + 1
+    } else {
+      0
+    },
+    0,
+  )
+
+  next = far_end(belt, want)
+  if is_held_up_by(belt, want, next) {
+    can_reach(factory, next, goal)
+  } else {
+    goal == :motion and belt.issued > 0
+  }
 }
 
 spec fn can_reach(factory: Factory, bench: Size, goal: Goal) -> Bool {
+  decreases (steps_left(factory, bench), 1)
+
+  if bench >= factory.benches.size { return false }
   want = want_of(factory, bench) else return match goal {
     :motion => factory.can_work(bench)
     :idle_shop => not factory.benches[bench].is_paused and not holds_card(factory, bench)
@@ -282,4 +303,44 @@ spec fn can_reach(factory: Factory, bench: Size, goal: Goal) -> Bool {
   any belt in factory.belts {
     could_bring(belt, bench, want) and can_lead_to(factory, belt, want, goal)
   }
+}
+
+spec fn is_best_ending(cause: Cause, could_move: Bool, could_idle: Bool) -> Bool {
+  match cause {
+    :busy | :bin_on_its_way | :card_on_its_way => could_move
+    :no_riders => could_idle and not could_move
+    :paused | :no_belt | :no_cards => not could_move and not could_idle
+  }
+}
+
+spec fn standing(factory: Factory, belt: Belt, want: Want) -> (Int, Int) {
+  if ways_to_go(belt, want).min() is some(way) { return (1, way) }
+  (outlook(factory, belt, want), 0)
+}
+
+// What the loop in `trace` knows of a lead: it's rightly ranked, and its rest keeps the promises.
+spec fn is_sound(factory: Factory, bench: Size, want: Want, lead: Lead) -> Bool {
+  (belt, rest) = (factory.belts[lead.belt], lead.rest)
+  next = far_end(belt, want)
+  could_bring(belt, bench, want)
+    and lead.rank == standing(factory, belt, want)
+    and is_best_ending(
+      rest.cause,
+      can_lead_to(factory, belt, want, :motion),
+      can_lead_to(factory, belt, want, :idle_shop),
+    )
+    and every link in rest.links {
+      is_waiting(factory, link)
+        and not factory.can_work(link.bench)
+        and follows_nearest(factory, link)
+        and follows_likeliest(factory, link)
+        and if rest.cause is :paused | :no_belt | :no_cards { has_only_dead_ends(factory, link) }
+    }
+    and if is_held_up_by(belt, want, next) {
+      is_unbroken(factory, rest.links, next, rest.end) and is_true_cause(factory, rest)
+    } else {
+      rest.links.is_empty()
+        and rest.end == bench
+        and is_stuck_by(factory, Link { bench, want, belt: lead.belt }, rest.cause)
+    }
 }

@@ -65,6 +65,23 @@ test "of two belts for one part, the chain follows the one that has cards" {
   expect trace(factory, 2).end == 1
 }
 
+test "of two dead ends, the chain follows the first that was laid, unless that has no cards" {
+  var factory = Factory([:tube, :tube, :rim, :wheel])
+  for (from, to) in [(1, 2), (0, 2), (2, 3)] { factory.lay_belt(from, to, 40) }
+  for bench in [0, 1] { factory.set_paused(bench, true) }
+  expect trace(factory, 2).end == 1
+
+  // A belt that's moved keeps its turn, and one that's taken up loses it.
+  factory.lay_belt(1, 2, 90)
+  expect trace(factory, 2).end == 1
+  _ = factory.remove_belt(0)
+  factory.lay_belt(1, 2, 40)
+  expect trace(factory, 2).end == 0
+
+  for _ in 0..2 { _ = factory.remove_card(0) }
+  expect trace(factory, 2).end == 1
+}
+
 test "a bench works in the next tick unless a chain shows it as idle" (moves: List<Move>) {
   var factory = busy_floor()
   for move in moves { _ = play(edit factory, move) }

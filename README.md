@@ -24,7 +24,7 @@ These are proved, in site/src/rules, for any floor and anything that a user does
 
 The proofs would also pass for a factory that never moved. These are only tested:
 - Benches that can work do, the floor keeps up with the usual demand, and each lesson can be done.
-- When a chain blames one of those three, its benches finish nothing until the user changes something.
+- When a chain blames a paused bench, a missing belt or a loop without cards, its benches finish nothing until the user changes something.
 - No part is lost or doubled: all that was made is on the floor, sold or scrapped.
 - The picture, the words and the figures match the rules' state. The page's tests look in the picture for benches, lamps, kits, belts, bins, cards, riders, the lit chain and its beacon.
 - Drawing belts, the street, and zooming.

@@ -31,16 +31,14 @@ pub fn trace(factory: Factory, touched: Size) -> Chain {
 
   claim is_unbroken(factory, result.links, touched, result.end)
   claim is_true_cause(factory, result)
-  claim every link in result.links { follows_nearest(factory, link) }
-  claim every link in result.links { follows_likeliest(factory, link) }
+  claim every link in result.links { follows_best_belt(factory, link) }
 
   // A fault is blamed only if there's no way round it.
   claim if result.cause is :paused | :no_belt | :no_cards {
     every link in result.links { has_only_dead_ends(factory, link) }
   }
 
-  // If there's any way to something moving, the chain ends at one, and failing that at an idle
-  // shop.
+  // The chain ends at something moving if it can, and failing that at a shop with no rider.
   claim is_best_ending(
     result.cause,
     can_reach(factory, touched, :motion),
@@ -215,48 +213,29 @@ spec fn is_stuck_by(factory: Factory, link: Link, cause: Cause) -> Bool {
 
 // ## Which belt a chain follows
 
-// If what a link wants is on its way on any belt, then the link's own belt has the nearest. Where
-// two are as near, it's the one that was laid first.
-spec fn follows_nearest(factory: Factory, link: Link) -> Bool {
+// No belt that could end the wait stands better than the link's own, or as well and was laid first.
+spec fn follows_best_belt(factory: Factory, link: Link) -> Bool {
   every rival, belt in factory.belts {
     if has_right_belt(factory, Link { ..link, belt: rival }) {
-      every way in ways_to_go(belt, link.want) {
-        link.belt is some(chosen)
-          and chosen < factory.belts.size
-          and any nearest in ways_to_go(factory.belts[chosen], link.want) {
-            nearest < way or (nearest == way and chosen <= rival)
-          }
-      }
+      has_right_belt(factory, link)
+        and link.belt is some(own)
+        and (standing(factory, factory.belts[own], link.want), own)
+          <= (standing(factory, belt, link.want), rival)
     }
   }
 }
 
-spec fn ways_to_go(belt: Belt, want: Want) -> [Size] {
-  match want {
+// The rank that a belt should have. It goes by where any chain could end, and not by `trace`.
+spec fn standing(factory: Factory, belt: Belt, want: Want) -> (Int, Int) {
+  ways_to_go = match want {
     :card => belt.returning
     :piece(_) => belt.bins.map(bin => bin.to_go)
   }
-}
 
-// If what a link wants isn't on its way on any belt, then none has a better outlook than the link's
-// own. Where two are as good, it's the one that was laid first.
-spec fn follows_likeliest(factory: Factory, link: Link) -> Bool {
-  chosen = link.belt else return true
-  if not has_right_belt(factory, link) { return false }
-  if not ways_to_go(factory.belts[chosen], link.want).is_empty() { return true }
-  own = outlook(factory, factory.belts[chosen], link.want)
-  every rival, belt in factory.belts {
-    if has_right_belt(factory, Link { ..link, belt: rival }) {
-      (own, chosen) <= (outlook(factory, belt, link.want), rival)
-    }
-  }
-}
-
-// The numbers are those of the rule in README.md.
-spec fn outlook(factory: Factory, belt: Belt, want: Want) -> Int {
-  if can_lead_to(factory, belt, want, :motion) { return 2 }
-  if can_lead_to(factory, belt, want, :idle_shop) { return 3 }
-  if belt.issued > 0 { 4 } else { 5 }
+  if ways_to_go.min() is some(least) { return (1, least) }
+  if can_lead_to(factory, belt, want, :motion) { return (2, 0) }
+  if can_lead_to(factory, belt, want, :idle_shop) { return (3, 0) }
+  (if belt.issued > 0 { 4 } else { 5 }, 0)
 }
 
 // Whether every way on from a link ends at a paused bench, a missing belt or a loop with no cards.
@@ -291,6 +270,7 @@ spec fn can_lead_to(factory: Factory, belt: Belt, want: Want, goal: Goal) -> Boo
   }
 }
 
+// The same for any chain that begins at a bench.
 spec fn can_reach(factory: Factory, bench: Size, goal: Goal) -> Bool {
   decreases (steps_left(factory, bench), 1)
 
@@ -313,11 +293,6 @@ spec fn is_best_ending(cause: Cause, could_move: Bool, could_idle: Bool) -> Bool
   }
 }
 
-spec fn standing(factory: Factory, belt: Belt, want: Want) -> (Int, Int) {
-  if ways_to_go(belt, want).min() is some(way) { return (1, way) }
-  (outlook(factory, belt, want), 0)
-}
-
 // What the loop in `trace` knows of a lead: it's rightly ranked, and its rest keeps the promises.
 spec fn is_sound(factory: Factory, bench: Size, want: Want, lead: Lead) -> Bool {
   (belt, rest) = (factory.belts[lead.belt], lead.rest)
@@ -332,8 +307,7 @@ spec fn is_sound(factory: Factory, bench: Size, want: Want, lead: Lead) -> Bool 
     and every link in rest.links {
       is_waiting(factory, link)
         and not factory.can_work(link.bench)
-        and follows_nearest(factory, link)
-        and follows_likeliest(factory, link)
+        and follows_best_belt(factory, link)
         and if rest.cause is :paused | :no_belt | :no_cards { has_only_dead_ends(factory, link) }
     }
     and if is_held_up_by(belt, want, next) {

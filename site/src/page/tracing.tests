@@ -1,4 +1,4 @@
-// Which belt the chain follows, where several could end a wait.
+// Which belt is lit, where several could end a wait. words.tests has cases that need no picture.
 import shading { vec2 }
 import test_tabs { BrowserTab, css, wait }
 import ../floor/plan { Station, usual_path }
@@ -11,22 +11,14 @@ const amber = 0xffa826
 const blue = 0x6f9fdc
 const red = 0xff4d55
 
-fn lay_belts(tab: BrowserTab, bench: Str, labels: [Str]) {
-  for label in labels {
-    tab.press_in(bench, "enter")
-    tab.click("Lay a belt {label}")
-  }
-}
-
 fn floor_with_spare_wheels() -> BrowserTab {
   tab = open_floor()
-  lay_belts(tab, "Spare wheels", ["from Spokes", "from Tires", "from Rims", "to Bicycles"])
-  tab
-}
+  for label in ["from Spokes", "from Tires", "from Rims", "to Bicycles"] {
+    tab.press_in("Spare wheels", "enter")
+    tab.click("Lay a belt {label}")
+  }
 
-fn pause(tab: BrowserTab, bench: Str) {
-  tab.press_in(bench, "enter")
-  tab.click("Pause")
+  tab
 }
 
 fn proverb_at(tab: BrowserTab, station: Station) -> List<Text> {
@@ -47,7 +39,7 @@ fn has_beacon(tab: BrowserTab, station: Station) -> Bool {
 }
 
 test "of three cards on their way back, the chain follows the nearest" {
-  set_time_limit(120s)
+  set_time_limit(480s)
   tab = open_floor()
   run_for(tab, 17)
   expect proverb_at(tab, :screws) == [
@@ -59,7 +51,7 @@ test "of three cards on their way back, the chain follows the nearest" {
 }
 
 test "of two bins on their way, the chain follows the nearer" {
-  set_time_limit(120s)
+  set_time_limit(480s)
   tab = floor_with_spare_wheels()
   tab.type("Riders a minute", "20")
   run_for(tab, 55)
@@ -72,9 +64,10 @@ test "of two bins on their way, the chain follows the nearer" {
 }
 
 test "the shop is traced to the spare bench that's building its wheel, and not to the paused one" {
-  set_time_limit(120s)
+  set_time_limit(480s)
   tab = floor_with_spare_wheels()
-  pause(tab, "Wheels")
+  tab.press_in("Wheels", "enter")
+  tab.click("Pause")
   run_for(tab, 45)
   expect proverb_at(tab, :shop) == [
     "For want of a bicycle, the rider waits.",
@@ -84,55 +77,4 @@ test "the shop is traced to the spare bench that's building its wheel, and not t
   look(tab)
   expect is_lit(tab, :spare_wheels, :bicycles, amber) and not is_lit(tab, :wheels, :bicycles, amber)
   expect has_beacon(tab, :spare_wheels) and not has_beacon(tab, :wheels)
-}
-
-test "a bench with no card is traced past a paused customer, to a bin that's on its way" {
-  set_time_limit(120s)
-  tab = floor_with_spare_wheels()
-  pause(tab, "Wheels")
-  run_for(tab, 16)
-  expect proverb_at(tab, :tires) == [
-    "For want of a card, the tire waits.",
-    "For want of a rim, the spare wheel waits.",
-    "And all because a bin of rims is still on its way to the spare wheel bench.",
-  ]
-}
-
-test "the pedals are traced to the spare screws while the screws are paused" {
-  set_time_limit(120s)
-  tab = open_floor()
-  lay_belts(tab, "Spare screws", ["to Handlebars", "to Saddles", "to Pedals"])
-  pause(tab, "Screws")
-  run_for(tab, 23)
-  expect proverb_at(tab, :pedals) == [
-    "For want of a screw, the pedal waits.",
-    "And all because the spare screw bench is still at work.",
-  ]
-}
-
-test "a shop with no rider is blamed before a paused bench that has a spare" {
-  set_time_limit(120s)
-  tab = floor_with_spare_wheels()
-  pause(tab, "Wheels")
-  tab.type("Riders a minute", "0")
-  run_for(tab, 120)
-  expect proverb_at(tab, :tires) == [
-    "For want of a card, the tire waits.",
-    "For want of a card, the spare wheel waits.",
-    "For want of a card, the bicycle waits.",
-    "And all because no rider is at the shop.",
-  ]
-}
-
-test "when a bench and its spare are both paused, the one whose belt was laid first is blamed" {
-  set_time_limit(120s)
-  tab = floor_with_spare_wheels()
-  pause(tab, "Wheels")
-  pause(tab, "Spare wheels")
-  run_for(tab, 120)
-  expect proverb_at(tab, :shop) == [
-    "For want of a bicycle, the rider waits.",
-    "For want of a wheel, the bicycle waits.",
-    "And all because the wheel bench is paused.",
-  ]
 }

@@ -1,9 +1,26 @@
+import ../floor/plan { usual_path }
 import ../floor/world { World }
 import ../rules/chain { trace }
 
 fn cause_behind(factory: Factory, station: Station) -> Text {
   cause_in_words(factory, trace(factory, Int(station)))
 }
+
+fn proverb_at(world: World, station: Station) -> List<Text> {
+  links = trace(world.factory, Int(station)).links
+  links.map(link => link_in_words(link)) + [cause_behind(world.factory, station)]
+}
+
+fn floor_with(belts: [(Station, Station)]) -> World {
+  var world = World()
+  for (from, to) in belts { world.lay_belt(from, to, usual_path(from, to)) }
+  world
+}
+
+const spare_wheel_belts: List<(Station, Station)> = [
+  (:spokes, :spare_wheels), (:tires, :spare_wheels), (:rims, :spare_wheels),
+  (:spare_wheels, :bicycles),
+]
 
 test "each cause names the bench or the belt where it lies" {
   var factory = World().factory
@@ -22,4 +39,51 @@ test "each cause names the bench or the belt where it lies" {
     == "And all because the belt from the tube bench to the rim bench has no cards."
   _ = factory.remove_belt(tubes)
   expect cause_behind(factory, :rims) == "And all because no belt brings tubes to the rim bench."
+}
+
+test "a bench with no card is traced past a paused customer, to a bin that's on its way" {
+  var world = floor_with(spare_wheel_belts)
+  world.set_paused(:wheels, true)
+  world.run_for(16)
+  expect proverb_at(world, :tires) == [
+    "For want of a card, the tire waits.",
+    "For want of a rim, the spare wheel waits.",
+    "And all because a bin of rims is still on its way to the spare wheel bench.",
+  ]
+}
+
+test "the pedals are traced to the spare screws while the screws are paused" {
+  var world =
+    floor_with([(:spare_screws, :handlebars), (:spare_screws, :saddles), (:spare_screws, :pedals)])
+  world.set_paused(:screws, true)
+  world.run_for(23)
+  expect proverb_at(world, :pedals) == [
+    "For want of a screw, the pedal waits.",
+    "And all because the spare screw bench is still at work.",
+  ]
+}
+
+test "a shop with no rider is blamed before a paused bench that has a spare" {
+  var world = floor_with(spare_wheel_belts)
+  world.set_paused(:wheels, true)
+  world.set_demand(0)
+  world.run_for(120)
+  expect proverb_at(world, :tires) == [
+    "For want of a card, the tire waits.",
+    "For want of a card, the spare wheel waits.",
+    "For want of a card, the bicycle waits.",
+    "And all because no rider is at the shop.",
+  ]
+}
+
+test "when a bench and its spare are both paused, the one whose belt was laid first is blamed" {
+  var world = floor_with(spare_wheel_belts)
+  world.set_paused(:wheels, true)
+  world.set_paused(:spare_wheels, true)
+  world.run_for(120)
+  expect proverb_at(world, :shop) == [
+    "For want of a bicycle, the rider waits.",
+    "For want of a wheel, the bicycle waits.",
+    "And all because the wheel bench is paused.",
+  ]
 }

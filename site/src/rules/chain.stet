@@ -1,7 +1,7 @@
 // The chain of shortages behind an idle bench. A bench that lacks a part leads upstream to its
 // supplier. One that lacks a card leads downstream, to the customer who hasn't emptied a bin.
 import ./belt { Belt }
-import ./factory { Factory, holds_card }
+import ./factory { Factory, holds_card, is_ready }
 import ./part { Part }
 
 pub type Want = piece(Part) | card
@@ -26,7 +26,7 @@ pub fn trace(factory: Factory, touched: Size) -> Chain {
   require touched < factory.benches.size
   claim terminates
   claim every link in result.links {
-    is_waiting(factory, link) and not factory.can_work(link.bench)
+    is_waiting(factory, link) and not is_ready(factory, link.bench)
   }
 
   claim is_unbroken(factory, result.links, touched, result.end)
@@ -81,12 +81,14 @@ pub fn trace(factory: Factory, touched: Size) -> Chain {
 // turns upstream, every bench that it meets has one.
 spec fn steps_left(factory: Factory, bench: Size) -> Int {
   if bench >= factory.benches.size { return 0 }
-  rank = Int(factory.benches[bench].product())
-  if factory.is_asked(bench) { rank } else { 2 * Part.all.size - rank }
+  rank = Int(factory.benches[bench].kit.product)
+  if holds_card(factory, bench) { rank } else { 2 * Part.all.size - rank }
 }
 
 // What a bench is waiting for. It's none if it's paused, at work, or a shop with nobody to serve.
 pub fn want_of(factory: Factory, bench: Size) -> Want? {
+  claim result == lack_of(factory, bench)
+
   here = factory.benches[bench]
   if here.is_paused or factory.can_work(bench) { return none }
   if factory.is_asked(bench) { return Want.piece(here.kit.missing[0]) }
@@ -135,13 +137,22 @@ fn cause_on(factory: Factory, index: Size, want: Want) -> Cause? {
 
 // ## What a chain promises
 
-// A bench waits for a card if none of its cards is with it. It waits for a part if it has a card,
-// its kit lacks that part, and no belt has delivered anything that the kit lacks.
+// This says what `want_of` should, without relying on it.
+spec fn lack_of(factory: Factory, bench: Size) -> Want? {
+  here = try factory.benches.get(bench)
+  if here.is_paused or is_ready(factory, bench) { return none }
+  if holds_card(factory, bench) { return Want.piece(here.kit.missing[0]) }
+  if here.kit.product == :ride { none } else { Want.card }
+}
+
+// A bench other than a shop waits for a card if none of its cards is with it. A bench waits for a
+// part if it has a card, its kit lacks that part, and no belt has delivered anything that the kit
+// lacks.
 spec fn is_waiting(factory: Factory, link: Link) -> Bool {
   link.bench < factory.benches.size
     and not factory.benches[link.bench].is_paused
     and match link.want {
-      :card => every belt in factory.belts {
+      :card => factory.benches[link.bench].kit.product != :ride and every belt in factory.belts {
         if belt.from == link.bench { belt.free == 0 and belt.filling is none }
       }
       :piece(part) => holds_card(factory, link.bench)
@@ -190,8 +201,10 @@ spec fn is_unbroken(factory: Factory, links: [Link], touched: Size, end: Size) -
 spec fn is_true_cause(factory: Factory, chain: Chain) -> Bool {
   match chain.cause {
     :paused => factory.benches[chain.end].is_paused
-    :busy => factory.can_work(chain.end)
-    :no_riders => factory.benches[chain.end].is_shop() and factory.riders == 0
+    :busy => is_ready(factory, chain.end)
+    :no_riders => factory.benches[chain.end].kit.product == :ride
+      and not factory.benches[chain.end].is_paused
+      and factory.riders == 0
     else => chain.links.last() is some(link)
       and link.bench == chain.end
       and is_stuck_by(factory, link, chain.cause)
@@ -275,8 +288,8 @@ spec fn can_reach(factory: Factory, bench: Size, goal: Goal) -> Bool {
   decreases (steps_left(factory, bench), 1)
 
   if bench >= factory.benches.size { return false }
-  want = want_of(factory, bench) else return match goal {
-    :motion => factory.can_work(bench)
+  want = lack_of(factory, bench) else return match goal {
+    :motion => is_ready(factory, bench)
     :idle_shop => not factory.benches[bench].is_paused and not holds_card(factory, bench)
   }
 
@@ -306,7 +319,7 @@ spec fn is_sound(factory: Factory, bench: Size, want: Want, lead: Lead) -> Bool 
     )
     and every link in rest.links {
       is_waiting(factory, link)
-        and not factory.can_work(link.bench)
+        and not is_ready(factory, link.bench)
         and follows_best_belt(factory, link)
         and if rest.cause is :paused | :no_belt | :no_cards { has_only_dead_ends(factory, link) }
     }

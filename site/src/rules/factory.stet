@@ -38,6 +38,8 @@ pub fn Factory.new(products: [Part]) -> Factory {
 
 // Whether a bench holds a card. At the shop, a waiting rider does the job of one.
 pub fn Factory.is_asked(self, bench: Size) -> Bool {
+  claim result == holds_card(self, bench)
+
   if @benches[bench].is_shop() { return @riders > 0 }
   @belts.any(belt => belt.from == bench and belt.is_asking())
 }
@@ -49,6 +51,8 @@ pub fn Factory.supply_for(self, bench: Size) -> Size? {
 }
 
 pub fn Factory.can_work(self, bench: Size) -> Bool {
+  claim result == is_ready(self, bench)
+
   not @benches[bench].is_paused
     and @is_asked(bench)
     and (@benches[bench].kit.missing.is_empty() or @supply_for(bench) is not none)
@@ -78,7 +82,7 @@ pub fn Factory.tick(edit self) {
   // A bench that's paused, has no card or has nothing to pick up does nothing at all.
   claim @benches.size == old @benches.size
   claim every bench in 0..@benches.size {
-    (old self).can_work(bench) or identical(@benches[bench], (old @benches)[bench])
+    is_ready(old self, bench) or identical(@benches[bench], (old @benches)[bench])
   }
 
   // Nothing is built without a card, and nothing is sold without a rider.
@@ -99,11 +103,20 @@ pub fn Factory.tick(edit self) {
   for edit belt in @belts { belt.run() }
 }
 
-// This says what `is_asked` should, without relying on it.
+// These say what `is_asked` and `can_work` should, without relying on them.
 pub spec fn holds_card(factory: Factory, bench: Size) -> Bool {
+  if bench >= factory.benches.size { return false }
   if factory.benches[bench].kit.product == :ride { return factory.riders > 0 }
   any belt in factory.belts {
     belt.from == bench and (belt.free > 0 or belt.filling is not none)
+  }
+}
+
+pub spec fn is_ready(factory: Factory, bench: Size) -> Bool {
+  if not holds_card(factory, bench) or factory.benches[bench].is_paused { return false }
+  missing = factory.benches[bench].kit.missing
+  missing.is_empty() or any belt in factory.belts {
+    belt.to == bench and missing.has(belt.part) and belt.bins.size > 0 and belt.bins[0].to_go == 0
   }
 }
 
@@ -116,7 +129,7 @@ spec fn gives_no_work(after: [Belt], before: [Belt]) -> Bool {
 }
 
 fn Factory.work(edit self, bench: Size) {
-  proved require bench < @benches.size and @can_work(bench)
+  proved require is_ready(self, bench)
   claim gives_no_work(@belts, old @belts)
   claim @riders <= old @riders and @sold + @riders == old @sold + old @riders
   claim @benches.size == old @benches.size

@@ -2,6 +2,7 @@
 // supplier. One that lacks a card leads downstream, to the customer who hasn't emptied a bin.
 import ./belt { Belt }
 import ./factory { Factory, holds_card, is_ready }
+import ./kit { Kit, turn_of }
 import ./part { Part }
 
 pub type Want = piece(Part) | card
@@ -146,8 +147,8 @@ spec fn lack_of(factory: Factory, bench: Size) -> Want? {
 }
 
 // A bench other than a shop waits for a card if none of its cards is with it. A bench waits for a
-// part if it has a card, its kit lacks that part, and no belt has delivered anything that the kit
-// lacks.
+// part if it has a card, that's the first in its recipe that its kit lacks, and no belt has
+// delivered anything that the kit lacks.
 spec fn is_waiting(factory: Factory, link: Link) -> Bool {
   link.bench < factory.benches.size
     and not factory.benches[link.bench].is_paused
@@ -156,13 +157,18 @@ spec fn is_waiting(factory: Factory, link: Link) -> Bool {
         if belt.from == link.bench { belt.free == 0 and belt.filling is none }
       }
       :piece(part) => holds_card(factory, link.bench)
-        and factory.benches[link.bench].kit.missing.has(part)
+        and is_first_missing(factory.benches[link.bench].kit, part)
         and every belt in factory.belts {
           if belt.to == link.bench and factory.benches[link.bench].kit.missing.has(belt.part) {
             belt.bins.is_empty() or belt.bins[0].to_go > 0
           }
         }
     }
+}
+
+spec fn is_first_missing(kit: Kit, part: Part) -> Bool {
+  kit.missing.has(part)
+    and every other in kit.missing { turn_of(part, kit.product) <= turn_of(other, kit.product) }
 }
 
 // Whether a link's belt runs the right way from its bench, and carries what's wanted.

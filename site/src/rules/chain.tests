@@ -113,3 +113,13 @@ test "when a chain blames a fault, its benches finish nothing however long they'
     }
   }
 }
+
+test "a link names the first part that's missing in the recipe, whichever came before it" {
+  for (supplied, wanted) in [(Part.rim, Part.spoke), (:spoke, :rim), (:tire, :rim)] {
+    var factory = full_floor()
+    for part in [Part.rim, :spoke, :tire] { factory.set_paused(Int(part), part != supplied) }
+    run_for(edit factory, 600)
+    expect factory.benches[Int(Part.wheel)].kit.inside.has(supplied)
+    expect trace(factory, Int(Part.wheel)).links[0].want == :piece(wanted)
+  }
+}

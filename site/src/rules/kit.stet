@@ -22,6 +22,15 @@ pub type Kit {
     @inside.count(it => it == kind) + @missing.sum(it => brings(it, kind)) == listed(@product, kind)
   }
   claim every part in @missing { recipe(@product).has(part) }
+  // What's missing stays in the recipe's order.
+  claim every later, part in @missing {
+    every earlier in 0..later {
+      turn_of(@missing[earlier], @product) <= turn_of(part, @product)
+    }
+  }
+
+// Where a part first comes in a product's recipe.
+pub spec fn turn_of(part: Part, product: Part) -> Int { recipe(product).find(part) else -1 }
 
 // How many parts of this kind come with one piece, counting the piece itself.
 spec fn brings(piece: Part, kind: Part) -> Int {
@@ -38,6 +47,7 @@ pub fn Kit.add(edit self, piece: Piece) {
   proved require @missing.has(piece.part)
   claim @product == old @product and @missing.size == old @missing.size - 1
   claim @inside == old @inside + [piece.part] + piece.inside
+  claim is_permutation(@missing + [piece.part], old @missing)
 
   place = @missing.find(piece.part) else panic("the kit has no place for this piece")
   _ = @missing.remove(place)

@@ -99,9 +99,15 @@ pub fn Belt.take_piece(edit self) -> Piece {
   piece
 }
 
+// Where returning cards are a tick later. Those that got back are left out.
+spec fn flown(cards: [Size]) -> [Int] {
+  cards.filter(to_go => to_go > card_speed).map(to_go => to_go - card_speed)
+}
+
 // Moves the bins and the returning cards by one tick.
 pub fn Belt.run(edit self) {
   claim is_same_loop(self, old self)
+  claim @returning == flown(old @returning)
 
   // Bins close up on a belt that's too short for them all.
   room = min(bin_room, @length / max(@issued, 1))
@@ -109,11 +115,10 @@ pub fn Belt.run(edit self) {
     if bin.to_go > place * room { bin.to_go -= 1 }
   }
 
-  for edit to_go in @returning { to_go = max(to_go - card_speed, 0) }
-  if @returning.first() == 0 {
-    _ = @returning.remove(0)
-    @free += 1
-  }
+  // Several cards can get back at once, if shortening the belt has brought them together.
+  @free += @returning.count(to_go => to_go <= card_speed)
+  @returning.retain(to_go => to_go > card_speed)
+  for edit to_go in @returning { to_go -= card_speed }
 
   @waited = if @free > 0 and @filling is none { @waited + 1 } else { 0 }
 }

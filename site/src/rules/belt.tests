@@ -59,3 +59,18 @@ test "a bin stays halfway along a belt that's stretched" {
   belt.stretch(300)
   expect belt.bins[0].to_go == 150
 }
+
+test "cards that a shortened belt has brought together get back together" {
+  var belt = tire_belt(2, length: 1000)
+  for _ in 0..2 { send_bin(edit belt) }
+  run_for(edit belt, 1000)
+  for _ in 0..2 { _ = belt.take_piece() }
+  run_for(edit belt, 30)
+  for _ in 0..2 { _ = belt.take_piece() }
+  belt.stretch(10)
+  expect belt.returning == [9, 10]
+  run_for(edit belt, 4)
+  expect belt.free == 0
+  run_for(edit belt, 1)
+  expect belt.free == 2 and belt.returning.is_empty()
+}

@@ -35,6 +35,14 @@ pub type Belt {
   // A belt carries only its own part.
   claim every bin in @bins { all_are(bin.pieces, @part) }
   claim if @filling is some(pieces) { all_are(pieces, @part) }
+  // Nothing leaves the belt or overtakes, so the first bin and the first card are the nearest.
+  claim are_in_line(@bins.map(bin => bin.to_go), @length) and are_in_line(@returning, @length)
+
+spec fn are_in_line(ways_to_go: [Size], length: Int) -> Bool {
+  every later, to_go in ways_to_go {
+    to_go <= length and every earlier in 0..later { ways_to_go[earlier] <= to_go }
+  }
+}
 
 spec fn all_are(pieces: [Piece], part: Part) -> Bool {
   every piece in pieces { piece.part == part }
@@ -46,14 +54,25 @@ pub spec fn is_same_loop(a: Belt, b: Belt) -> Bool {
 }
 
 pub fn Belt.new(from: Size, to: Size, part: Part, length: Length) -> Belt {
+  claim result.from == from and result.to == to and result.part == part
+  claim result.length == length and result.issued == 0
+
   Belt { from, to, part, length }
 }
 
 // Whether the supplier holds one of this loop's cards.
-pub fn Belt.is_asking(self) -> Bool { @free > 0 or @filling is not none }
+pub fn Belt.is_asking(self) -> Bool {
+  claim result == (@bins.size + @returning.size < @issued)
+
+  @free > 0 or @filling is not none
+}
 
 // Whether a bin has reached the end, where pieces can be taken from it.
-pub fn Belt.has_delivery(self) -> Bool { not @bins.is_empty() and @bins[0].to_go == 0 }
+pub fn Belt.has_delivery(self) -> Bool {
+  claim result == any bin in @bins { bin.to_go == 0 }
+
+  not @bins.is_empty() and @bins[0].to_go == 0
+}
 
 // Every piece on the belt or in its open bin.
 pub fn Belt.stock(self) -> List<Piece> { (@filling else []) + @bins.flat_map(bin => bin.pieces) }
@@ -63,7 +82,7 @@ pub fn Belt.stock(self) -> List<Piece> { (@filling else []) + @bins.flat_map(bin
 // Clips a free card to an empty bin.
 pub fn Belt.open_bin(edit self) {
   proved require @free > 0 and @filling is none
-  claim is_same_loop(self, old self) and @free == old @free - 1 and @filling is not none
+  claim identical(self, Belt { ..old self, free: old @free - 1, filling: some([]), waited: 0 })
 
   @free -= 1
   @filling = some([])
@@ -73,7 +92,18 @@ pub fn Belt.open_bin(edit self) {
 // Puts a new piece in the open bin, which sets off once it's full.
 pub fn Belt.put(edit self, take piece: Piece) {
   proved require @filling is not none and piece.part == @part
-  claim is_same_loop(self, old self)
+  claim identical(self, Belt { ..old self, filling: @filling, bins: @bins })
+
+  // A full bin has the whole belt to go.
+  spec filled = (old @filling else []) + [old piece]
+  claim if filled.size < @part.bin_size {
+    @filling == some(filled) and @bins == old @bins
+  } else {
+    @bins.size == old @bins.size + 1
+      and @bins[..old @bins.size] == old @bins
+      and @bins[old @bins.size].pieces == filled
+      and @bins[old @bins.size].to_go == @length
+  }
 
   var pieces = @filling.take() else panic("no bin is open")
   pieces.push(piece)
@@ -87,8 +117,18 @@ pub fn Belt.put(edit self, take piece: Piece) {
 // Takes a piece from the bin at the end. Emptying the bin sends its card back.
 pub fn Belt.take_piece(edit self) -> Piece {
   proved require @has_delivery()
-  claim is_same_loop(self, old self) and result.part == @part
-  claim @returning.size == old @returning.size + (if old @bins[0].pieces.size == 1 { 1 } else { 0 })
+  claim identical(self, Belt { ..old self, bins: @bins, returning: @returning })
+  claim result.part == @part
+
+  // The card of an empty bin has the whole belt to go.
+  claim if old @bins[0].pieces == [result] {
+    @bins == (old @bins)[1..] and @returning == old @returning + [@length]
+  } else {
+    @bins[0].pieces + [result] == old @bins[0].pieces
+      and @bins[0].to_go == 0
+      and @bins[1..] == (old @bins)[1..]
+      and @returning == old @returning
+  }
 
   piece = @bins[0].pieces.pop() else panic("an empty bin was left on the belt")
   if @bins[0].pieces.is_empty() {
@@ -104,9 +144,18 @@ spec fn flown(cards: [Size]) -> [Int] {
   cards.filter(to_go => to_go > card_speed).map(to_go => to_go - card_speed)
 }
 
+// Whether a bin has kept its pieces and come one step nearer. Only one that has reached the end, or
+// the queue behind the bins `ahead` of it, may stand still.
+spec fn has_ridden(after: Bin, before: Bin, ahead: Int) -> Bool {
+  after.pieces == before.pieces
+    and (after.to_go == before.to_go - 1 or after.to_go == before.to_go <= ahead * bin_room)
+}
+
 // Moves the bins and the returning cards by one tick.
 pub fn Belt.run(edit self) {
-  claim is_same_loop(self, old self)
+  claim is_same_loop(self, old self) and @length == old @length and @filling == old @filling
+  claim @bins.size == old @bins.size
+  claim every ahead, bin in @bins { has_ridden(bin, (old @bins)[ahead], ahead) }
   claim @returning == flown(old @returning)
 
   // Bins close up on a belt that's too short for them all.
@@ -155,6 +204,10 @@ pub fn Belt.remove_card(edit self) -> List<Piece> {
 // Everything on the belt stays the same share of the way along it.
 pub fn Belt.stretch(edit self, length: Length) {
   claim is_same_loop(self, old self) and @length == length
+  claim @free == old @free and @filling == old @filling
+  claim @bins.map(bin => bin.pieces) == (old @bins).map(bin => bin.pieces)
+  claim every i, bin in @bins { bin.to_go == (old @bins)[i].to_go * length / old @length }
+  claim @returning == (old @returning).map(to_go => to_go * length / old @length)
 
   for edit bin in @bins { bin.to_go = bin.to_go * length / @length }
   for edit to_go in @returning { to_go = to_go * length / @length }

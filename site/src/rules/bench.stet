@@ -1,6 +1,6 @@
 // One bench, which picks up the pieces of a kit one at a time, and then builds its product.
 import ./kit { Kit, Piece }
-import ./part { Part }
+import ./part { Part, recipe }
 
 pub const pick_ticks = 10
 
@@ -11,6 +11,25 @@ pub type Bench {
   pub readonly made: Size = 0,
   pub readonly ticks_worked: Size = 0,
   pub is_paused: Bool = false,
+}
+
+// What one tick of work does to a bench. A pick or a build takes just its time, and only the end of
+// a build adds to what the bench has made.
+pub spec fn has_worked(after: Bench, before: Bench) -> Bool {
+  product = before.kit.product
+  is_building = before.kit.missing.is_empty()
+  after.kit.product == product
+    and after.is_paused == before.is_paused
+    and after.ticks_worked == before.ticks_worked + 1
+    and if before.effort + 1 < (if is_building { product.build_ticks } else { pick_ticks }) {
+      after.effort == before.effort + 1 and after.made == before.made and after.kit == before.kit
+    } else if is_building {
+      after.effort == 0 and after.made == before.made + 1 and after.kit.missing == recipe(product)
+    } else {
+      after.effort == 0
+        and after.made == before.made
+        and after.kit.missing.size == before.kit.missing.size - 1
+    }
 }
 
 pub fn Bench.new(product: Part) -> Bench { Bench { kit: Kit(product, 0) } }

@@ -1,7 +1,7 @@
 // The whole floor: benches, the belts between them, and the riders who wait at the shop. Benches
 // and belts are known by their places in the two lists.
 import ./belt { Belt, Length, is_same_loop, most_cards }
-import ./bench { Bench }
+import ./bench { Bench, has_worked }
 import ./kit { Piece }
 import ./part { Part, recipe }
 
@@ -85,6 +85,14 @@ pub fn Factory.tick(edit self) {
     is_ready(old self, bench) or identical(@benches[bench], (old @benches)[bench])
   }
 
+  // Any other bench does a tick's work, unless it's a shop and another has just served the last
+  // rider.
+  claim every bench in 0..@benches.size {
+    if is_ready(old self, bench) and not (@riders == 0 and is_later_shop(old @benches, bench)) {
+      has_worked(@benches[bench], (old @benches)[bench])
+    }
+  }
+
   // Nothing is built without a card, and nothing is sold without a rider.
   claim every bench in 0..@benches.size {
     if @benches[bench].made != (old @benches)[bench].made { holds_card(old self, bench) }
@@ -96,6 +104,12 @@ pub fn Factory.tick(edit self) {
     // No bench gives work to a later one within a tick, so one that was idle at its start stays
     // idle.
     invariant @riders <= old @riders and gives_no_work(@belts, old @belts)
+
+    // Nor does it take any away, apart from a rider.
+    invariant takes_no_work(@belts, old @belts, bench)
+    invariant @riders == old @riders or has_shop_before(old @benches, bench)
+    invariant @benches.size == old @benches.size
+      and every later in bench..@benches.size { identical(@benches[later], (old @benches)[later]) }
 
     if @can_work(bench) { @work(bench) }
   }
@@ -120,6 +134,22 @@ pub spec fn is_ready(factory: Factory, bench: Size) -> Bool {
   }
 }
 
+spec fn has_shop_before(benches: [Bench], end: Int) -> Bool {
+  any i, bench in benches { i < end and bench.kit.product == :ride }
+}
+
+spec fn is_later_shop(benches: [Bench], bench: Size) -> Bool {
+  benches[bench].kit.product == :ride and has_shop_before(benches, bench)
+}
+
+// Whether the benches from `first` on have kept their cards and their deliveries.
+spec fn takes_no_work(after: [Belt], before: [Belt], first: Int) -> Bool {
+  after.size == before.size and every i, belt in before {
+    (belt.from < first or after[i].is_asking() == belt.is_asking())
+      and (belt.to < first or after[i].has_delivery() == belt.has_delivery())
+  }
+}
+
 // Whether the belts have changed in no way that hands any bench a new card or a new delivery.
 spec fn gives_no_work(after: [Belt], before: [Belt]) -> Bool {
   are_same_loops(after, before) and every i in 0..after.size {
@@ -130,7 +160,14 @@ spec fn gives_no_work(after: [Belt], before: [Belt]) -> Bool {
 
 fn Factory.work(edit self, bench: Size) {
   proved require is_ready(self, bench)
+  claim has_worked(@benches[bench], (old @benches)[bench])
   claim gives_no_work(@belts, old @belts)
+  claim every i, belt in old @belts {
+    (belt.from == bench or @belts[i].is_asking() == belt.is_asking())
+      and (belt.to == bench or @belts[i].has_delivery() == belt.has_delivery())
+  }
+
+  claim @riders == old @riders or @benches[bench].kit.product == :ride
   claim @riders <= old @riders and @sold + @riders == old @sold + old @riders
   claim @benches.size == old @benches.size
   claim every other in 0..@benches.size {
@@ -153,9 +190,24 @@ fn Factory.work(edit self, bench: Size) {
 // Opens a bin for the card that has waited longest, so that no customer is starved.
 fn Factory.take_order(edit self, bench: Size) {
   proved require @order_for(bench) is none
+  claim any i, belt in old @belts {
+    belt.from == bench and @belts[i].filling is not none and every rival in old @belts {
+      if rival.from == bench and rival.free > 0 { rival.waited <= belt.waited }
+    }
+  }
 
   var chosen: Size? = none
   for i, belt in @belts {
+    invariant if chosen is some(best) {
+      best < i and @belts[best].from == bench and @belts[best].free > 0
+    }
+
+    invariant every rival in @belts[..i] {
+      if rival.from == bench and rival.free > 0 {
+        chosen is some(best) and rival.waited <= @belts[best].waited
+      }
+    }
+
     if belt.from != bench or belt.free == 0 { continue }
     if chosen is some(best) and @belts[best].waited >= belt.waited { continue }
     chosen = i

@@ -121,3 +121,13 @@ test "every part that was made is on the floor, sold or scrapped" (moves: List<M
       == count_in(loose, kind) + in_kits + factory.sold * listed(:ride, kind)
   }
 }
+
+test "two shops that are both ready sell only one bicycle to the last rider" {
+  var factory = full_floor(spares: [:ride])
+  run_for(edit factory, 9000)
+  _ = factory.admit_rider()
+  run_for(edit factory, 200)
+  shops = factory.benches.filter(bench => bench.is_shop())
+  expect factory.sold == 1 and factory.riders == 0
+  expect shops.map(shop => (shop.made, shop.ticks_worked)) == [(1, 40), (0, 39)]
+}

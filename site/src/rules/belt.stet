@@ -144,19 +144,24 @@ spec fn flown(cards: [Size]) -> [Int] {
   cards.filter(to_go => to_go > card_speed).map(to_go => to_go - card_speed)
 }
 
-// Whether a bin has kept its pieces and come one step nearer. Only one that has reached the end, or
-// the queue behind the bins `ahead` of it, may stand still.
-spec fn has_ridden(after: Bin, before: Bin, ahead: Int) -> Bool {
-  after.pieces == before.pieces
-    and (after.to_go == before.to_go - 1 or after.to_go == before.to_go <= ahead * bin_room)
+// Whether a bin has come one step nearer. Only one that has reached the end, or the queue behind
+// the bins `ahead` of it, may stand still.
+spec fn has_ridden(to_go: Int, was: Int, ahead: Int) -> Bool {
+  to_go == was - 1 or to_go == was <= ahead * bin_room
 }
 
 // Moves the bins and the returning cards by one tick.
 pub fn Belt.run(edit self) {
   claim is_same_loop(self, old self) and @length == old @length and @filling == old @filling
   claim @bins.size == old @bins.size
-  claim every ahead, bin in @bins { has_ridden(bin, (old @bins)[ahead], ahead) }
+  claim every ahead, was in old @bins {
+    @bins[ahead].pieces == was.pieces and has_ridden(@bins[ahead].to_go, was.to_go, ahead)
+  }
+
   claim @returning == flown(old @returning)
+
+  // The queue never reaches back to the supplier.
+  claim every bin in @bins { bin.to_go < @length }
 
   // Bins close up on a belt that's too short for them all.
   room = min(bin_room, @length / max(@issued, 1))
@@ -170,6 +175,42 @@ pub fn Belt.run(edit self) {
   for edit to_go in @returning { to_go -= card_speed }
 
   @waited = if @free > 0 and @filling is none { @waited + 1 } else { 0 }
+}
+
+// What the benches may do to a belt within a tick. The customer empties the first bin or none, and
+// the supplier may send off more. Nothing changes its place.
+pub spec fn is_handled(after: Belt, before: Belt) -> Bool {
+  emptied = after.returning.size - before.returning.size
+  kept = before.bins.size - emptied
+  after.length == before.length
+    and (after.returning == before.returning
+      or before.has_delivery() and after.returning == before.returning + [before.length])
+    and after.bins.size >= kept
+    and every i, bin in after.bins {
+      bin.to_go == (if i < kept { before.bins[i + emptied].to_go } else { before.length })
+    }
+}
+
+// What a whole tick does to a belt. Everything on it moves on, whether or not the customer has
+// emptied the first bin and sent its card back.
+pub spec fn has_moved_on(after: Belt, before: Belt) -> Bool {
+  after.length == before.length
+    and (after.free > 0 or every to_go in before.returning { to_go > card_speed })
+    and (have_ridden(after, before.bins) and after.returning == flown(before.returning)
+      or before.has_delivery()
+        and have_ridden(after, before.bins[1..])
+        and after.returning == flown(before.returning + [before.length]))
+}
+
+// Whether these bins have all ridden on. Any behind them have just made their first step.
+spec fn have_ridden(belt: Belt, bins: [Bin]) -> Bool {
+  belt.bins.size >= bins.size and every ahead, bin in belt.bins {
+    if ahead < bins.size {
+      has_ridden(bin.to_go, bins[ahead].to_go, ahead)
+    } else {
+      bin.to_go == belt.length - 1
+    }
+  }
 }
 
 // ## What the user can change

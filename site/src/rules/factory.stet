@@ -1,6 +1,6 @@
 // The whole floor: benches, the belts between them, and the riders who wait at the shop. Benches
 // and belts are known by their places in the two lists.
-import ./belt { Belt, Length, is_same_loop, most_cards }
+import ./belt { Belt, Length, has_moved_on, is_handled, is_same_loop, most_cards }
 import ./bench { Bench, has_worked }
 import ./kit { Piece }
 import ./part { Part, recipe }
@@ -79,6 +79,9 @@ pub fn Factory.tick(edit self) {
   // Time neither adds a card to a loop nor takes one away.
   claim are_same_loops(@belts, old @belts)
 
+  // Every bin and card that's on its way gets nearer.
+  claim every i, belt in old @belts { has_moved_on(@belts[i], belt) }
+
   // A bench that's paused, has no card or has nothing to pick up does nothing at all.
   claim @benches.size == old @benches.size
   claim every bench in 0..@benches.size {
@@ -104,6 +107,10 @@ pub fn Factory.tick(edit self) {
     // No bench gives work to a later one within a tick, so one that was idle at its start stays
     // idle.
     invariant @riders <= old @riders and gives_no_work(@belts, old @belts)
+
+    invariant every i, belt in old @belts {
+      is_handled(@belts[i], belt) and (belt.to < bench or @belts[i].returning == belt.returning)
+    }
 
     // Nor does it take any away, apart from a rider.
     invariant takes_no_work(@belts, old @belts, bench)
@@ -165,6 +172,10 @@ fn Factory.work(edit self, bench: Size) {
   claim every i, belt in old @belts {
     (belt.from == bench or @belts[i].is_asking() == belt.is_asking())
       and (belt.to == bench or @belts[i].has_delivery() == belt.has_delivery())
+  }
+
+  claim every i, belt in old @belts {
+    is_handled(@belts[i], belt) and (belt.to == bench or @belts[i].returning == belt.returning)
   }
 
   claim @riders == old @riders or @benches[bench].kit.product == :ride

@@ -5,6 +5,8 @@ import ./factory { Factory, holds_card, is_ready }
 import ./kit { Kit, turn_of }
 import ./part { Part }
 
+part over_time
+
 pub type Want = piece(Part) | card
 
 // One waiting bench, and the belt that should bring what it wants, if it has one.

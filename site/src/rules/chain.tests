@@ -123,3 +123,21 @@ test "a link names the first part that's missing in the recipe, whichever came b
     expect trace(factory, Int(Part.wheel)).links[0].want == :piece(wanted)
   }
 }
+
+test "the bin and then the card that a chain blames come after their belt's time" {
+  var factory = full_floor()
+  cogs = belt_of(factory, :cog, :crank)
+  _ = factory.remove_card(cogs)
+
+  // The bin made the first of its 40 steps in the tick that filled it.
+  sent = left_alone(factory, List.filled(Part.cog.build_ticks, false))
+  expect story(sent, :crank) == ([:crank], :crank, :bin_on_its_way)
+  expect not left_alone(sent, List.filled(38, true)).belts[cogs].has_delivery()
+  expect left_alone(sent, List.filled(39, true)).belts[cogs].has_delivery()
+
+  // The pick takes 10 ticks, and the last of those is the first of the card's 20.
+  emptied = left_alone(sent, List.filled(39 + 10, false))
+  expect story(emptied, :cog) == ([:cog], :cog, :card_on_its_way)
+  expect story(left_alone(emptied, List.filled(18, true)), :cog).2 == :card_on_its_way
+  expect story(left_alone(emptied, List.filled(19, true)), :cog).2 == :busy
+}

@@ -1,7 +1,9 @@
 // The chain of shortages behind an idle bench. A bench that lacks a part leads upstream to its
 // supplier. One that lacks a card leads downstream, to the customer who hasn't emptied a bin.
 import ./belt { Belt }
-import ./factory { Factory, holds_card, is_ready }
+import ./factory {
+  Factory, are_same_loops, has_only_deliveries, holds_card, is_ready, are_bins_explained,
+}
 import ./kit { Kit, turn_of }
 import ./part { Part }
 

@@ -26,7 +26,7 @@ spec fn fits(belt: Belt, benches: [Bench]) -> Bool {
 }
 
 // Whether both lists have the same belts in the same order, each with as many cards.
-spec fn are_same_loops(a: [Belt], b: [Belt]) -> Bool {
+pub spec fn are_same_loops(a: [Belt], b: [Belt]) -> Bool {
   a.size == b.size and every i in 0..a.size { is_same_loop(a[i], b[i]) }
 }
 
@@ -79,11 +79,16 @@ pub fn Factory.tick(edit self) {
   // Time neither adds a card to a loop nor takes one away.
   claim are_same_loops(@belts, old @belts)
 
+  // Nor does it pause a bench or resume one.
+  claim @benches.size == old @benches.size
+  claim every i, was in old @benches {
+    @benches[i].is_paused == was.is_paused and @benches[i].kit.product == was.kit.product
+  }
+
   // Every bin and card that's on its way gets nearer.
   claim every i, belt in old @belts { has_moved_on(@belts[i], belt) }
 
   // A bench that's paused, has no card or has nothing to pick up does nothing at all.
-  claim @benches.size == old @benches.size
   claim every bench in 0..@benches.size {
     is_ready(old self, bench) or identical(@benches[bench], (old @benches)[bench])
   }
@@ -103,20 +108,19 @@ pub fn Factory.tick(edit self) {
 
   claim @sold + @riders == old @sold + old @riders
 
+  // Parts go from bench to bench only by bins.
+  claim every i in 0..@belts.size { are_bins_explained(self, old self, i) }
+  claim every bench in 0..@benches.size { has_only_deliveries(@benches[bench], old self, bench) }
+
   for bench in 0..@benches.size {
     // No bench gives work to a later one within a tick, so one that was idle at its start stays
-    // idle.
+    // idle. Nor does it take any away, apart from a rider.
     invariant @riders <= old @riders and gives_no_work(@belts, old @belts)
-
-    invariant every i, belt in old @belts {
-      is_handled(@belts[i], belt) and (belt.to < bench or @belts[i].returning == belt.returning)
-    }
-
-    // Nor does it take any away, apart from a rider.
-    invariant takes_no_work(@belts, old @belts, bench)
     invariant @riders == old @riders or has_shop_before(old @benches, bench)
     invariant @benches.size == old @benches.size
       and every later in bench..@benches.size { identical(@benches[later], (old @benches)[later]) }
+    invariant every i in 0..@belts.size { is_handled_by(0, bench, self, old self, i) }
+    invariant every done in 0..bench { has_only_deliveries(@benches[done], old self, done) }
 
     if @can_work(bench) { @work(bench) }
   }
@@ -124,62 +128,14 @@ pub fn Factory.tick(edit self) {
   for edit belt in @belts { belt.run() }
 }
 
-// These say what `is_asked` and `can_work` should, without relying on them.
-pub spec fn holds_card(factory: Factory, bench: Size) -> Bool {
-  if bench >= factory.benches.size { return false }
-  if factory.benches[bench].kit.product == :ride { return factory.riders > 0 }
-  any belt in factory.belts {
-    belt.from == bench and (belt.free > 0 or belt.filling is not none)
-  }
-}
-
-pub spec fn is_ready(factory: Factory, bench: Size) -> Bool {
-  if not holds_card(factory, bench) or factory.benches[bench].is_paused { return false }
-  missing = factory.benches[bench].kit.missing
-  missing.is_empty() or any belt in factory.belts {
-    belt.to == bench and missing.has(belt.part) and belt.bins.size > 0 and belt.bins[0].to_go == 0
-  }
-}
-
-spec fn has_shop_before(benches: [Bench], end: Int) -> Bool {
-  any i, bench in benches { i < end and bench.kit.product == :ride }
-}
-
-spec fn is_later_shop(benches: [Bench], bench: Size) -> Bool {
-  benches[bench].kit.product == :ride and has_shop_before(benches, bench)
-}
-
-// Whether the benches from `first` on have kept their cards and their deliveries.
-spec fn takes_no_work(after: [Belt], before: [Belt], first: Int) -> Bool {
-  after.size == before.size and every i, belt in before {
-    (belt.from < first or after[i].is_asking() == belt.is_asking())
-      and (belt.to < first or after[i].has_delivery() == belt.has_delivery())
-  }
-}
-
-// Whether the belts have changed in no way that hands any bench a new card or a new delivery.
-spec fn gives_no_work(after: [Belt], before: [Belt]) -> Bool {
-  are_same_loops(after, before) and every i in 0..after.size {
-    (before[i].is_asking() or not after[i].is_asking())
-      and (before[i].has_delivery() or not after[i].has_delivery())
-  }
-}
-
 fn Factory.work(edit self, bench: Size) {
   proved require is_ready(self, bench)
   claim has_worked(@benches[bench], (old @benches)[bench])
+  claim has_only_deliveries(@benches[bench], old self, bench)
   claim gives_no_work(@belts, old @belts)
-  claim every i, belt in old @belts {
-    (belt.from == bench or @belts[i].is_asking() == belt.is_asking())
-      and (belt.to == bench or @belts[i].has_delivery() == belt.has_delivery())
-  }
-
-  claim every i, belt in old @belts {
-    is_handled(@belts[i], belt) and (belt.to == bench or @belts[i].returning == belt.returning)
-  }
-
-  claim @riders == old @riders or @benches[bench].kit.product == :ride
+  claim every i in 0..@belts.size { is_handled_by(bench, bench + 1, self, old self, i) }
   claim @riders <= old @riders and @sold + @riders == old @sold + old @riders
+  claim @riders == old @riders or @benches[bench].kit.product == :ride
   claim @benches.size == old @benches.size
   claim every other in 0..@benches.size {
     other == bench or identical(@benches[other], (old @benches)[other])
@@ -287,4 +243,83 @@ pub fn Factory.remove_card(edit self, belt: Size) -> List<Piece> {
 spec fn only_changes(after: [Belt], before: [Belt], changed: Int) -> Bool {
   after.size == before.size
     and every i in 0..after.size { i == changed or identical(after[i], before[i]) }
+}
+
+// ## What a tick promises
+
+// These say what `is_asked` and `can_work` should, without relying on them.
+pub spec fn holds_card(factory: Factory, bench: Size) -> Bool {
+  if bench >= factory.benches.size { return false }
+  if factory.benches[bench].kit.product == :ride { return factory.riders > 0 }
+  any belt in factory.belts {
+    belt.from == bench and (belt.free > 0 or belt.filling is not none)
+  }
+}
+
+pub spec fn is_ready(factory: Factory, bench: Size) -> Bool {
+  if not holds_card(factory, bench) or factory.benches[bench].is_paused { return false }
+  missing = factory.benches[bench].kit.missing
+  missing.is_empty() or any belt in factory.belts {
+    belt.to == bench and missing.has(belt.part) and belt.bins.size > 0 and belt.bins[0].to_go == 0
+  }
+}
+
+spec fn is_later_shop(benches: [Bench], bench: Size) -> Bool {
+  benches[bench].kit.product == :ride and has_shop_before(benches, bench)
+}
+
+spec fn has_shop_before(benches: [Bench], end: Int) -> Bool {
+  any i, bench in benches { i < end and bench.kit.product == :ride }
+}
+
+// A belt gains a bin only when its supplier has counted a piece as made, and loses one only to a
+// customer that was ready and lacked its part.
+pub spec fn are_bins_explained(after: Factory, before: Factory, i: Size) -> Bool {
+  (now, was) = (after.belts[i], before.belts[i])
+  (now.bins.size <= was.bins.size or has_made_one(after, before, was.from))
+    and (now.bins.size >= was.bins.size or could_pick_from(before, was))
+}
+
+spec fn has_made_one(after: Factory, before: Factory, bench: Size) -> Bool {
+  after.benches[bench].made == before.benches[bench].made + 1
+}
+
+spec fn could_pick_from(factory: Factory, belt: Belt) -> Bool {
+  is_ready(factory, belt.to) and factory.benches[belt.to].kit.missing.has(belt.part)
+}
+
+// Unless a bench has finished a whole kit, it lacks what it lacked before, apart from something
+// that a belt had delivered to it.
+pub spec fn has_only_deliveries(now: Bench, before: Factory, bench: Size) -> Bool {
+  was = before.benches[bench]
+  if now.made != was.made { return was.kit.missing.is_empty() }
+  every part: Part {
+    now.kit.missing.has(part) == was.kit.missing.has(part)
+      or was.kit.missing.has(part) and any belt in before.belts {
+        belt.to == bench and belt.part == part and belt.has_delivery()
+      }
+  }
+}
+
+// Whether the belts have changed in no way that hands any bench a new card or a new delivery.
+spec fn gives_no_work(after: [Belt], before: [Belt]) -> Bool {
+  are_same_loops(after, before) and every i in 0..after.size {
+    (before[i].is_asking() or not after[i].is_asking())
+      and (before[i].has_delivery() or not after[i].has_delivery())
+  }
+}
+
+// What may have become of a belt while the benches `first..end` worked. Each bench changes only its
+// own end of it.
+spec fn is_handled_by(first: Int, end: Int, after: Factory, before: Factory, i: Size) -> Bool {
+  (now, was) = (after.belts[i], before.belts[i])
+  is_emptied = now.returning.size != was.returning.size
+  is_sent = now.bins.size + now.returning.size != was.bins.size + was.returning.size
+  is_handled(now, was)
+    and (if is_sent {
+      first <= was.from < end and has_made_one(after, before, was.from)
+    })
+    and (if is_emptied { first <= was.to < end and could_pick_from(before, was) })
+    and (first <= was.from < end or now.is_asking() == was.is_asking())
+    and (first <= was.to < end or now.has_delivery() == was.has_delivery())
 }

@@ -1,6 +1,6 @@
 // A belt, and the loop of cards that goes with it. A card is free at the supplier, is clipped to a
 // bin while that's filled, rides the belt with it, and travels back once the bin is empty.
-import ./kit { Piece }
+import ./kit { Piece, amount_in, brings }
 import ./part { Part }
 
 pub const most_cards = 6
@@ -37,6 +37,15 @@ pub type Belt {
   claim if @filling is some(pieces) { all_are(pieces, @part) }
   // Nothing leaves the belt or overtakes, so the first bin and the first card are the nearest.
   claim are_in_line(@bins.map(bin => bin.to_go), @length) and are_in_line(@returning, @length)
+  // Pieces come and go only by these three, each of which says how many.
+  claim every method except [put, take_piece, remove_card] {
+    every kind: Part { cargo(self, kind) == cargo(old self, kind) }
+  }
+
+// How many parts of a kind are in a belt's bins, whether loose or built into something.
+pub spec fn cargo(belt: Belt, kind: Part) -> Int {
+  amount_in(belt.filling else [], kind) + belt.bins.sum(bin => amount_in(bin.pieces, kind))
+}
 
 spec fn are_in_line(ways_to_go: [Size], length: Int) -> Bool {
   every later, to_go in ways_to_go {
@@ -75,7 +84,21 @@ pub fn Belt.has_delivery(self) -> Bool {
 }
 
 // Every piece on the belt or in its open bin.
-pub fn Belt.stock(self) -> List<Piece> { (@filling else []) + @bins.flat_map(bin => bin.pieces) }
+pub fn Belt.stock(self) -> List<Piece> {
+  claim every kind: Part { amount_in(result, kind) == cargo(self, kind) }
+
+  proof adds_up_by_bins(@bins)
+  (@filling else []) + @bins.flat_map(bin => bin.pieces)
+}
+
+proof fn adds_up_by_bins(bins: [Bin]) {
+  claim every kind: Part {
+    amount_in(bins.flat_map(bin => bin.pieces), kind)
+      == bins.sum(bin => amount_in(bin.pieces, kind))
+  }
+
+  if bins.size > 0 { adds_up_by_bins(bins[..bins.size - 1]) }
+}
 
 // ## The way round
 
@@ -93,6 +116,9 @@ pub fn Belt.open_bin(edit self) {
 pub fn Belt.put(edit self, take piece: Piece) {
   proved require @filling is not none and piece.part == @part
   claim identical(self, Belt { ..old self, filling: @filling, bins: @bins })
+  claim every kind: Part {
+    cargo(self, kind) == cargo(old self, kind) + brings(@part, kind)
+  }
 
   // A full bin has the whole belt to go.
   spec filled = (old @filling else []) + [old piece]
@@ -119,6 +145,9 @@ pub fn Belt.take_piece(edit self) -> Piece {
   proved require @has_delivery()
   claim identical(self, Belt { ..old self, bins: @bins, returning: @returning })
   claim result.part == @part
+  claim every kind: Part {
+    cargo(self, kind) == cargo(old self, kind) - brings(@part, kind)
+  }
 
   // The card of an empty bin has the whole belt to go.
   claim if old @bins[0].pieces == [result] {
@@ -229,6 +258,9 @@ pub fn Belt.add_card(edit self) {
 pub fn Belt.remove_card(edit self) -> List<Piece> {
   claim @from == old @from and @to == old @to and @part == old @part
   claim @issued == max(old @issued - 1, 0)
+  claim every kind: Part {
+    cargo(self, kind) == cargo(old self, kind) - amount_in(result, kind)
+  }
 
   if @issued == 0 { return [] }
   @issued -= 1

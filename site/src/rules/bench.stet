@@ -1,5 +1,5 @@
 // One bench, which picks up the pieces of a kit one at a time, and then builds its product.
-import ./kit { Kit, Piece }
+import ./kit { Kit, Piece, brings }
 import ./part { Part, recipe }
 
 pub const pick_ticks = 10
@@ -32,6 +32,12 @@ pub spec fn has_worked(after: Bench, before: Bench) -> Bool {
     }
 }
 
+// How many parts of a kind a bench has made, less those that it's holding in its kit.
+pub spec fn handed_on(bench: Bench, kind: Part) -> Int {
+  (if bench.kit.product == kind { bench.made } else { 0 })
+    - bench.kit.inside.count(it => it == kind)
+}
+
 pub fn Bench.new(product: Part) -> Bench { Bench { kit: Kit(product, 0) } }
 
 pub fn Bench.product(self) -> Part { @kit.product }
@@ -40,6 +46,8 @@ pub fn Bench.is_shop(self) -> Bool { @product() == :ride }
 
 // Spends a tick, and says whether that has completed the pick or the build.
 pub fn Bench.toil(edit self) -> Bool {
+  claim every kind: Part { handed_on(self, kind) == handed_on(old self, kind) }
+
   @effort += 1
   @ticks_worked += 1
   @effort >= (if @kit.missing.is_empty() { @product().build_ticks } else { pick_ticks })
@@ -47,6 +55,9 @@ pub fn Bench.toil(edit self) -> Bool {
 
 pub fn Bench.fit(edit self, piece: Piece) {
   proved require @kit.missing.has(piece.part)
+  claim every kind: Part {
+    handed_on(self, kind) == handed_on(old self, kind) - brings(piece.part, kind)
+  }
 
   @kit.add(piece)
   @effort = 0
@@ -55,6 +66,10 @@ pub fn Bench.fit(edit self, piece: Piece) {
 // Hands over the product, and lays out an empty kit for the next one.
 pub fn Bench.finish(edit self) -> Piece {
   proved require @kit.missing.is_empty()
+  claim result.part == @kit.product == old @kit.product
+  claim every kind: Part {
+    handed_on(self, kind) == handed_on(old self, kind) + brings(result.part, kind)
+  }
 
   @made += 1
   @effort = 0

@@ -1,8 +1,8 @@
 // The whole floor: benches, the belts between them, and the riders who wait at the shop. Benches
 // and belts are known by their places in the two lists.
-import ./belt { Belt, Length, has_moved_on, is_handled, is_same_loop, most_cards }
-import ./bench { Bench, has_worked }
-import ./kit { Piece }
+import ./belt { Belt, Length, cargo, has_moved_on, is_handled, is_same_loop, most_cards }
+import ./bench { Bench, handed_on, has_worked }
+import ./kit { Piece, amount_in, brings }
 import ./part { Part, recipe }
 
 pub const longest_queue = 8
@@ -17,6 +17,25 @@ pub type Factory {
 }
   // A belt carries what one bench makes to a bench that can use it.
   claim every belt in @belts { fits(belt, @benches) }
+  // A sale is a ride that a shop has finished, and so took one bicycle.
+  claim @sold == @benches.sum(bench => if bench.kit.product == :ride { bench.made } else { 0 })
+  claim if @last_sale is some(sale) { sale.part == :ride and @sold > 0 } else { @sold == 0 }
+  // No part is lost or doubled. None is gone from a new floor, and only these two methods scrap
+  // any.
+  claim every method except [remove_belt, remove_card] { has_lost_just([], self, old self) }
+
+// How many parts of a kind the benches have made that aren't in a kit, in a bin or sold.
+spec fn gone(factory: Factory, kind: Part) -> Int {
+  factory.benches.sum(bench => handed_on(bench, kind))
+    - factory.belts.sum(belt => cargo(belt, kind))
+    - factory.sold * brings(:ride, kind)
+}
+
+spec fn has_lost_just(scrap: [Piece], after: Factory, before: Factory) -> Bool {
+  every kind: Part {
+    gone(after, kind) == gone(before, kind) + amount_in(scrap, kind)
+  }
+}
 
 spec fn fits(belt: Belt, benches: [Bench]) -> Bool {
   belt.from < benches.size
@@ -31,6 +50,10 @@ pub spec fn are_same_loops(a: [Belt], b: [Belt]) -> Bool {
 }
 
 pub fn Factory.new(products: [Part]) -> Factory {
+  claim result.benches.map(bench => bench.kit.product) == products
+  claim result.belts.is_empty() and result.riders == 0 and result.sold == 0
+  claim every kind: Part { gone(result, kind) == 0 }
+
   Factory { benches: products.map(product => Bench(product)) }
 }
 
@@ -120,6 +143,7 @@ pub fn Factory.tick(edit self) {
     invariant @benches.size == old @benches.size
       and every later in bench..@benches.size { identical(@benches[later], (old @benches)[later]) }
     invariant every i in 0..@belts.size { is_handled_by(0, bench, self, old self, i) }
+    invariant has_lost_just([], self, old self)
     invariant every done in 0..bench { has_only_deliveries(@benches[done], old self, done) }
 
     if @can_work(bench) { @work(bench) }
@@ -221,6 +245,7 @@ pub fn Factory.lay_belt(edit self, from: Size, to: Size, length: Length) {
 // Returns the pieces that were on it.
 pub fn Factory.remove_belt(edit self, belt: Size) -> List<Piece> {
   claim identical(@belts, (old @belts)[..belt] + (old @belts)[belt + 1..])
+  claim has_lost_just(result, self, old self)
 
   @belts.remove(belt).stock()
 }
@@ -236,6 +261,7 @@ pub fn Factory.add_card(edit self, belt: Size) {
 pub fn Factory.remove_card(edit self, belt: Size) -> List<Piece> {
   claim @belts[belt].issued == max((old @belts)[belt].issued - 1, 0)
   claim only_changes(@belts, old @belts, belt)
+  claim has_lost_just(result, self, old self)
 
   @belts[belt].remove_card()
 }

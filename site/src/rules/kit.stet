@@ -33,8 +33,13 @@ pub type Kit {
 pub spec fn turn_of(part: Part, product: Part) -> Int { recipe(product).find(part) else -1 }
 
 // How many parts of this kind come with one piece, counting the piece itself.
-spec fn brings(piece: Part, kind: Part) -> Int {
+pub spec fn brings(piece: Part, kind: Part) -> Int {
   listed(piece, kind) + (if piece == kind { 1 } else { 0 })
+}
+
+// The same for several pieces.
+pub spec fn amount_in(pieces: [Piece], kind: Part) -> Int {
+  pieces.sum(piece => brings(piece.part, kind))
 }
 
 pub fn Kit.new(product: Part, serial: Int) -> Kit {

@@ -245,19 +245,25 @@ spec fn have_ridden(belt: Belt, bins: [Bin]) -> Bool {
 // ## What the user can change
 
 pub fn Belt.add_card(edit self) {
-  claim identical(self, Belt { ..old self, issued: @issued, free: @free })
-  claim @issued == min(old @issued + 1, most_cards)
+  claim has_one_more_card(self, old self)
 
   if @issued == most_cards { return }
   @issued += 1
   @free += 1
 }
 
+// The new card is free, and nothing else changes.
+pub spec fn has_one_more_card(after: Belt, before: Belt) -> Bool {
+  identical(after, Belt { ..before, issued: after.issued, free: after.free })
+    and after.issued == min(before.issued + 1, most_cards)
+}
+
 // Takes away the card that will be missed least. No bin may be without a card, so if they're all
 // on bins then the newest bin goes too, and its pieces are returned.
 pub fn Belt.remove_card(edit self) -> List<Piece> {
-  claim @from == old @from and @to == old @to and @part == old @part
+  claim @from == old @from and @to == old @to and @part == old @part and @length == old @length
   claim @issued == max(old @issued - 1, 0)
+  claim gives_up_least(self, old self, result)
   claim every kind: Part {
     cargo(self, kind) == cargo(old self, kind) - amount_in(result, kind)
   }
@@ -274,15 +280,41 @@ pub fn Belt.remove_card(edit self) -> List<Piece> {
   (@bins.pop() else panic("a card is missing")).pieces
 }
 
+// A free card goes first, then the last to have been sent back, then the open bin's, and then the
+// last bin's. Everything else stays where it was.
+pub spec fn gives_up_least(after: Belt, before: Belt, scrap: [Piece]) -> Bool {
+  is_spare = before.free > 0 or before.returning.size > 0 or before.issued == 0
+  after.free == max(before.free - 1, 0)
+    and after.returning
+      == before.returning[
+        ..if before.free > 0 { before.returning.size } else { max(before.returning.size - 1, 0) }
+      ]
+    and if is_spare {
+      scrap.is_empty() and after.filling == before.filling and after.bins == before.bins
+    } else if before.filling is some(pieces) {
+      scrap == pieces and after.bins == before.bins
+    } else {
+      before.bins.last() is some(bin) and scrap == bin.pieces and after.bins + [bin] == before.bins
+    }
+}
+
 // Everything on the belt stays the same share of the way along it.
 pub fn Belt.stretch(edit self, length: Length) {
-  claim is_same_loop(self, old self) and @length == length
-  claim @free == old @free and @filling == old @filling
-  claim @bins.map(bin => bin.pieces) == (old @bins).map(bin => bin.pieces)
-  claim every i, bin in @bins { bin.to_go == (old @bins)[i].to_go * length / old @length }
-  claim @returning == (old @returning).map(to_go => to_go * length / old @length)
+  claim is_stretched(self, old self) and @length == length
 
   for edit bin in @bins { bin.to_go = bin.to_go * length / @length }
   for edit to_go in @returning { to_go = to_go * length / @length }
   @length = length
+}
+
+pub spec fn is_stretched(after: Belt, before: Belt) -> Bool {
+  is_same_loop(after, before)
+    and after.free == before.free
+    and after.filling == before.filling
+    and after.returning == before.returning.map(to_go => to_go * after.length / before.length)
+    and after.bins.size == before.bins.size
+    and every i, was in before.bins {
+      after.bins[i].pieces == was.pieces
+        and after.bins[i].to_go == was.to_go * after.length / before.length
+    }
 }

@@ -38,6 +38,10 @@ pub spec fn handed_on(bench: Bench, kind: Part) -> Int {
     - bench.kit.inside.count(it => it == kind)
 }
 
+pub spec fn is_same_work(a: Bench, b: Bench) -> Bool {
+  identical(a, Bench { ..b, is_paused: a.is_paused })
+}
+
 pub fn Bench.new(product: Part) -> Bench { Bench { kit: Kit(product, 0) } }
 
 pub fn Bench.product(self) -> Part { @kit.product }

@@ -1,7 +1,10 @@
 // The whole floor: benches, the belts between them, and the riders who wait at the shop. Benches
 // and belts are known by their places in the two lists.
-import ./belt { Belt, Length, cargo, has_moved_on, is_handled, is_same_loop, most_cards }
-import ./bench { Bench, handed_on, has_worked }
+import ./belt {
+  Belt, Length, cargo, gives_up_least, has_moved_on, has_one_more_card, is_handled, is_same_loop,
+  is_stretched,
+}
+import ./bench { Bench, handed_on, has_worked, is_same_work }
 import ./kit { Piece, amount_in, brings }
 import ./part { Part, recipe }
 
@@ -17,6 +20,16 @@ pub type Factory {
 }
   // A belt carries what one bench makes to a bench that can use it.
   claim every belt in @belts { fits(belt, @benches) }
+  // No two belts join the same benches, so the page can know a belt by its two ends.
+  claim every later, belt in @belts {
+    every earlier in 0..later { not joins(@belts[earlier], belt.from, belt.to) }
+  }
+  claim @riders <= longest_queue
+  // Each bench always makes the same product.
+  claim every method {
+    @benches.size == old @benches.size
+      and every i, was in old @benches { @benches[i].kit.product == was.kit.product }
+  }
   // A sale is a ride that a shop has finished, and so took one bicycle.
   claim @sold == @benches.sum(bench => if bench.kit.product == :ride { bench.made } else { 0 })
   claim if @last_sale is some(sale) { sale.part == :ride and @sold > 0 } else { @sold == 0 }
@@ -43,6 +56,8 @@ spec fn fits(belt: Belt, benches: [Bench]) -> Bool {
     and belt.part == benches[belt.from].product()
     and recipe(benches[belt.to].product()).has(belt.part)
 }
+
+pub spec fn joins(belt: Belt, from: Int, to: Int) -> Bool { belt.from == from and belt.to == to }
 
 // Whether both lists have the same belts in the same order, each with as many cards.
 pub spec fn are_same_loops(a: [Belt], b: [Belt]) -> Bool {
@@ -87,6 +102,9 @@ pub fn Factory.order_for(self, bench: Size) -> Size? {
 }
 
 pub fn Factory.belt_between(self, from: Size, to: Size) -> Size? {
+  claim every i, belt in @belts { (result == i) == joins(belt, from, to) }
+  claim if result is some(i) { i < @belts.size }
+
   @belts.find_where(belt => belt.from == from and belt.to == to)
 }
 
@@ -103,10 +121,7 @@ pub fn Factory.tick(edit self) {
   claim are_same_loops(@belts, old @belts)
 
   // Nor does it pause a bench or resume one.
-  claim @benches.size == old @benches.size
-  claim every i, was in old @benches {
-    @benches[i].is_paused == was.is_paused and @benches[i].kit.product == was.kit.product
-  }
+  claim every i, was in old @benches { @benches[i].is_paused == was.is_paused }
 
   // Every bin and card that's on its way gets nearer.
   claim every i, belt in old @belts { has_moved_on(@belts[i], belt) }
@@ -160,7 +175,6 @@ fn Factory.work(edit self, bench: Size) {
   claim every i in 0..@belts.size { is_handled_by(bench, bench + 1, self, old self, i) }
   claim @riders <= old @riders and @sold + @riders == old @sold + old @riders
   claim @riders == old @riders or @benches[bench].kit.product == :ride
-  claim @benches.size == old @benches.size
   claim every other in 0..@benches.size {
     other == bench or identical(@benches[other], (old @benches)[other])
   }
@@ -210,6 +224,7 @@ fn Factory.take_order(edit self, bench: Size) {
 // Returns false if the queue is full, and the rider goes away.
 pub fn Factory.admit_rider(edit self) -> Bool {
   claim identical(self, Factory { ..old self, riders: @riders })
+  claim result == (old @riders < longest_queue) and @riders == old @riders + Int(result)
 
   if @riders >= longest_queue { return false }
   @riders += 1
@@ -219,7 +234,13 @@ pub fn Factory.admit_rider(edit self) -> Bool {
 // ## What the user can change
 
 pub fn Factory.set_paused(edit self, bench: Size, is_paused: Bool) {
-  claim identical(@belts, old @belts)
+  claim identical(self, Factory { ..old self, benches: @benches })
+  claim @benches[bench].is_paused == is_paused
+
+  // Its kit and its work so far are kept, and no other bench changes.
+  claim every i, was in old @benches {
+    if i == bench { is_same_work(@benches[i], was) } else { identical(@benches[i], was) }
+  }
 
   @benches[bench].is_paused = is_paused
 }
@@ -228,9 +249,25 @@ pub fn Factory.set_paused(edit self, bench: Size, is_paused: Bool) {
 // and takes the new length.
 pub fn Factory.lay_belt(edit self, from: Size, to: Size, length: Length) {
   require @can_supply(from, to)
-  claim @belts.size
-    == old @belts.size + (if (old self).belt_between(from, to) is none { 1 } else { 0 })
-  claim every i in 0..old @belts.size { is_same_loop(@belts[i], (old @belts)[i]) }
+  spec is_new = every belt in old @belts { not joins(belt, from, to) }
+  claim identical(self, Factory { ..old self, belts: @belts })
+  claim @belts.size == old @belts.size + Int(is_new)
+
+  // A new belt joins just those two benches, and has nothing on it but its first cards.
+  claim if is_new {
+    @belts.last() is some(laid)
+      and joins(laid, from, to)
+      and laid.length == length
+      and laid.free == laid.issued == first_cards
+  }
+
+  claim every i, was in old @belts {
+    if joins(was, from, to) {
+      is_stretched(@belts[i], was) and @belts[i].length == length
+    } else {
+      identical(@belts[i], was)
+    }
+  }
 
   if @belt_between(from, to) is some(belt) {
     @belts[belt].stretch(length)
@@ -244,6 +281,7 @@ pub fn Factory.lay_belt(edit self, from: Size, to: Size, length: Length) {
 
 // Returns the pieces that were on it.
 pub fn Factory.remove_belt(edit self, belt: Size) -> List<Piece> {
+  claim identical(self, Factory { ..old self, belts: @belts })
   claim identical(@belts, (old @belts)[..belt] + (old @belts)[belt + 1..])
   claim has_lost_just(result, self, old self)
 
@@ -251,8 +289,8 @@ pub fn Factory.remove_belt(edit self, belt: Size) -> List<Piece> {
 }
 
 pub fn Factory.add_card(edit self, belt: Size) {
-  claim @belts[belt].issued == min((old @belts)[belt].issued + 1, most_cards)
-  claim only_changes(@belts, old @belts, belt)
+  claim has_one_more_card(@belts[belt], (old @belts)[belt])
+  claim only_changes(self, old self, belt)
 
   @belts[belt].add_card()
 }
@@ -260,15 +298,24 @@ pub fn Factory.add_card(edit self, belt: Size) {
 // Returns the pieces of any bin that had to go with the card.
 pub fn Factory.remove_card(edit self, belt: Size) -> List<Piece> {
   claim @belts[belt].issued == max((old @belts)[belt].issued - 1, 0)
-  claim only_changes(@belts, old @belts, belt)
+  claim gives_up_least(@belts[belt], (old @belts)[belt], result)
+  claim only_changes(self, old self, belt)
   claim has_lost_just(result, self, old self)
 
   @belts[belt].remove_card()
 }
 
-spec fn only_changes(after: [Belt], before: [Belt], changed: Int) -> Bool {
-  after.size == before.size
-    and every i in 0..after.size { i == changed or identical(after[i], before[i]) }
+// Whether all that has changed is one belt, which is as long as it was and joins the same benches.
+spec fn only_changes(after: Factory, before: Factory, changed: Int) -> Bool {
+  identical(after, Factory { ..before, belts: after.belts })
+    and after.belts.size == before.belts.size
+    and every i, was in before.belts {
+      if i == changed {
+        joins(after.belts[i], was.from, was.to) and after.belts[i].length == was.length
+      } else {
+        identical(after.belts[i], was)
+      }
+    }
 }
 
 // ## What a tick promises

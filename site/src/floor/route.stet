@@ -13,7 +13,11 @@ const point_spacing: F32 = 1.5
 const smoothing_rounds = 14
 
 // The points are evenly spaced, so a share of the list is the same share of the distance.
-pub type Route { pub readonly points: List<Vec2> } where points.size >= 2
+pub type Route {
+  pub readonly from: Station,
+  pub readonly to: Station,
+  pub readonly points: List<Vec2>,
+} where points.size >= 2
 
 // A place on a route, and the direction of travel there.
 pub data Spot { at: Vec2, heading: Vec2 }
@@ -21,6 +25,8 @@ pub data Spot { at: Vec2, heading: Vec2 }
 // A smooth route along a path that was drawn from one bench to another. Whatever was drawn before
 // it last left the one, or after it first reached the other, is dropped.
 pub fn Route.between(from: Station, to: Station, path: [Vec2]) -> Route {
+  claim result.from == from and result.to == to
+
   points = evenly_spaced([from.center] + path + [to.center], 0.1)
   end = points.find_where(point => to.covers(point, margin: bench_gap)) else panic("it ends there")
   start = points[..=end].find_last_where(point => from.covers(point, margin: bench_gap))
@@ -31,7 +37,7 @@ pub fn Route.between(from: Station, to: Station, path: [Vec2]) -> Route {
     if station != from and station != to { steer_round(edit kept, station) }
   }
 
-  Route.along(kept)
+  Route { from, to, points: smoothed(kept) }
 }
 
 // Pushes each stretch that runs into a bench out to the nearer side of it.
@@ -52,7 +58,7 @@ fn steer_round(edit points: List<Vec2>, station: Station) {
   }
 }
 
-fn Route.along(path: [Vec2]) -> Route {
+fn smoothed(path: [Vec2]) -> List<Vec2> {
   require not path.is_empty()
 
   var points = evenly_spaced(path, point_spacing)
@@ -63,7 +69,7 @@ fn Route.along(path: [Vec2]) -> Route {
     }
   }
 
-  Route { points: evenly_spaced(points, point_spacing) }
+  evenly_spaced(points, point_spacing)
 }
 
 fn length_of(path: [Vec2]) -> F32 {

@@ -1,6 +1,6 @@
 // The street outside the shop. Riders come on foot, wait their turn, and leave on a bicycle.
 import shading { random }
-import ../rules/factory { Factory }
+import ../rules/factory { Factory, has_only_new_riders, longest_queue }
 import ./plan { world_size }
 
 // Demand is in riders a minute.
@@ -38,6 +38,14 @@ pub fn Street.new() -> Street { Street {} }
 
 // Call this after each of the factory's ticks.
 pub fn Street.tick(edit self, edit factory: Factory) {
+  proved require @queue.size == factory.riders
+    or @queue.size == factory.riders + 1 and factory.sold > 0
+  claim @queue.size == factory.riders and has_only_new_riders(factory, old factory)
+
+  // Nobody is turned away while there's room.
+  claim @turned_away == old @turned_away
+    or @turned_away == old @turned_away + 1 and old factory.riders == longest_queue
+
   @hand_over_bicycle(factory)
   @send_next_rider()
   @join_queue(edit factory)
@@ -60,6 +68,16 @@ fn Walker.walk_to(edit self, x: F32) {
 }
 
 fn Street.hand_over_bicycle(edit self, factory: Factory) {
+  // Whoever has waited longest rides off, on the very bicycle that was sold.
+  claim if old @queue.size > factory.riders and factory.sold > 0 {
+    @queue.map(walker => walker.id) == (old @queue)[1..].map(walker => walker.id)
+      and @cyclists.size == old @cyclists.size + 1
+      and @cyclists.last()?.id == (old @queue)[0].id
+      and @cyclists.last()?.serial == factory.last_sale?.serial
+  } else {
+    identical(self, old self)
+  }
+
   if @queue.size > factory.riders and factory.last_sale is some(sale) {
     @cyclists.push(Cyclist { id: @queue.remove(0).id, serial: sale.serial })
   }

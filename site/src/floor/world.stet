@@ -1,6 +1,8 @@
 // The factory together with the floor that it stands on.
 import shading { Vec2, mix }
-import ../rules/factory { Factory }
+import ../rules/belt { Belt, has_moved_on, has_one_more_card }
+import ../rules/bench { has_worked }
+import ../rules/factory { Factory, are_same_loops, is_ready, joins, only_changes }
 import ../rules/kit { Piece }
 import ./history { History }
 import ./plan { Station, first_belts, station_at }
@@ -16,8 +18,7 @@ const belt_reach: F32 = 3.5
 // changes when another is taken up.
 pub type Thing = bench(Station) | belt(Station, Station)
 
-// There's a route for each of the factory's belts, and a `warmth` for each bench, which rises
-// toward 1.0 while the bench works.
+// A bench's `warmth` rises toward 1.0 while it works.
 pub type World {
   pub readonly factory: Factory,
   pub readonly routes: List<Route> = [],
@@ -25,6 +26,24 @@ pub type World {
   pub readonly warmth: List<F32>,
   pub readonly history: History = History(),
   pub readonly ticks: Int = 0,
+}
+  // A station's number is its bench's.
+  claim @factory.benches.size == Station.all.size and @warmth.size == Station.all.size
+  claim every station: Station {
+    @factory.benches[Int(station)].kit.product == station.product
+  }
+  // Each belt has its own route, at the same place in the list.
+  claim @routes.size == @factory.belts.size
+    and every i, route in @routes { is_route_of(@factory.belts[i], route) }
+  // One person stands in the street's queue for each rider that the shop has to serve.
+  claim @street.queue.size == @factory.riders
+  // Only these four change the loops or their cards.
+  claim every method except [lay_belt, remove_belt, add_card, remove_card] {
+    are_same_loops(@factory.belts, old @factory.belts)
+  }
+
+spec fn is_route_of(belt: Belt, route: Route) -> Bool {
+  belt.from == Int(route.from) and belt.to == Int(route.to) and belt.length == route.ticks()
 }
 
 // The floor of the plan, with every bin empty.
@@ -50,6 +69,17 @@ pub fn World.in_full_swing() -> World {
 }
 
 pub fn World.tick(edit self) {
+  // The plan has only one shop, so every bench that can work does.
+  claim every bench, was in old @factory.benches {
+    if is_ready(old @factory, bench) {
+      has_worked(@factory.benches[bench], was)
+    } else {
+      identical(@factory.benches[bench], was)
+    }
+  }
+
+  claim every i, was in old @factory.belts { has_moved_on(@factory.belts[i], was) }
+
   @ticks += 1
   @factory.tick()
   @history.observe(@factory)
@@ -77,24 +107,48 @@ pub fn World.thing_at(self, point: Vec2) -> Thing? {
 // ## What the user can change
 
 pub fn World.set_paused(edit self, station: Station, is_paused: Bool) {
+  claim every i, was in old @factory.benches {
+    @factory.benches[i].is_paused == (if i == Int(station) { is_paused } else { was.is_paused })
+  }
+
   @factory.set_paused(Int(station), is_paused)
 }
 
 pub fn World.set_demand(edit self, demand: Demand) { @street.demand = demand }
 
 pub fn World.lay_belt(edit self, from: Station, to: Station, path: [Vec2]) {
+  claim any belt in @factory.belts { joins(belt, Int(from), Int(to)) }
+
+  // Every other belt keeps its cards, its bins and its route.
+  claim @routes.size >= old @routes.size and every i, was in old @factory.belts {
+    joins(was, Int(from), Int(to))
+      or identical(@factory.belts[i], was) and identical(@routes[i], (old @routes)[i])
+  }
+
   route = Route.between(from, to, path)
   known = @belt_between(from, to)
   @factory.lay_belt(Int(from), Int(to), route.ticks())
   if known is some(belt) { @routes[belt] = route } else { @routes.push(route) }
 }
 
-pub fn World.add_card(edit self, belt: Size) { @factory.add_card(belt) }
+pub fn World.add_card(edit self, belt: Size) {
+  claim has_one_more_card(@factory.belts[belt], (old @factory.belts)[belt])
+  claim only_changes(@factory, old @factory, belt)
+
+  @factory.add_card(belt)
+}
 
 // These two return the pieces that had to be scrapped.
-pub fn World.remove_card(edit self, belt: Size) -> List<Piece> { @factory.remove_card(belt) }
+pub fn World.remove_card(edit self, belt: Size) -> List<Piece> {
+  claim @factory.belts[belt].issued == max((old @factory.belts)[belt].issued - 1, 0)
+  claim only_changes(@factory, old @factory, belt)
+
+  @factory.remove_card(belt)
+}
 
 pub fn World.remove_belt(edit self, belt: Size) -> List<Piece> {
+  claim identical(@factory.belts, (old @factory.belts).without(belt))
+
   _ = @routes.remove(belt)
   @factory.remove_belt(belt)
 }

@@ -146,6 +146,11 @@ pub fn Factory.tick(edit self) {
 
   claim @sold + @riders == old @sold + old @riders
 
+  // A floor with one shop makes at most one sale in a tick.
+  claim old @sold <= @sold
+  claim @sold <= old @sold + 1
+    or any bench in 0..@benches.size { is_later_shop(old @benches, bench) }
+
   // Parts go from bench to bench only by bins.
   claim every i in 0..@belts.size { are_bins_explained(self, old self, i) }
   claim every bench in 0..@benches.size { has_only_deliveries(@benches[bench], old self, bench) }
@@ -155,6 +160,8 @@ pub fn Factory.tick(edit self) {
     // idle. Nor does it take any away, apart from a rider.
     invariant @riders <= old @riders and gives_no_work(@belts, old @belts)
     invariant @riders == old @riders or has_shop_before(old @benches, bench)
+    invariant @riders >= old @riders - 1
+      or any done in 0..bench { is_later_shop(old @benches, done) }
     invariant @benches.size == old @benches.size
       and every later in bench..@benches.size { identical(@benches[later], (old @benches)[later]) }
     invariant every i in 0..@belts.size { is_handled_by(0, bench, self, old self, i) }
@@ -174,7 +181,8 @@ fn Factory.work(edit self, bench: Size) {
   claim gives_no_work(@belts, old @belts)
   claim every i in 0..@belts.size { is_handled_by(bench, bench + 1, self, old self, i) }
   claim @riders <= old @riders and @sold + @riders == old @sold + old @riders
-  claim @riders == old @riders or @benches[bench].kit.product == :ride
+  claim @riders == old @riders
+    or @riders == old @riders - 1 and @benches[bench].kit.product == :ride
   claim every other in 0..@benches.size {
     other == bench or identical(@benches[other], (old @benches)[other])
   }
@@ -223,12 +231,16 @@ fn Factory.take_order(edit self, bench: Size) {
 
 // Returns false if the queue is full, and the rider goes away.
 pub fn Factory.admit_rider(edit self) -> Bool {
-  claim identical(self, Factory { ..old self, riders: @riders })
+  claim has_only_new_riders(self, old self)
   claim result == (old @riders < longest_queue) and @riders == old @riders + Int(result)
 
   if @riders >= longest_queue { return false }
   @riders += 1
   true
+}
+
+pub spec fn has_only_new_riders(after: Factory, before: Factory) -> Bool {
+  identical(after, Factory { ..before, riders: after.riders }) and after.riders >= before.riders
 }
 
 // ## What the user can change
@@ -306,7 +318,7 @@ pub fn Factory.remove_card(edit self, belt: Size) -> List<Piece> {
 }
 
 // Whether all that has changed is one belt, which is as long as it was and joins the same benches.
-spec fn only_changes(after: Factory, before: Factory, changed: Int) -> Bool {
+pub spec fn only_changes(after: Factory, before: Factory, changed: Int) -> Bool {
   identical(after, Factory { ..before, belts: after.belts })
     and after.belts.size == before.belts.size
     and every i, was in before.belts {
@@ -337,7 +349,7 @@ pub spec fn is_ready(factory: Factory, bench: Size) -> Bool {
   }
 }
 
-spec fn is_later_shop(benches: [Bench], bench: Size) -> Bool {
+pub spec fn is_later_shop(benches: [Bench], bench: Size) -> Bool {
   benches[bench].kit.product == :ride and has_shop_before(benches, bench)
 }
 

@@ -1,5 +1,7 @@
 // A belt, and the loop of cards that goes with it. A card is free at the supplier, is clipped to a
 // bin while that's filled, rides the belt with it, and travels back once the bin is empty.
+must only panic explicitly
+
 import ./kit { Piece, amount_in, brings }
 import ./part { Part }
 
@@ -131,7 +133,7 @@ pub fn Belt.put(edit self, take piece: Piece) {
       and @bins[old @bins.size].to_go == @length
   }
 
-  var pieces = @filling.take() else panic("no bin is open")
+  var pieces = @filling.take() else never
   pieces.push(piece)
   if pieces.size < @part.bin_size {
     @filling = pieces
@@ -159,7 +161,7 @@ pub fn Belt.take_piece(edit self) -> Piece {
       and @returning == old @returning
   }
 
-  piece = @bins[0].pieces.pop() else panic("an empty bin was left on the belt")
+  piece = @bins[0].pieces.pop() else never
   if @bins[0].pieces.is_empty() {
     _ = @bins.remove(0)
     @returning.push(@length)
@@ -203,7 +205,7 @@ pub fn Belt.run(edit self) {
   @returning.retain(to_go => to_go > card_speed)
   for edit to_go in @returning { to_go -= card_speed }
 
-  @waited = if @free > 0 and @filling is none { @waited + 1 } else { 0 }
+  if @free > 0 and @filling is none { @waited += 1 } else { @waited = 0 }
 }
 
 // What the benches may do to a belt within a tick. The customer empties the first bin or none, and
@@ -277,7 +279,7 @@ pub fn Belt.remove_card(edit self) -> List<Piece> {
 
   if @returning.pop() is not none { return [] }
   if @filling.take() is some(pieces) { return pieces }
-  (@bins.pop() else panic("a card is missing")).pieces
+  (@bins.pop() else never).pieces
 }
 
 // A free card goes first, then the last to have been sent back, then the open bin's, and then the

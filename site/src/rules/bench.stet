@@ -1,4 +1,6 @@
 // One bench, which picks up the pieces of a kit one at a time, and then builds its product.
+must only panic explicitly
+
 import ./kit { Kit, Piece, brings }
 import ./part { Part, recipe }
 

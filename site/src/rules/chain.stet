@@ -1,5 +1,7 @@
 // The chain of shortages behind an idle bench. A bench that lacks a part leads upstream to its
 // supplier. One that lacks a card leads downstream, to the customer who hasn't emptied a bin.
+must only panic explicitly
+
 import ./belt { Belt }
 import ./factory {
   Factory, are_same_loops, has_only_deliveries, holds_card, is_ready, are_bins_explained,
@@ -92,6 +94,7 @@ spec fn steps_left(factory: Factory, bench: Size) -> Int {
 
 // What a bench is waiting for. It's none if it's paused, at work, or a shop with nobody to serve.
 pub fn want_of(factory: Factory, bench: Size) -> Want? {
+  require bench < factory.benches.size
   claim result == lack_of(factory, bench)
 
   here = factory.benches[bench]
@@ -123,12 +126,16 @@ fn rank_of(belt: Belt, want: Want, cause: Cause) -> Rank {
 }
 
 fn cause_at(factory: Factory, bench: Size) -> Cause {
+  require bench < factory.benches.size
+
   if factory.benches[bench].is_paused { return :paused }
   if factory.can_work(bench) { :busy } else { :no_riders }
 }
 
 // It's none if the belt has done its job, and the fault lies with the bench at its other end.
 fn cause_on(factory: Factory, index: Size, want: Want) -> Cause? {
+  require index < factory.belts.size
+
   belt = factory.belts[index]
   if belt.issued == 0 { return Cause.no_cards }
   if want == :card {

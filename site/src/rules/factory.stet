@@ -1,5 +1,7 @@
 // The whole floor: benches, the belts between them, and the riders who wait at the shop. Benches
 // and belts are known by their places in the two lists.
+must only panic explicitly
+
 import ./belt {
   Belt, Length, cargo, gives_up_least, has_moved_on, has_one_more_card, is_handled, is_same_loop,
   is_stretched,
@@ -76,6 +78,7 @@ pub fn Factory.new(products: [Part]) -> Factory {
 
 // Whether a bench holds a card. At the shop, a waiting rider does the job of one.
 pub fn Factory.is_asked(self, bench: Size) -> Bool {
+  require bench < @benches.size
   claim result == holds_card(self, bench)
 
   if @benches[bench].is_shop() { return @riders > 0 }
@@ -84,11 +87,14 @@ pub fn Factory.is_asked(self, bench: Size) -> Bool {
 
 // The first belt that has delivered something which a bench's kit is missing.
 pub fn Factory.supply_for(self, bench: Size) -> Size? {
+  require bench < @benches.size
+
   missing = @benches[bench].kit.missing
   @belts.find_where(belt => belt.to == bench and belt.has_delivery() and missing.has(belt.part))
 }
 
 pub fn Factory.can_work(self, bench: Size) -> Bool {
+  require bench < @benches.size
   claim result == is_ready(self, bench)
 
   not @benches[bench].is_paused
@@ -203,6 +209,7 @@ fn Factory.work(edit self, bench: Size) {
 // Opens a bin for the card that has waited longest, so that no customer is starved.
 fn Factory.take_order(edit self, bench: Size) {
   proved require @order_for(bench) is none
+  proved require any belt in @belts { belt.from == bench and belt.free > 0 }
   claim any i, belt in old @belts {
     belt.from == bench and @belts[i].filling is not none and every rival in old @belts {
       if rival.from == bench and rival.free > 0 { rival.waited <= belt.waited }
@@ -226,7 +233,7 @@ fn Factory.take_order(edit self, bench: Size) {
     chosen = i
   }
 
-  @belts[chosen else panic("the bench has no free card")].open_bin()
+  @belts[chosen else never].open_bin()
 }
 
 // Returns false if the queue is full, and the rider goes away.
@@ -246,6 +253,7 @@ pub spec fn has_only_new_riders(after: Factory, before: Factory) -> Bool {
 // ## What the user can change
 
 pub fn Factory.set_paused(edit self, bench: Size, is_paused: Bool) {
+  require bench < @benches.size
   claim identical(self, Factory { ..old self, benches: @benches })
   claim @benches[bench].is_paused == is_paused
 
@@ -293,6 +301,7 @@ pub fn Factory.lay_belt(edit self, from: Size, to: Size, length: Length) {
 
 // Returns the pieces that were on it.
 pub fn Factory.remove_belt(edit self, belt: Size) -> List<Piece> {
+  require belt < @belts.size
   claim identical(self, Factory { ..old self, belts: @belts })
   claim identical(@belts, (old @belts)[..belt] + (old @belts)[belt + 1..])
   claim has_lost_just(result, self, old self)
@@ -301,6 +310,7 @@ pub fn Factory.remove_belt(edit self, belt: Size) -> List<Piece> {
 }
 
 pub fn Factory.add_card(edit self, belt: Size) {
+  require belt < @belts.size
   claim has_one_more_card(@belts[belt], (old @belts)[belt])
   claim only_changes(self, old self, belt)
 
@@ -309,6 +319,7 @@ pub fn Factory.add_card(edit self, belt: Size) {
 
 // Returns the pieces of any bin that had to go with the card.
 pub fn Factory.remove_card(edit self, belt: Size) -> List<Piece> {
+  require belt < @belts.size
   claim @belts[belt].issued == max((old @belts)[belt].issued - 1, 0)
   claim gives_up_least(@belts[belt], (old @belts)[belt], result)
   claim only_changes(self, old self, belt)

@@ -1,4 +1,6 @@
 // Pieces, and the kits that they're built from. Finishing a kit is the only way to get a piece.
+must only panic explicitly
+
 import ./part { Part, listed, recipe }
 
 // `inside` has every piece that really went into this one, and all that was inside those. `serial`
@@ -54,7 +56,7 @@ pub fn Kit.add(edit self, piece: Piece) {
   claim @inside == old @inside + [piece.part] + piece.inside
   claim is_permutation(@missing + [piece.part], old @missing)
 
-  place = @missing.find(piece.part) else panic("the kit has no place for this piece")
+  place = @missing.find(piece.part) else never
   _ = @missing.remove(place)
   @inside.push(piece.part)
   @inside.extend(piece.inside)

@@ -1,5 +1,6 @@
 // Five things for a learner to try, and how to tell that each has been done.
 import ../rules/chain { Chain }
+import ../rules/factory { joins }
 import ./plan { Station }
 import ./world { World }
 
@@ -76,6 +77,22 @@ fn most_cards_lately(world: World) -> Int {
 // Takes every card from one loop, which `dice` chooses, and skips ahead until that has been felt.
 // It's none if there were no cards to take.
 pub fn hide_fault(edit world: World, dice: Size) -> Fault? {
+  spec before = old world.factory.belts
+  claim (result is none) == every was in before { was.issued == 0 }
+  claim world.factory.belts.size == before.size
+
+  // The belt that's named had cards and has lost them all, and no other has lost any.
+  claim if result is some(hidden) {
+    any was in before {
+      joins(was, Int(hidden.from), Int(hidden.to)) and was.issued > 0
+    }
+  }
+
+  claim every i, was in before {
+    is_hidden = result is some(hidden) and joins(was, Int(hidden.from), Int(hidden.to))
+    world.factory.belts[i].issued == (if is_hidden { 0 } else { was.issued })
+  }
+
   carded =
     List.filled_by(world.factory.belts.size, i => i).filter(i => world.factory.belts[i].issued > 0)
   if carded.is_empty() { return none }

@@ -1,6 +1,6 @@
 // A belt that the user is still drawing.
 import shading { Vec2, vec2 }
-import ../rules/factory { Factory }
+import ../rules/factory { Factory, can_join }
 import ./plan { Station, floor_depth, station_at, world_size }
 
 const most_points = 600
@@ -35,6 +35,21 @@ pub fn Stroke.can_end_at(self, factory: Factory, to: Station) -> Bool {
 pub fn Stroke.target(self) -> Station? { station_at(@points[@points.size - 1]) }
 
 pub fn Stroke.finish(self, factory: Factory) -> Drawn {
+  // A stroke is refused only if no belt fits between its ends, and a world can lay any other.
+  claim succeeds
+    == (@target() is some(end)
+      and (can_join(factory, Int(@from), Int(end)) or can_join(factory, Int(end), Int(@from))))
+  claim if succeeds { can_join(factory, Int(result.from), Int(result.to)) }
+
+  // The path runs from the supplier to the customer.
+  claim if succeeds {
+    if result.from == @from {
+      result.to == @target() and identical(result.path, @points)
+    } else {
+      result.from == @target() and result.to == @from and identical(result.path, @points.reversed())
+    }
+  }
+
   to = @target() else fail Mistake.ends_nowhere
   if not @can_end_at(factory, to) { fail Mistake.no_use(to) }
   if factory.can_supply(Int(@from), Int(to)) { return Drawn { from: @from, to, path: @points } }

@@ -115,9 +115,18 @@ pub fn Factory.belt_between(self, from: Size, to: Size) -> Size? {
 }
 
 pub fn Factory.can_supply(self, from: Size, to: Size) -> Bool {
+  claim result == can_join(self, from, to)
+
   from < @benches.size
     and to < @benches.size
     and recipe(@benches[to].product()).has(@benches[from].product())
+}
+
+// Whether the second bench has a use for what the first makes.
+pub spec fn can_join(factory: Factory, from: Size, to: Size) -> Bool {
+  factory.benches.get(from) is some(supplier)
+    and factory.benches.get(to) is some(customer)
+    and any part in recipe(customer.kit.product) { part == supplier.kit.product }
 }
 
 // ## Time

@@ -34,6 +34,11 @@ pub type Street {
   due: F32 = 0,
 }
 
+// Of all who have come, those who aren't on their way, waiting or turned away.
+pub spec fn ridden_off(street: Street) -> Int {
+  street.arrivals - street.coming.size - street.queue.size - street.turned_away
+}
+
 pub fn Street.new() -> Street { Street {} }
 
 // Call this after each of the factory's ticks.
@@ -41,6 +46,7 @@ pub fn Street.tick(edit self, edit factory: Factory) {
   proved require @queue.size == factory.riders
     or @queue.size == factory.riders + 1 and factory.sold > 0
   claim @queue.size == factory.riders and has_only_new_riders(factory, old factory)
+  claim ridden_off(self) == ridden_off(old self) + old @queue.size - old factory.riders
 
   // Nobody is turned away while there's room.
   claim @turned_away == old @turned_away

@@ -7,7 +7,7 @@ import ../rules/kit { Piece }
 import ./history { History }
 import ./plan { Station, first_belts, station_at }
 import ./route { Route }
-import ./street { Demand, Street }
+import ./street { Demand, Street, ridden_off }
 
 pub const ticks_per_second = 60
 
@@ -37,6 +37,8 @@ pub type World {
     and every i, route in @routes { is_route_of(@factory.belts[i], route) }
   // One person stands in the street's queue for each rider that the shop has to serve.
   claim @street.queue.size == @factory.riders
+  // Everyone who has come is on the way, in the queue, counted as turned away, or has a bicycle.
+  claim ridden_off(@street) == @factory.sold
   // Only these four change the loops or their cards.
   claim every method except [lay_belt, remove_belt, add_card, remove_card] {
     are_same_loops(@factory.belts, old @factory.belts)

@@ -19,6 +19,9 @@ test "pausing the screws and touching the shop does the first lesson" {
   world.set_paused(:screws, true)
   world.run_for(90)
   expect done(world, :shop) == [:shortage] and done(world, :screws) == []
+
+  // The pedals' chain ends at the same bench, but it doesn't show why nothing is sold.
+  expect trace(world.factory, Int(Station.pedals)).cause == :paused and done(world, :pedals) == []
 }
 
 test "sending the riders away does the second" {
@@ -54,6 +57,49 @@ test "the floor can run lean with a card less on most loops, once it has kept th
   expect done(world, :shop) == []
   world.run_for(125)
   expect done(world, :shop) == [:lean]
+}
+
+test "few cards aren't lean if nothing is sold, or if the sales came before they were taken" {
+  var world = World()
+  world.run_for(240)
+  for belt in 0..19 {
+    while world.factory.belts[belt].issued > 0 { _ = world.remove_card(belt) }
+  }
+
+  expect world.history.sold_in(2) >= lean_sales and not done(world, :shop).has(:lean)
+  world.run_for(125)
+  expect most_cards_lately(world) == 0 and not done(world, :shop).has(:lean)
+}
+
+test "the floor is lean with 42 cards, and not with 43" {
+  var world = World.in_full_swing()
+  for belt in 0..19 {
+    if world.factory.belts[belt].part != :rim { _ = world.remove_card(belt) }
+  }
+
+  cards = each(42, 43)
+  for _ in 41..cards { world.add_card(0) }
+  world.run_for(240)
+  expect most_cards_lately(world) == cards
+  expect done(world, :shop).has(:lean) == (cards == 42)
+}
+
+test "the rush can't be met without the spare bench, even from the most stock that cards allow" {
+  var world = World(), most_sold = 0
+  for belt in 0..19 {
+    for _ in 0..4 { world.add_card(belt) }
+  }
+
+  world.set_demand(20)
+  world.set_paused(:shop, true)
+  world.run_for(300)
+  world.set_paused(:shop, false)
+  for _ in 0..240 * 60 {
+    world.tick()
+    most_sold = max(most_sold, world.history.sold_in(2))
+  }
+
+  expect most_sold < rush_sales
 }
 
 test "the rush is met by the spare bench, with another card on each loop" {

@@ -1,3 +1,4 @@
+import shading { vec2 }
 import ../floor/plan { usual_path }
 import ../floor/world { World }
 import ../rules/chain { trace }
@@ -86,4 +87,24 @@ test "when a bench and its spare are both paused, the one whose belt was laid fi
     "For want of a wheel, the bicycle waits.",
     "And all because the wheel bench is paused.",
   ]
+}
+
+test "a bin or a card is said to be going to the right bench, from either end of its belt" {
+  var world = World()
+  cogs = world.belt_between(:cogs, :cranks) else panic("it's planned")
+  for _ in 0..4 { _ = world.remove_card(cogs) }
+  world.run_for(5)
+  for station in [Station.cogs, :cranks] {
+    expect cause_behind(world.factory, station)
+      == "And all because a bin of cogs is still on its way to the crank bench."
+  }
+
+  // The crank bench soon wants another cog, but its card has a long way back.
+  world.lay_belt(:cogs, :cranks, [vec2(13, 108), vec2(170, 108), vec2(170, 5), vec2(130, 5)])
+  while world.factory.benches[Int(Station.cranks)].made == 0 { world.tick() }
+  world.run_for(1)
+  for station in [Station.cogs, :cranks] {
+    expect cause_behind(world.factory, station)
+      == "And all because a card is still on its way back to the cog bench."
+  }
 }

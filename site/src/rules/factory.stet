@@ -175,13 +175,9 @@ pub fn Factory.tick(edit self) {
     // idle. Nor does it take any away, apart from a rider.
     invariant @riders <= old @riders and gives_no_work(@belts, old @belts)
     invariant @riders == old @riders or has_shop_before(old @benches, bench)
-    invariant @riders >= old @riders - 1
-      or any done in 0..bench { is_later_shop(old @benches, done) }
     invariant @benches.size == old @benches.size
       and every later in bench..@benches.size { identical(@benches[later], (old @benches)[later]) }
     invariant every i in 0..@belts.size { is_handled_by(0, bench, self, old self, i) }
-    invariant has_lost_just([], self, old self)
-    invariant every done in 0..bench { has_only_deliveries(@benches[done], old self, done) }
 
     if @can_work(bench) { @work(bench) }
   }

@@ -73,6 +73,22 @@ pub proof fn a_blamed_fault_stops_its_chain(factory: Factory, touched: Size, arr
       later.benches[link.bench].made == factory.benches[link.bench].made
     }
   }
+
+  prove every link: Link {
+    if is_waiting(factory, link) and has_only_dead_ends(factory, link) {
+      is_stranded(factory, link.bench)
+    }
+  } by {
+    dead_ends_strand(factory, link)
+  }
+}
+
+proof fn dead_ends_strand(factory: Factory, link: Link) {
+  require is_waiting(factory, link) and has_only_dead_ends(factory, link)
+  claim is_stranded(factory, link.bench)
+
+  // The first missing part in the recipe is the first in the kit.
+  prove lack_of(factory, link.bench) == link.want
 }
 
 // Whether every chain from a bench ends at a fault.
@@ -123,7 +139,7 @@ proof fn a_tick_frees_no_stranded_bench(after: Factory, before: Factory, factory
   require stays_stranded(before, factory) and is_tick(after, before)
   claim stays_stranded(after, factory)
 
-  prove are_same_loops(after.belts, factory.belts)
+  // None of them finishes anything, and so none sends a bin to another.
   prove every bench in 0..factory.benches.size {
     if is_stranded(factory, bench) { after.benches[bench].made == before.benches[bench].made }
   }

@@ -15,19 +15,38 @@ A bicycle factory where parts move only when a returning card asks for them. Eve
 - **Try the five lessons.** One hides a fault for you to find.
 
 ## The rules that it keeps
-These are proved, in site/src/rules, for any floor and anything that a user does to it.
+### Proved for any floor
+These are proved in site/src/rules, for anything that a user does to a floor. A tick is a sixtieth of a second.
 - **Every finished bicycle contains exactly its list of parts,** and so does every assembly. A piece records what really went into it, and the list is written apart from the recipes.
 - **Nothing is built without a card.** A bench that holds no free card, and none on the bin that it's filling, finishes nothing. Each card stands for one bin, which is never overfilled. At the shop a waiting rider does the job of a card, and each sale takes one rider from the queue.
-- **Cards are conserved.** Each card of a loop is free, on a bin or on its way back. Time never changes how many a loop has. Adding or removing a card changes that loop by one, within its limits, and leaves the others alone.
-- **Every link in a chain is really waiting.** Its bench isn't paused, and does nothing in the next tick. Either it holds no card, or it lacks the part that's named and has nothing that it can pick up. The chain starts at the touched bench, each link leads along its belt to whoever is holding it up, tracing always comes to an end, and the cause that it gives is true.
+- **No part is lost or doubled.** Of each kind, all that the benches count as made is in a kit, in a bin, in a bicycle that was sold, or scrapped along with a card or a belt. So each piece in a bin was counted as made, and each sale uses up one bicycle.
+- **Cards are conserved.** Each card of a loop is free, on a bin or on its way back. Time never changes how many a loop has. Adding or removing a card changes that loop by one, within its limits, and leaves the others alone. Removing one scraps a bin only if every card is on one.
+- **A bench that can work does,** in every tick, and each pick or build takes just its own time. The exception is a second shop, once the first has served the last rider. The page's floor has only one.
+- **Bins and cards take their belt's time.** Each starts with the whole belt to go. In every tick a bin comes one step nearer and a card two, unless the bin is at the end or queuing behind others. Nothing overtakes.
+- **The user's changes do just what they say.** A new belt joins the two benches that were asked for, and starts with two free cards. One that's moved keeps its cards and bins, each the same share of the way along. No two belts join the same benches. Pausing or resuming a bench keeps its work so far, and changes nothing else.
+- **Every link in a chain is really waiting.** Its bench isn't paused, and does nothing in the next tick. Either it holds no card, or it has nothing that it can pick up, and the part that's named is the first in its recipe that it lacks. The chain starts at the touched bench, each link leads along its belt to whoever is holding it up, tracing always comes to an end, and the cause that it gives is true.
 - **Every link follows the belt that the rule below picks.** So a chain blames a paused bench, a missing belt or a loop without cards only when, at each of its links, every belt that could end the wait leads to one of those too.
+- **A chain's cause holds until the user changes something,** whenever riders come. A bin or a card that it says is on its way arrives, within its belt's time. If it blames a paused bench, a missing belt or a loop without cards, its benches finish nothing.
 
-The proofs would also pass for a factory that never moved. These are only tested:
-- Benches that can work do, the floor keeps up with the usual demand, and each lesson can be done.
-- When a chain blames a paused bench, a missing belt or a loop without cards, its benches finish nothing until the user changes something.
-- No part is lost or doubled: all that was made is on the floor, sold or scrapped.
-- The picture, the words and the figures match the rules' state. The page's tests look in the picture for benches, lamps, kits, belts, bins, cards, riders, the lit chain and its beacon.
-- Drawing belts, the street, and zooming.
+### Proved for the page's floor
+These are proved in site/src/floor.
+- **Each belt has its own route,** which was made for its two benches, and its time is the one that this route gives.
+- **One person stands in the street's queue for each of the shop's riders.** Nobody is turned away while there's room, and everyone who has come is on the way, waiting, counted as turned away, or has bought a bicycle.
+- **A drag is refused only if it doesn't end on a bench that fits,** and otherwise runs from the supplier to the customer. Finding the bench under the pointer is only tested.
+- **A hidden fault takes all the cards of one belt,** and no others.
+
+### Where the proofs stop
+- They take the recipes, the list of parts, the times, the speeds and the limits as they're written. They check only that the recipes and the list agree.
+- They're about calls that return. The code in site/src/rules is proved not to panic, short of a counter passing 2^56 or the stack or memory running out. But it's checked at run time that the bench or belt which it's asked about exists, and that a belt which it's asked to lay fits. The rest of the code isn't proved never to panic.
+- They assume nothing of the project's own functions. In particular `can_work` and `want_of`, which a chain rests on, are proved to match definitions that are written apart from them.
+- They follow a bench a tick at a time, and don't say that a whole floor goes on selling.
+- Nothing in site/src/draw or site/src/page is proved.
+
+### Only tested
+- The floor keeps up with the usual demand, and a bench with several customers serves them in turn.
+- Each lesson can be done, and isn't passed by the near misses that were tried.
+- The picture, the words and the figures match the rules' state, and each control changes the thing that it names. The page's tests look in the picture for benches, lamps, kits, belts, bins, cards, riders, the lit chain and its beacon.
+- The line that a route takes and how long it is, how often riders come and where they walk, and zooming.
 
 ## Which way a chain goes
 Where a bench lacks several parts, the chain follows the first in its recipe. At every link, of the belts that could end the wait, it follows the first that fits:
@@ -43,9 +62,10 @@ Ties go to the belt that was laid first. Moving a belt doesn't change its turn, 
 The rule goes by the floor as it stands, and isn't a forecast: another belt may turn out to end the wait sooner. The chain is traced afresh on each frame, so stop time to study one on a busy floor.
 
 ## The code
-- site/src/rules has the factory, in whole numbers. Start with belt.stet and factory.stet.
+- site/src/rules has the factory, in whole numbers. Start with belt.stet and factory.stet. over_time.stet has the proofs that span many ticks.
 - site/src/floor gives it a place: the plan, the belts' routes, the street and the lessons.
 - site/src/draw turns that into a list of rounded boxes, which one shader draws over the ground. There are no images.
 - site/src/page has the page's state, the pointer and the panel.
+- proofs/found has the proofs that took a long search. `stet prove` keeps it up to date.
 
 The page uses Stet's look, tabs, toasts, icons and gestures, and the rules and buttons of extra/zoomable. It leaves out the `Zoomable` frame, since a drag from a bench has to draw a belt and the canvas has to be redrawn sharp at each scale. It has no tables, dialogs or shortcuts.

@@ -38,7 +38,7 @@ These are proved in site/src/floor.
 ### Where the proofs stop
 - They take the recipes, the list of parts, the times, the speeds and the limits as they're written. They check only that the recipes and the list agree.
 - They're about calls that return. The code in site/src/rules is proved not to panic, short of a counter passing 2^56 or the stack or memory running out. But it's checked at run time that the bench or belt which it's asked about exists, and that a belt which it's asked to lay fits. The rest of the code isn't proved never to panic.
-- They assume nothing of the project's own functions. In particular `can_work` and `want_of`, which a chain rests on, are proved to match definitions that are written apart from them.
+- None of the project's functions is assumed to return. `can_work` and `want_of`, which a chain rests on, are proved to match definitions that are written apart from them. The claims on a chain do share two short helpers with the code, `could_bring` and `far_end`, so read those as part of the claims.
 - They follow a bench a tick at a time, and don't say that a whole floor goes on selling.
 - Nothing in site/src/draw or site/src/page is proved.
 

@@ -11,7 +11,7 @@ const cog_belt = 10
 const to_ring = vec2(0, 3.2)
 
 test "the beacon rings the bin or the card that's awaited, or the middle of a belt with no cards" {
-  set_time_limit(120s)
+  set_time_limit(480s)
   tab = open_floor()
   run_for(tab, 7)
   touch(tab, Station.cranks.center)

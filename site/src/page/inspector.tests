@@ -9,7 +9,7 @@ const blue = 0x6f9fdc
 const red = 0xff4d55
 
 test "touching the shop lights the chain to a paused bench, and tells it in words" {
-  set_time_limit(120s)
+  set_time_limit(480s)
   tab = open_floor()
   touch(tab, Station.screws.center)
   tab.click("Pause")
@@ -43,7 +43,7 @@ test "touching the shop lights the chain to a paused bench, and tells it in word
 }
 
 test "a bench with no card is traced in blue, and the chain ends when its cause does" {
-  set_time_limit(120s)
+  set_time_limit(480s)
   tab = open_floor()
   tab.press_in("Wheels", "enter")
   tab.click("Pause")

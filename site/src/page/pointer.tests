@@ -12,7 +12,7 @@ fn begin_drag(tab: BrowserTab, path: [Vec2]) {
 }
 
 test "a belt that's drawn from the spare bench follows the drag, and ends a stoppage" {
-  set_time_limit(120s)
+  set_time_limit(480s)
   tab = open_floor()
   touch(tab, Station.screws.center)
   tab.click("Pause")

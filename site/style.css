@@ -5,8 +5,8 @@
 html, body { margin: 0; height: 100%; overflow: hidden; background: #0d1520; }
 main { display: grid; grid-template: 100dvh / minmax(0, 1fr) 320px; }
 
-/* The floor */
-.stage { position: relative; overflow: hidden; }
+/* The floor. With `overflow: hidden`, the focus could scroll the canvas out of sight. */
+.stage { position: relative; overflow: clip; }
 .stage canvas { position: absolute; width: 100%; height: 100%; touch-action: none; }
 .stage .pointing { cursor: pointer; }
 .stage .alert { position: absolute; inset: 2rem 2rem auto; }

@@ -13,9 +13,11 @@ pub view Plates() {
   </div>
 }
 
+fn front_of(station: Station) -> Vec2 { station.center + vec2(0, station.half.y) }
+
 // A plate lets the pointer through to the canvas, and is a button for the sake of the keyboard.
 view NamePlate(station: Station) {
-  live place = pointer.viewport.pixel_of(station.center + vec2(0, station.half.y))
+  live place = pointer.viewport.pixel_of(front_of(station))
   live is_chosen = state.chosen == Thing.bench(station)
 
   <button
@@ -23,6 +25,7 @@ view NamePlate(station: Station) {
     style.left="{@place.0}px"
     style.top="{@place.1}px"
     aria-pressed={@is_chosen}
+    on.focus={pointer.pan_to(front_of(station))}
     on.click={state.choose(Thing.bench(station))}
   >
     {station.label}

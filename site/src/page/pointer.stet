@@ -1,5 +1,6 @@
 // What the pointer does on the canvas. A tap chooses a thing, and a drag from a bench draws a belt.
 // Any other drag pans, and a pinch or the wheel zooms.
+import shading { Vec2 }
 import extra/gestures
 import ../floor/plan { station_at }
 import ../floor/stroke { Stroke }
@@ -59,4 +60,11 @@ pub fn turn_wheel(event: PointerEvent) {
 pub fn zoom_by(scale: F64) {
   middle = gestures.Motion { x: @viewport.width / 2.0, y: @viewport.height / 2.0, scale }
   @viewport.follow(middle)
+}
+
+// Brings a point as near to the middle of the canvas as the world's edges allow.
+pub fn pan_to(point: Vec2) {
+  (x, y) = @viewport.pixel_of(point)
+  (middle_x, middle_y) = (@viewport.width / 2.0, @viewport.height / 2.0)
+  @viewport.follow(gestures.Motion { x: middle_x, y: middle_y, dx: middle_x - x, dy: middle_y - y })
 }

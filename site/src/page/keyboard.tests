@@ -40,3 +40,33 @@ test "at any zoom, on a desk or a phone, the bench that has the focus is in sigh
     tab.click("Show all")
   }
 }
+
+test "Escape lets go of a bench or a belt, as a touch on the bare floor does" {
+  set_time_limit(240s)
+  tab = open_floor()
+  tab.press_in("Wheels", "enter")
+  expect tab.texts(css("h2")) == ["Wheels"]
+  tab.press("escape")
+  expect tab.count(css("h2")) == 0 and tab.is_visible("Short of a part")
+
+  // The button that's pressed here goes away, and takes the focus with it.
+  tab.press_in("Wheels", "enter")
+  tab.press_in("to Bicycles", "enter")
+  expect tab.texts(css("h2")) == ["Wheels → Bicycles"]
+  tab.press("escape")
+  expect tab.count(css("h2")) == 0
+}
+
+test "the arrows pan a zoomed floor, as a drag does, unless they're meant for the slider" {
+  set_time_limit(240s)
+  tab = open_floor()
+  tab.press_in("Zoom in", "enter")
+  before = tab.bounding_box("Frames")
+  tab.press("down")
+  tab.press("left")
+  tab.press_in("Riders a minute", "right")
+
+  // Each moves by a tenth of the canvas.
+  after = tab.bounding_box("Frames")
+  expect (after.x - before.x).round() == 88.0 and (after.y - before.y).round() == -64.0
+}

@@ -13,6 +13,7 @@ A bicycle factory where parts move only when a returning card asks for them. Eve
 - **Drag from bench to bench** to draw a belt, or to move one. A longer belt needs more cards. Two spare benches start with no belts.
 - **Call more riders or fewer,** stop time or speed it up, and zoom in.
 - **Try the five lessons.** One hides a fault for you to find.
+- **Use a keyboard.** Tab to a bench and press Enter, and its belts are buttons in the panel. Escape lets go. While the focus is on the floor, the arrows pan, and +, - and 0 zoom.
 
 ## The rules that it keeps
 ### Proved for any floor
@@ -68,4 +69,4 @@ The rule goes by the floor as it stands, and isn't a forecast: another belt may 
 - site/src/page has the page's state, the pointer and the panel.
 - proofs/found has the proofs that took a long search. `stet prove` keeps it up to date.
 
-The page uses Stet's look, tabs, toasts, icons and gestures, and the rules and buttons of extra/zoomable. It leaves out the `Zoomable` frame, since a drag from a bench has to draw a belt and the canvas has to be redrawn sharp at each scale. It has no tables, dialogs or shortcuts.
+The page uses Stet's look, tabs, toasts, icons and gestures, and the rules and buttons of extra/zoomable. It leaves out the `Zoomable` frame, since a drag from a bench has to draw a belt and the canvas has to be redrawn sharp at each scale. It leaves out the shortcuts widget too, since Escape is its only command, and the other keys come from gestures. It has no tables or dialogs.

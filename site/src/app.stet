@@ -2,9 +2,10 @@
 import widgets/toasts
 import ./page/panel { Panel }
 import ./page/stage { Stage }
+import ./page/state
 
 view Page() {
-  <main class="dark">
+  <main class="dark" on.keydown.escape={state.choose(none)}>
     <Stage/>
     <Panel/>
     <toasts.ToastList/>

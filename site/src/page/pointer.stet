@@ -1,5 +1,5 @@
 // What the pointer does on the canvas. A tap chooses a thing, and a drag from a bench draws a belt.
-// Any other drag pans, and a pinch or the wheel zooms.
+// Any other drag pans, and a pinch or the wheel zooms. Keys can pan and zoom too.
 import shading { Vec2 }
 import extra/gestures
 import ../floor/plan { station_at }
@@ -55,6 +55,13 @@ pub fn cancel(event: PointerEvent) {
 
 pub fn turn_wheel(event: PointerEvent) {
   @viewport.follow(gestures.wheel(event, always_zooms: true))
+}
+
+pub fn press_key(event: KeyEvent) {
+  // The focus is on one of the stage's buttons, and none of those has its own use for these keys.
+  on_stage = KeyEvent { ..event, target_is_self: true }
+  @viewport.follow(gestures.key(on_stage, @viewport.width, @viewport.height) else return)
+  event.prevent_default()
 }
 
 pub fn zoom_by(scale: F64) {

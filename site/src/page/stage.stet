@@ -44,7 +44,7 @@ task play {
 }
 
 pub view Stage() {
-  <section class="stage" aria-label="Factory floor">
+  <section class="stage" aria-label="Factory floor" on.keydown={pointer.press_key(event)}>
     <canvas
       role="img"
       aria-label="Benches joined by belts, which bring bins of parts together into bicycles."

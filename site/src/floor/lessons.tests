@@ -5,6 +5,17 @@ fn done(world: World, touched: Station, fault: Fault? = none) -> List<Lesson> {
   Lesson.all.filter(lesson => lesson.is_done(world, trace(world.factory, Int(touched)), fault))
 }
 
+fn lay_spare_wheel_belts(edit world: World) {
+  for (from, to) in [
+    (Station.spokes, Station.spare_wheels),
+    (:tires, :spare_wheels),
+    (:rims, :spare_wheels),
+    (:spare_wheels, :bicycles),
+  ] {
+    world.lay_belt(from, to, usual_path(from, to))
+  }
+}
+
 test "no lesson does itself, however many riders come" {
   var world = World.in_full_swing()
   world.set_demand(each(10, 20))
@@ -40,6 +51,24 @@ test "a hidden fault can be traced from the shop, wherever it is, and a card men
   expect done(world, :shop, fault: fault) == []
   world.add_card(belt)
   expect done(world, :shop, fault: fault) == [:fault]
+}
+
+test "no fault is hidden while the riders are still away after the second lesson" {
+  var world = World.in_full_swing()
+  world.set_demand(0)
+  world.run_for(90)
+  before = copy world
+  expect hide_fault(edit world, 3) is none
+  expect world.factory == before.factory and world.ticks == before.ticks
+}
+
+test "a fault isn't hidden on a belt that a spare bench makes up for" {
+  var world = World.in_full_swing()
+  lay_spare_wheel_belts(edit world)
+
+  // The first belt brings spokes to the wheels, and the second brings tires.
+  expect hide_fault(edit world, 0) == Fault { from: :tubes, to: :rims }
+  expect trace(world.factory, Int(Station.shop)).cause == :no_cards
 }
 
 test "there's no fault to hide on a floor with no belts" {
@@ -105,15 +134,7 @@ test "the rush can't be met without the spare bench, even from the most stock th
 test "the rush is met by the spare bench, with another card on each loop" {
   var world = World.in_full_swing()
   world.set_demand(20)
-  for (from, to) in [
-    (Station.spokes, Station.spare_wheels),
-    (:tires, :spare_wheels),
-    (:rims, :spare_wheels),
-    (:spare_wheels, :bicycles),
-  ] {
-    world.lay_belt(from, to, usual_path(from, to))
-  }
-
+  lay_spare_wheel_belts(edit world)
   for belt in 0..world.factory.belts.size { world.add_card(belt) }
   world.run_for(240)
   expect done(world, :shop) == [:rush]

@@ -1,5 +1,5 @@
 // Five things for a learner to try, and how to tell that each has been done.
-import ../rules/chain { Chain }
+import ../rules/chain { Chain, trace }
 import ../rules/factory { joins }
 import ./plan { Station }
 import ./world { World }
@@ -91,6 +91,13 @@ pub fn hide_fault(edit world: World, dice: Size) -> Fault? {
   claim every i, was in before {
     is_hidden = result is some(hidden) and joins(was, Int(hidden.from), Int(hidden.to))
     world.factory.belts[i].issued == (if is_hidden { 0 } else { was.issued })
+  }
+
+  // The learner can find it: touching the shop lights a chain that ends at this very belt.
+  claim if result is some(hidden) and trace(world.factory, Int(Station.shop)) returns chain {
+    chain.cause == :no_cards
+      and chain.links.last()?.belt is some(i)
+      and joins(world.factory.belts[i], Int(hidden.from), Int(hidden.to))
   }
 
   carded =

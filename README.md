@@ -34,7 +34,7 @@ These are proved in site/src/floor.
 - **Each belt has its own route,** which was made for its two benches, and its time is the one that this route gives.
 - **One person stands in the street's queue for each of the shop's riders.** Nobody is turned away while there's room, and everyone who has come is on the way, waiting, counted as turned away, or has bought a bicycle.
 - **A drag is refused only if it doesn't end on a bench that fits,** and otherwise runs from the supplier to the customer. Finding the bench under the pointer is only tested.
-- **A hidden fault takes all the cards of one belt,** and no others.
+- **A hidden fault takes all the cards of one belt,** and no others, and the shop's chain then ends at that belt. The chain is checked on every call, and if no fault is hidden then nothing changes. That one can be hidden on any belt of the opening floor is only tested.
 
 ### Where the proofs stop
 - They take the recipes, the list of parts, the times, the speeds and the limits as they're written. They check only that the recipes and the list agree.

@@ -74,11 +74,11 @@ fn most_cards_lately(world: World) -> Int {
   max(now, world.history.recent(2).map(sample => sample.cards).max() else 0)
 }
 
-// Takes every card from one loop, which `dice` chooses, and skips ahead until that has been felt.
-// It's none if there were no cards to take.
+// Takes every card from one loop, and skips ahead until that has stopped the shop. It tries each
+// loop in turn from the one that `dice` chooses, and is none if the shop would miss none of them.
 pub fn hide_fault(edit world: World, dice: Size) -> Fault? {
   spec before = old world.factory.belts
-  claim (result is none) == every was in before { was.issued == 0 }
+  claim if result is none { identical(world, old world) }
   claim world.factory.belts.size == before.size
 
   // The belt that's named had cards and has lost them all, and no other has lost any.
@@ -100,16 +100,35 @@ pub fn hide_fault(edit world: World, dice: Size) -> Fault? {
       and joins(world.factory.belts[i], Int(hidden.from), Int(hidden.to))
   }
 
-  carded =
-    List.filled_by(world.factory.belts.size, i => i).filter(i => world.factory.belts[i].issued > 0)
-  if carded.is_empty() { return none }
-  belt = carded[dice % carded.size]
-  fault = Fault {
-    from: Station.all[world.factory.belts[belt].from],
-    to: Station.all[world.factory.belts[belt].to],
+  count = world.factory.belts.size
+  for turn in 0..count {
+    invariant identical(world, old world)
+
+    index = (dice % count + turn) % count
+    belt = world.factory.belts[index]
+    if belt.issued == 0 { continue }
+    later = without_cards(world, index)
+    chain = trace(later.factory, Int(Station.shop))
+    if chain.cause != :no_cards or chain.links.last()?.belt != index { continue }
+
+    fault = Fault { from: Station.all[belt.from], to: Station.all[belt.to] }
+    world = later
+    return fault
+  }
+
+  none
+}
+
+// The world two minutes after a belt has lost its cards.
+fn without_cards(take world: World, belt: Size) -> World {
+  require belt < world.factory.belts.size
+  claim result.factory.belts.size == old world.factory.belts.size
+  claim every i, was in old world.factory.belts {
+    joins(result.factory.belts[i], was.from, was.to)
+      and result.factory.belts[i].issued == (if i == belt { 0 } else { was.issued })
   }
 
   for _ in 0..world.factory.belts[belt].issued { _ = world.remove_card(belt) }
   world.run_for(120)
-  fault
+  world
 }

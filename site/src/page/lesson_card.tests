@@ -20,6 +20,24 @@ test "a hidden fault stops the shop, and mending it passes the lesson" {
   expect tab.has_text(css(".moral"), "Keep asking why")
 }
 
+test "a fault that wouldn't show is refused, and the one before it can still be mended" {
+  set_time_limit(240s)
+  tab = open_page()
+  tab.click("Stop")
+  tab.click(role(:tab, "3"))
+  tab.click("Hide a fault")
+  tab.press_in("Shop", "enter")
+  tab.click("Pause")
+  tab.click("Hide a fault")
+  expect tab.is_visible("A fault wouldn't show. Call some riders, and get the floor selling.")
+
+  tab.click("Resume")
+  tab.click("Go to that belt")
+  tab.click("Add a card")
+  wait(250ms)
+  expect tab.texts(role(:tab)) == ["1", "2", "3 ✓", "4", "5"]
+}
+
 test "a measured lesson shows how near it is" {
   set_time_limit(120s)
   tab = open_page()

@@ -104,15 +104,10 @@ pub fn set_demand(demand: Demand) { @world.set_demand(demand) }
 pub fn set_speed(wanted: Speed) { @speed = wanted }
 
 pub fn hide_a_fault() {
-  choose(none)
   @fault = hide_fault(edit @world, Random.below(1000))
-  toasts.show(
-    if @fault is none {
-      "There are no cards to hide."
-    } else {
-      "Two minutes later, something is wrong…"
-    }
-  )
+    else return toasts.show("A fault wouldn't show. Call some riders, and get the floor selling.")
+  choose(none)
+  toasts.show("Two minutes later, something is wrong…")
 }
 
 pub fn start_over() { (@world, @chosen, @fault) = (World(), none, none) }

@@ -42,6 +42,23 @@ test "sending the riders away does the second" {
   expect done(world, :spokes) == [:pull]
 }
 
+test "the first lesson isn't done by pausing the dearest bench" {
+  var world = World.in_full_swing()
+  world.set_paused(:bicycles, true)
+  world.run_for(90)
+  expect done(world, :shop) == []
+}
+
+test "the second lesson isn't done by taking every card away" {
+  var world = World()
+  world.set_demand(0)
+  for belt in 0..19 {
+    while world.factory.belts[belt].issued > 0 { _ = world.remove_card(belt) }
+  }
+
+  expect done(world, :shop) == []
+}
+
 test "a hidden fault can be traced from the shop, wherever it is, and a card mends it" {
   var world = World.in_full_swing()
   belt = each(0..19)

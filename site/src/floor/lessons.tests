@@ -59,6 +59,41 @@ test "the second lesson isn't done by taking every card away" {
   expect done(world, :shop) == []
 }
 
+test "whichever bench is paused, only the screws and the shop do the first lesson" {
+  var world = World.in_full_swing()
+  paused = each(Station.all)
+  world.set_paused(paused, true)
+  world.run_for(120)
+  for touched in Station.all {
+    expect done(world, touched).has(:shortage) == (paused == :screws and touched == :shop)
+  }
+}
+
+// Each way to do the second lesson's task, or to depart from it.
+type Deed = as_told | leave_a_rider | pause(Station) | strip_cards(Size) | take_up(Size)
+
+test "the second lesson is done by a touch on any bench, and only if the task was followed" {
+  deed = each(
+    [Deed.as_told, Deed.leave_a_rider]
+      + Station.all.map(station => Deed.pause(station))
+      + [10, 14, 18].flat_map(belt => [Deed.strip_cards(belt), Deed.take_up(belt)])
+  )
+
+  var world = World.in_full_swing()
+  world.set_demand(0)
+  world.run_for(90)
+  match deed {
+    :as_told => {}
+    :leave_a_rider => world.set_demand(1)
+    :pause(station) => world.set_paused(station, true)
+    :strip_cards(belt) => for _ in 0..6 { _ = world.remove_card(belt) }
+    :take_up(belt) => _ = world.remove_belt(belt)
+  }
+
+  for touched in Station.all { expect done(world, touched).has(:pull) == (deed == :as_told) }
+  expect not Lesson.pull.is_done(world, none, none)
+}
+
 test "a hidden fault can be traced from the shop, wherever it is, and a card mends it" {
   var world = World.in_full_swing()
   belt = each(0..19)

@@ -1,6 +1,7 @@
 // Five things for a learner to try, and how to tell that each has been done.
 import ../rules/chain { Chain, trace }
 import ../rules/factory { joins }
+import ../rules/part { Part }
 import ./plan { Station }
 import ./world { World }
 
@@ -20,8 +21,7 @@ pub fn Lesson.task(self) -> Text {
   match self {
     :shortage =>
       "Touch Screws, and pause it. Let the riders queue (Fast helps), and then touch the Shop."
-    :pull =>
-      "With no bench paused, slide the riders down to 0. When every lamp is blue, touch a bench."
+    :pull => "While bicycles are selling and no bench is paused, slide the riders down to 0. When every lamp is blue, touch a bench."
     :fault => "Have one loop's cards taken away while you aren't looking. Trace the stoppage, and give that belt a card."
     :lean => "Sell {lean_sales} bicycles in two minutes, with no more than {lean_cards} cards on the floor. Which loops can spare some?"
     :rush => "Call more riders, and sell {rush_sales} bicycles in two minutes. You'll have to draw belts for the spare wheel bench."
@@ -44,8 +44,12 @@ pub fn Lesson.is_done(self, world: World, chain: Chain?, fault: Fault?) -> Bool 
   match self {
     :shortage => chain is some(shown)
       and shown.cause == :paused
+      and Station.all[shown.end].product == :screw
       and shown.links.first()?.bench == Int(Station.shop)
-    :pull => chain?.cause == :no_riders and is_at_rest(world)
+    :pull => chain is not none
+      and world.street.demand == 0
+      and is_at_rest(world)
+      and lacks_only_riders(world)
     :fault => fault is some(hidden)
       and world.belt_between(hidden.from, hidden.to) is some(belt)
       and world.factory.belts[belt].issued > 0
@@ -64,9 +68,17 @@ pub fn Lesson.progress(self, world: World) -> Text? {
   }
 }
 
+// Whether every lamp is blue, and will stay so.
 fn is_at_rest(world: World) -> Bool {
   Station.all.all(station => not world.factory.is_asked(Int(station)))
+    and world.factory.benches.all(bench => not bench.is_paused)
     and world.factory.belts.all(belt => belt.returning.is_empty())
+}
+
+// A floor with no cards is at rest too. On one that's full, every part waits for a rider.
+fn lacks_only_riders(world: World) -> Bool {
+  waiting = Station.all.filter(station => trace(world.factory, Int(station)).cause == :no_riders)
+  Part.all.all(part => waiting.any(station => station.product == part))
 }
 
 fn most_cards_lately(world: World) -> Int {

@@ -165,6 +165,22 @@ test "the floor is lean with 42 cards, and not with 43" {
   expect done(world, :shop).has(:lean) == (cards == 42)
 }
 
+test "cards that were on the floor for only a few seconds count against running lean" {
+  var world = World.in_full_swing()
+  for belt in 0..19 {
+    if world.factory.belts[belt].part != :rim { _ = world.remove_card(belt) }
+  }
+
+  for _ in 0..30 {
+    for _ in 0..2 { world.add_card(0) }
+    world.run_for(4)
+    for _ in 0..2 { _ = world.remove_card(0) }
+    world.run_for(1)
+  }
+
+  expect most_cards_lately(world) == 43 and done(world, :shop) == []
+}
+
 test "the rush can't be met without the spare bench, even from the most stock that cards allow" {
   var world = World(), most_sold = 0
   for belt in 0..19 {

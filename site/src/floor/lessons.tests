@@ -181,6 +181,34 @@ test "cards that were on the floor for only a few seconds count against running 
   expect most_cards_lately(world) == 43 and done(world, :shop) == []
 }
 
+type Spell = add_card | remove_card | wait_ticks(u8) | wait_a_minute
+type Spells = List<Spell> where it.size <= 16
+
+test "the cards that are counted are the most of any tick in the last two minutes" (
+  spells: Spells,
+) {
+  set_time_limit(120s)
+  var world = World(), cards_by_tick = List<Int>()
+  for spell in spells {
+    var ticks = 0
+    match spell {
+      :add_card => world.add_card(2)
+      :remove_card => _ = world.remove_card(2)
+      :wait_ticks(some_ticks) => ticks = Int(some_ticks)
+      :wait_a_minute => ticks = 3600
+    }
+
+    cards = 57 + world.factory.belts[2].issued
+    for _ in 0..ticks {
+      world.tick()
+      cards_by_tick.push(cards)
+    }
+
+    lately = cards_by_tick[max(cards_by_tick.size - 7200, 0)..]
+    expect most_cards_lately(world) == max(lately.max() else 0, cards)
+  }
+}
+
 test "the rush can't be met without the spare bench, even from the most stock that cards allow" {
   var world = World(), most_sold = 0
   for belt in 0..19 {

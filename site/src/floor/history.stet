@@ -13,6 +13,7 @@ pub data Sample { sales: Int, stock: Int, cards: Int }
 pub type History {
   pub readonly samples: List<Sample> = [],
   sale_ticks: List<Int> = [],
+  last_tick_with_cards: Map<Int, Int> = Map(),  // For each number of cards that the floor has had.
   sold: Int = 0,
   ticks: Int = 0,
 }
@@ -24,6 +25,7 @@ pub fn History.observe(edit self, factory: Factory) {
   @ticks += 1
   for _ in @sold..factory.sold { @sale_ticks.push(@ticks) }
   @sold = factory.sold
+  @last_tick_with_cards[cards_on(factory)] = @ticks
   if @ticks % (ticks_per_minute / samples_per_minute) != 0 { return }
 
   @samples.push(@sample(factory))
@@ -36,13 +38,20 @@ pub fn History.sample(self, factory: Factory) -> Sample {
   Sample {
     sales: @sold_in(1),
     stock: factory.belts.sum(belt => belt.stock().size),
-    cards: factory.belts.sum(belt => Int(belt.issued)),
+    cards: cards_on(factory),
   }
 }
 
-// The samples that span these last minutes, or as much of them as has passed.
-pub fn History.recent(self, minutes: Int) -> [Sample] {
-  @samples[max(@samples.size - 1 - minutes * samples_per_minute, 0)..]
+fn cards_on(factory: Factory) -> Int { factory.belts.sum(belt => Int(belt.issued)) }
+
+// The most cards that the floor has now, or has had in any tick of these last minutes.
+pub fn History.most_cards_in(self, minutes: Int, factory: Factory) -> Int {
+  var most = cards_on(factory)
+  for cards, tick in @last_tick_with_cards {
+    if tick > @ticks - minutes * ticks_per_minute { most = max(most, cards) }
+  }
+
+  most
 }
 
 pub fn History.sold_in(self, minutes: Int) -> Int {

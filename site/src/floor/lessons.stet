@@ -81,10 +81,7 @@ fn lacks_only_riders(world: World) -> Bool {
   Part.all.all(part => waiting.any(station => station.product == part))
 }
 
-fn most_cards_lately(world: World) -> Int {
-  now = world.factory.belts.sum(belt => Int(belt.issued))
-  max(now, world.history.recent(2).map(sample => sample.cards).max() else 0)
-}
+fn most_cards_lately(world: World) -> Int { world.history.most_cards_in(2, world.factory) }
 
 // Takes every card from one loop, and skips ahead until that has stopped the shop. It tries each
 // loop in turn from the one that `dice` chooses, and is none if the shop would miss none of them.

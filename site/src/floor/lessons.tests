@@ -181,6 +181,15 @@ test "cards that were on the floor for only a few seconds count against running 
   expect most_cards_lately(world) == 43 and done(world, :shop) == []
 }
 
+test "a card stops counting just two minutes after it was removed" {
+  var world = World.in_full_swing()
+  _ = world.remove_card(0)
+  for _ in 0..7199 { world.tick() }
+  expect most_cards_lately(world) == 59
+  world.tick()
+  expect most_cards_lately(world) == 58
+}
+
 type Spell = add_card | remove_card | wait_ticks(u8) | wait_a_minute
 type Spells = List<Spell> where it.size <= 16
 

@@ -39,3 +39,13 @@ test "a belt that's drawn through another bench goes round it" {
   route = Route.between(:rims, :spare_wheels, [])
   expect not route.points.any(point => Station.wheels.covers(point, margin: 1))
 }
+
+test "a belt that goes round the rims isn't pushed under the tires" {
+  route = Route.between(:tubes, :frames, [vec2(71, 25)])
+  expect not route.points.any(point => Station.tires.covers(point))
+}
+
+test "a straight drag from the spokes to the wheels doesn't run under the tires" {
+  route = Route.between(:spokes, :wheels, [vec2(11.5, 15.6), vec2(84.3, 33.9)])
+  expect not route.points.any(point => Station.tires.covers(point))
+}

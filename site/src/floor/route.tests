@@ -1,5 +1,8 @@
+import random
 import shading { vec2 }
-import ./plan { first_belts }
+import ../rules/part { recipe }
+import ./plan { first_belts, floor_depth, world_size }
+import ./stroke { Stroke }
 
 fn is_near(a: Vec2, b: Vec2) -> Bool { (a - b).length() < 0.15 }
 
@@ -48,4 +51,19 @@ test "a belt that goes round the rims isn't pushed under the tires" {
 test "a straight drag from the spokes to the wheels doesn't run under the tires" {
   route = Route.between(:spokes, :wheels, [vec2(11.5, 15.6), vec2(84.3, 33.9)])
   expect not route.points.any(point => Station.tires.covers(point))
+}
+
+test "no belt runs under a bench or leaves the floor, whichever way it's dragged" (seed: Int) {
+  set_time_limit(120s)
+  var rng = random.new(seed)
+  for from in Station.all {
+    for to in Station.all.filter(it => recipe(it.product).has(from.product)) {
+      var stroke = Stroke(from, from.center)
+      for _ in 0..rng.below(5) { stroke.reach(vec2(F32(rng.below(176)), F32(rng.below(110)))) }
+      for point in Route.between(from, to, stroke.points).points {
+        expect not Station.all.any(station => station.covers(point, margin: 1))
+        expect 0 < point.x < world_size.x and 0 < point.y < floor_depth + 1
+      }
+    }
+  }
 }

@@ -1,14 +1,19 @@
 // The line that a belt follows across the floor.
 import shading { Vec2, saturate, vec2 }
 import ../rules/belt { Length }
-import ./plan { Station }
+import ./plan { Station, station_at }
 
 // How far a belt moves in one tick.
 pub const belt_speed: F32 = 0.15
 
 // A belt ends this far from its bench, which leaves room for a bin there.
 const bench_gap: F32 = 2.4
+
+// A path that comes within `least_gap` of another bench goes round it, at the `clearance`.
+const least_gap: F32 = 1.5
 const clearance: F32 = 4.5
+
+const fine_spacing: F32 = 0.1
 const point_spacing: F32 = 1.5
 const smoothing_rounds = 14
 
@@ -27,37 +32,59 @@ pub data Spot { at: Vec2, heading: Vec2 }
 pub fn Route.between(from: Station, to: Station, path: [Vec2]) -> Route {
   claim result.from == from and result.to == to
 
-  points = evenly_spaced([from.center] + path + [to.center], 0.1)
+  var points = evenly_spaced([from.center] + path + [to.center], fine_spacing)
+  for station in Station.all {
+    if station != from and station != to { points = steered_round(points, station) }
+  }
+
   end = points.find_where(point => to.covers(point, margin: bench_gap)) else panic("it ends there")
   start = points[..=end].find_last_where(point => from.covers(point, margin: bench_gap))
     else panic("it starts there")
-  var kept = List<Vec2>()
-  kept.extend(points[start..=end])
-  for station in Station.all {
-    if station != from and station != to { steer_round(edit kept, station) }
-  }
-
-  Route { from, to, points: smoothed(kept) }
+  Route { from, to, points: smoothed(points[start..=end]) }
 }
 
-// Pushes each stretch that runs into a bench out to the nearer side of it.
-fn steer_round(edit points: List<Vec2>, station: Station) {
-  var first = 1
-  while first < points.size - 1 {
+// Replaces each stretch that runs into a bench by a way round it.
+fn steered_round(points: [Vec2], station: Station) -> List<Vec2> {
+  var steered = List<Vec2>(), first = 0
+  while first < points.size {
     var end = first
-    while end < points.size - 1 and station.covers(points[end], margin: clearance) { end += 1 }
-    if points[first..end].any(point => station.covers(point, margin: 1.5)) {
-      side = (points[end] - points[first - 1]).perpendicular().normalize() else vec2(0, 1)
-      step = side * (if side.dot(points[first] - station.center) < 0 { -0.1 } else { 0.1 })
-      for edit point in points[first..end] {
-        while station.covers(point, margin: clearance) { point += step }
-      }
+    while end < points.size and station.covers(points[end], margin: clearance) { end += 1 }
+    stretch = points[first..max(end, first + 1)]
+    if stretch.any(point => station.covers(point, margin: least_gap)) {
+      steered.append(way_round(station, stretch[0], stretch[stretch.size - 1]))
+    } else {
+      steered.extend(stretch)
     }
 
-    first = end + 1
+    first += stretch.size
   }
+
+  steered
 }
 
+// The shorter of the two ways round a bench, unless another bench stands in it.
+fn way_round(station: Station, from: Vec2, to: Vec2) -> List<Vec2> {
+  corners = [vec2(-1, -1), vec2(1, -1), vec2(1, 1), vec2(-1, 1), vec2(-1, -1)].map(
+    side => station.center + side * (station.half + clearance)
+  )
+  ring = evenly_spaced(corners, fine_spacing)
+  [arc(ring, from, to), arc(ring.reversed(), from, to)].min_by(
+    way => (way.any(point => station_at(point) is not none), way.size)
+  ) else panic("there are two")
+}
+
+// The part of a ring that leads from its nearest point to `from`, on to its nearest to `to`.
+fn arc(ring: [Vec2], from: Vec2, to: Vec2) -> List<Vec2> {
+  (first, last) = (nearest_in(ring, from), nearest_in(ring, to))
+  List.filled_by((last - first).floor_mod(ring.size) + 1, i => ring[(first + i) % ring.size])
+}
+
+fn nearest_in(points: [Vec2], target: Vec2) -> Int {
+  List.filled_by(points.size, i => i).min_by(i => (points[i] - target).length())
+    else panic("there are points")
+}
+
+// Rounds off the corners, but never cuts across a bench to do so.
 fn smoothed(path: [Vec2]) -> List<Vec2> {
   require not path.is_empty()
 
@@ -65,7 +92,9 @@ fn smoothed(path: [Vec2]) -> List<Vec2> {
   for _ in 0..smoothing_rounds {
     before = copy points
     for i in 1..points.size - 1 {
-      points[i] = (before[i - 1] + before[i] * 2 + before[i + 1]) / 4
+      eased = (before[i - 1] + before[i] * 2 + before[i + 1]) / 4
+      if Station.all.any(station => station.covers(eased, margin: least_gap)) { continue }
+      points[i] = eased
     }
   }
 

@@ -1,8 +1,8 @@
 // The factory together with the floor that it stands on.
 import shading { Vec2, mix }
-import ../rules/belt { Belt, has_moved_on, has_one_more_card }
-import ../rules/bench { has_worked }
-import ../rules/factory { Factory, are_same_loops, is_ready, joins, only_changes }
+import ../rules/belt { Belt, gives_up_least, has_moved_on, has_one_more_card, is_stretched }
+import ../rules/bench { has_worked, is_same_work }
+import ../rules/factory { Factory, are_same_loops, first_cards, is_ready, joins, only_changes }
 import ../rules/kit { Piece }
 import ./history { History }
 import ./plan { Station, first_belts, station_at }
@@ -111,15 +111,34 @@ pub fn World.thing_at(self, point: Vec2) -> Thing? {
 pub fn World.set_paused(edit self, station: Station, is_paused: Bool) {
   claim every i, was in old @factory.benches {
     @factory.benches[i].is_paused == (if i == Int(station) { is_paused } else { was.is_paused })
+      and is_same_work(@factory.benches[i], was)
   }
+
+  claim identical(@factory.belts, old @factory.belts)
 
   @factory.set_paused(Int(station), is_paused)
 }
 
-pub fn World.set_demand(edit self, demand: Demand) { @street.demand = demand }
+pub fn World.set_demand(edit self, demand: Demand) {
+  claim @street.demand == demand and identical(@factory, old @factory)
+
+  @street.demand = demand
+}
 
 pub fn World.lay_belt(edit self, from: Station, to: Station, path: [Vec2]) {
   claim any belt in @factory.belts { joins(belt, Int(from), Int(to)) }
+  claim identical(@factory.benches, old @factory.benches)
+
+  // A new belt has just its first cards, and one that's moved keeps its cards and its bins.
+  spec is_new = every was in old @factory.belts { not joins(was, Int(from), Int(to)) }
+  claim @factory.belts.size == old @factory.belts.size + Int(is_new)
+  claim if is_new {
+    @factory.belts.last() is some(laid) and laid.free == laid.issued == first_cards
+  }
+
+  claim every i, was in old @factory.belts {
+    if joins(was, Int(from), Int(to)) { is_stretched(@factory.belts[i], was) }
+  }
 
   // Every other belt keeps its cards, its bins and its route.
   claim @routes.size >= old @routes.size and every i, was in old @factory.belts {
@@ -143,6 +162,7 @@ pub fn World.add_card(edit self, belt: Size) {
 // These two return the pieces that had to be scrapped.
 pub fn World.remove_card(edit self, belt: Size) -> List<Piece> {
   claim @factory.belts[belt].issued == max((old @factory.belts)[belt].issued - 1, 0)
+  claim gives_up_least(@factory.belts[belt], (old @factory.belts)[belt], result)
   claim only_changes(@factory, old @factory, belt)
 
   @factory.remove_card(belt)
@@ -150,6 +170,7 @@ pub fn World.remove_card(edit self, belt: Size) -> List<Piece> {
 
 pub fn World.remove_belt(edit self, belt: Size) -> List<Piece> {
   claim identical(@factory.belts, (old @factory.belts).without(belt))
+  claim identical(@factory.benches, old @factory.benches)
 
   _ = @routes.remove(belt)
   @factory.remove_belt(belt)

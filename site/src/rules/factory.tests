@@ -131,3 +131,29 @@ test "two shops that are both ready sell only one bicycle to the last rider" {
   expect factory.sold == 1 and factory.riders == 0
   expect shops.map(shop => (shop.made, shop.ticks_worked)) == [(1, 40), (0, 39)]
 }
+
+test "whatever was done to a floor, it sells again once each loop has a card and nobody is paused" (
+  moves: List<Move>,
+) {
+  set_time_limit(120s)
+  var factory = busy_floor()
+  for move in moves { _ = play(edit factory, move) }
+  for bench in 0..factory.benches.size { factory.set_paused(bench, false) }
+  for planned in full_floor().belts {
+    if factory.belt_between(planned.from, planned.to) is none {
+      factory.lay_belt(planned.from, planned.to, planned.length)
+    }
+  }
+
+  // One card is the fewest that a loop can work with, and the likeliest to jam.
+  for belt in 0..factory.belts.size {
+    while factory.belts[belt].issued > 1 { _ = factory.remove_card(belt) }
+    if factory.belts[belt].issued == 0 { factory.add_card(belt) }
+  }
+
+  // The floor can't have the parts for eight bicycles in stock, so every bench has to work.
+  while factory.admit_rider() {}
+  before = factory.sold
+  run_for(edit factory, 20_000)
+  expect factory.sold == before + longest_queue
+}

@@ -6,13 +6,19 @@ A bicycle factory where parts move only when a returning card asks for them. Eve
     stet test    # the page's tests need Chromium
     stet prove
 
+## Open questions
+SPEC.md doesn't settle these.
+- **Should a learner's floor be kept?** A reload loses their belts, cards and passed lessons. "Start over" and "Take up the belt" act at once, with no undo. The alternative is to save the floor in the browser, and offer Undo for those two.
+- **Should a keyboard be able to shape a belt?** It can lay any belt, but only along the usual path, so it can't try a longer one. The alternative is a pair of buttons for longer and shorter.
+- **Should a pick stay with the bin that it began on?** If a belt that was laid earlier delivers partway through, the bench takes that piece instead, in the time that's left. That's about one pick in sixty, and the piece in flight is seen to swap.
+
 ## What you can do
 - **Touch an idle bench** to light the chain of shortages behind it. Amber links lack a part, blue ones lack a card, and a red beacon marks the cause. The panel tells it as the proverb does.
 - **Pause a bench,** and watch the stoppage spread.
 - **Touch a belt** to add or remove its cards, up to six, or to take it up. If every card is on a bin, removing one scraps that bin.
 - **Drag from bench to bench** to draw a belt, or to move one. A longer belt needs more cards. Two spare benches start with no belts.
 - **Call more riders or fewer,** stop time or speed it up, and zoom in.
-- **Try the five lessons.** One hides a fault for you to find.
+- **Try the five lessons.** One hides a fault for you to find, provided that the shop would miss it.
 - **Use a keyboard.** Tab to a bench and press Enter, and its belts are buttons in the panel. Escape lets go. While the focus is on the floor, the arrows pan, and +, - and 0 zoom.
 
 ## The rules that it keeps
@@ -22,15 +28,16 @@ These are proved in site/src/rules, for anything that a user does to a floor. A 
 - **Nothing is built without a card.** A bench that holds no free card, and none on the bin that it's filling, finishes nothing. Each card stands for one bin, which is never overfilled. At the shop a waiting rider does the job of a card, and each sale takes one rider from the queue.
 - **No part is lost or doubled.** Of each kind, all that the benches count as made is in a kit, in a bin, in a bicycle that was sold, or scrapped along with a card or a belt. So each piece in a bin was counted as made, and each sale uses up one bicycle.
 - **Cards are conserved.** Each card of a loop is free, on a bin or on its way back. Time never changes how many a loop has. Adding or removing a card changes that loop by one, within its limits, and leaves the others alone. Removing one scraps a bin only if every card is on one.
-- **A bench that can work does,** in every tick, and each pick or build takes just its own time. The exception is a second shop, once the first has served the last rider. The page's floor has only one.
+- **A bench that can work does,** in every tick, and spends just the set time on each pick or build. The exception is a second shop, once the first has served the last rider. The page's floor has only one.
 - **Bins and cards take their belt's time.** Each starts with the whole belt to go. In every tick a bin comes one step nearer and a card two, unless the bin is at the end or queuing behind others. Nothing overtakes.
 - **The user's changes do just what they say.** A new belt joins the two benches that were asked for, and starts with two free cards. One that's moved keeps its cards and bins, each the same share of the way along. No two belts join the same benches. Pausing or resuming a bench keeps its work so far, and changes nothing else.
 - **Every link in a chain is really waiting.** Its bench isn't paused, and does nothing in the next tick. Either it holds no card, or it has nothing that it can pick up, and the part that's named is the first in its recipe that it lacks. The chain starts at the touched bench, each link leads along its belt to whoever is holding it up, tracing always comes to an end, and the cause that it gives is true.
 - **Every link follows the belt that the rule below picks.** So a chain blames a paused bench, a missing belt or a loop without cards only when, at each of its links, every belt that could end the wait leads to one of those too.
-- **A chain's cause holds until the user changes something,** whenever riders come. A bin or a card that it says is on its way arrives, within its belt's time. If it blames a paused bench, a missing belt or a loop without cards, its benches finish nothing.
+- **What a chain awaits does come, and a fault that it blames does stop it,** if the user changes nothing, and whenever riders come. A bin or a card that it says is on its way arrives, within its belt's time. If it blames a paused bench, a missing belt or a loop without cards, its benches finish nothing. A bench at work or a shop with no rider is only proved to be so at that moment.
 
 ### Proved for the page's floor
 These are proved in site/src/floor.
+- **The page's floor passes on the user's changes faithfully.** A new belt has two free cards, a moved one keeps its cards and bins, and removing a card scraps a bin only if it must. No change to a belt disturbs a bench, and no pause or change of demand disturbs a belt.
 - **Each belt has its own route,** which was made for its two benches, and its time is the one that this route gives.
 - **One person stands in the street's queue for each of the shop's riders.** Nobody is turned away while there's room, and everyone who has come is on the way, waiting, counted as turned away, or has bought a bicycle.
 - **A drag is refused only if it doesn't end on a bench that fits,** and otherwise runs from the supplier to the customer. Finding the bench under the pointer is only tested.
@@ -44,10 +51,11 @@ These are proved in site/src/floor.
 - Nothing in site/src/draw or site/src/page is proved.
 
 ### Only tested
-- The floor keeps up with the usual demand, and a bench with several customers serves them in turn.
+- The floor keeps up with the usual demand, any floor sells again once it's whole and each loop has a card, and a bench with several customers serves them in turn.
 - Each lesson can be done, and isn't passed by the near misses that were tried.
 - The picture, the words and the figures match the rules' state, and each control changes the thing that it names. The page's tests look in the picture for benches, lamps, kits, belts, bins, cards, riders, the lit chain and its beacon.
-- The line that a route takes and how long it is, how often riders come and where they walk, and zooming.
+- The line that a route takes, how long it is, and that it runs under no bench.
+- How often riders come and where they walk, zooming, and the keys.
 
 ## Which way a chain goes
 Where a bench lacks several parts, the chain follows the first in its recipe. At every link, of the belts that could end the wait, it follows the first that fits:

@@ -41,7 +41,7 @@ pub view BeltInspector(index: Size) {
   </ul>
 }
 
-// A button for each belt that a bench has or could have, so that all can be done without a pointer.
+// A button for each belt that a bench has or could have, so that a keyboard can reach or lay it.
 pub view BeltButtons(station: Station) {
   <div class="chips" role="group" aria-label="Belts">
     for from in Station.all {

@@ -68,7 +68,7 @@ pub fn Lesson.progress(self, world: World) -> Text? {
   }
 }
 
-// Whether every lamp is blue, and will stay so.
+// Whether every lamp is blue, and no card is on its way back.
 fn is_at_rest(world: World) -> Bool {
   Station.all.all(station => not world.factory.is_asked(Int(station)))
     and world.factory.benches.all(bench => not bench.is_paused)

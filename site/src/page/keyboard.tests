@@ -70,3 +70,14 @@ test "the arrows pan a zoomed floor, as a drag does, unless they're meant for th
   after = tab.bounding_box("Frames")
   expect (after.x - before.x).round() == 88.0 and (after.y - before.y).round() == -64.0
 }
+
+test "plus, minus and zero zoom the floor" {
+  set_time_limit(240s)
+  tab = open_floor()
+  tab.press_in("Frames", "+")
+  expect tab.is_enabled("Zoom out")
+  tab.press("-")
+  expect tab.is_disabled("Zoom out")
+  for key in ["+", "+", "0"] { tab.press(key) }
+  expect tab.is_disabled("Zoom out")
+}

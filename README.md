@@ -6,12 +6,6 @@ A bicycle factory where parts move only when a returning card asks for them. Eve
     stet test    # the page's tests need Chromium
     stet prove
 
-## Open questions
-SPEC.md doesn't settle these.
-- **Should a learner's floor be kept?** A reload loses their belts, cards and passed lessons. "Start over" and "Take up the belt" act at once, with no undo. The alternative is to save the floor in the browser, and offer Undo for those two.
-- **Should a keyboard be able to shape a belt?** It can lay any belt, but only along the usual path, so it can't try a longer one. The alternative is a pair of buttons for longer and shorter.
-- **Should a pick stay with the bin that it began on?** If a belt that was laid earlier delivers partway through, the bench takes that piece instead, in the time that's left. That's about one pick in sixty, and the piece in flight is seen to swap.
-
 ## What you can do
 - **Touch an idle bench** to light the chain of shortages behind it. Amber links lack a part, blue ones lack a card, and a red beacon marks the cause. The panel tells it as the proverb does.
 - **Pause a bench,** and watch the stoppage spread.
@@ -69,6 +63,31 @@ Where a bench lacks several parts, the chain follows the first in its recipe. At
 Ties go to the belt that was laid first. Moving a belt doesn't change its turn, but one that's taken up and laid again comes last.
 
 The rule goes by the floor as it stands, and isn't a forecast: another belt may turn out to end the wait sooner. The chain is traced afresh on each frame, so stop time to study one on a busy floor.
+
+## The time study
+A chain explains a stopped line, and the study explains a slow one. It covers the floor's last two minutes, or as much as it has seen, and runs under both Now and Time study.
+
+It begins afresh on opening, on Start over, after a fault is hidden, and when a card, a belt, a pause or the demand changes. Nothing else restarts it, so neither does a refused drag, or a belt that's laid again along the very same line. The minutes that are skipped on opening, or to hide a fault, belong to no study.
+
+Each tick counts, for each bench, as its lamp shows when the tick ends: at work, short, no card (at the Shop, no rider) or paused. A short tick goes to the part that its chain would name. A loop *holds back* its customer when that bench is short of its part, and the supplier has none of that loop's cards, free or on a bin being filled.
+
+The figures are the study's length, sales a minute, the average of the parts in bins, and the average wait of the riders who were served during it. A wait runs from joining the queue, even if that was before the study began. Beside them are those of the last earlier study that reached 30 seconds, until Start over. A figure with nothing to go on is a dash.
+
+### Which way a trail goes
+A trail is a rule of thumb. It says where to look first, and doesn't promise that a change there will sell more. Its benches needn't be waiting now, and it passes no lesson. It needs 30 seconds of study. It starts at the touched bench, or else at the Shop, and at each bench takes the first rule that fits:
+
+1. The bench is paused. End there.
+2. It was short for under a tenth of the study. End there: it's a bottleneck if it worked nine tenths or more, and otherwise it keeps up.
+3. Take the part that it was short of longest, with ties by recipe order. If no belt brings that, end there.
+4. A loop held it back for at least a tenth of that shortage, and for longer than the loop's supplier was short or paused. End at that loop, which needs more cards or a shorter belt. Of several, take the one that held it back longest.
+5. Go to that part's supplier. Of several, take the one that was short longest, then the one that worked longest.
+
+Other ties go to the belt that was laid first. The rules go by ticks, and not by the rounded percents that are shown.
+
+## Limits
+- **The floor isn't kept.** A reload loses a learner's belts, cards, studies and passed lessons. "Start over" and "Take up the belt" act at once, with no undo.
+- **A keyboard can't shape a belt.** It can lay any belt, but only along the usual path.
+- **A pick doesn't stay with the bin that it began on.** If a belt that was laid earlier delivers partway through, the bench takes that piece instead, in the time that's left. That's about one pick in sixty, and the piece in flight is seen to swap.
 
 ## The code
 - site/src/rules has the factory, in whole numbers. Start with belt.stet and factory.stet. over_time.stet has the proofs that span many ticks.

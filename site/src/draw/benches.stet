@@ -2,7 +2,7 @@
 import shading { Rgb, Vec2, sin, srgb, vec2, white }
 import ../floor/plan { Station }
 import ../floor/world { World }
-import ../rules/chain { want_of }
+import ../rules/lamp { lamp_of }
 import ./palette
 import ./sketch { Sketch }
 
@@ -41,12 +41,11 @@ pub fn lamp_place(station: Station) -> Vec2 {
 }
 
 fn lamp_color(world: World, station: Station) -> Rgb {
-  if world.factory.benches[Int(station)].is_paused { return palette.stopped }
-  if world.factory.can_work(Int(station)) { return palette.working }
-  if want_of(world.factory, Int(station)) is some(:piece(_)) {
-    palette.short
-  } else {
-    palette.unasked
+  match lamp_of(world.factory, Int(station)) {
+    :working => palette.working
+    :short(_) => palette.short
+    :unasked => palette.unasked
+    :paused => palette.stopped
   }
 }
 

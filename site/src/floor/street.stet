@@ -18,7 +18,8 @@ pub const offstage: F32 = 10
 const walking_speed: F32 = 0.17
 const cycling_speed: F32 = 0.24
 
-pub data Walker { id: Int, x: F32, is_moving: Bool = true }
+// `waited` is the ticks since joining the queue.
+pub data Walker { id: Int, x: F32, is_moving: Bool = true, waited: Size = 0 }
 
 // `serial` is that of the bicycle.
 pub data Cyclist { id: Int, serial: Int, x: F32 = door_x, speed: F32 = 0 }
@@ -30,6 +31,7 @@ pub type Street {
   pub readonly leaving: List<Walker> = [],  // Those who found the queue full.
   pub readonly cyclists: List<Cyclist> = [],
   pub readonly turned_away: Int = 0,
+  pub readonly ended_wait: Size? = none,  // That of the rider who was served in this tick.
   arrivals: Int = 0,
   due: F32 = 0,
 }
@@ -52,10 +54,15 @@ pub fn Street.tick(edit self, edit factory: Factory) {
   claim @turned_away == old @turned_away
     or @turned_away == old @turned_away + 1 and old factory.riders == longest_queue
 
+  @ended_wait = none
   @hand_over_bicycle(factory)
   @send_next_rider()
   @join_queue(edit factory)
-  for place, edit walker in @queue { walker.walk_to(queue_x(place)) }
+  for place, edit walker in @queue {
+    walker.walk_to(queue_x(place))
+    walker.waited += 1
+  }
+
   for edit walker in @leaving { walker.x += walking_speed }
   for edit cyclist in @cyclists {
     cyclist.speed = min(cyclist.speed + 0.004, cycling_speed * (1 + random(cyclist.id) * 0.3))
@@ -85,7 +92,9 @@ fn Street.hand_over_bicycle(edit self, factory: Factory) {
   }
 
   if @queue.size > factory.riders and factory.last_sale is some(sale) {
-    @cyclists.push(Cyclist { id: @queue.remove(0).id, serial: sale.serial })
+    rider = @queue.remove(0)
+    @cyclists.push(Cyclist { id: rider.id, serial: sale.serial })
+    @ended_wait = rider.waited
   }
 }
 

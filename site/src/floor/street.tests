@@ -25,3 +25,17 @@ test "once nobody comes, everyone rides out of sight" {
   expect world.street.cyclists.is_empty() and world.street.queue.is_empty()
   expect world.factory.sold == world.street.arrivals
 }
+
+test "a rider's wait runs from the tick of joining the queue to the tick of the sale" {
+  var world = World(), joined = List<Int>()
+  world.set_demand(each(3, 10, 20))
+  for tick in 0..7200 {
+    sold = world.factory.sold
+    world.tick()
+    if world.factory.sold + world.factory.riders > joined.size { joined.push(tick) }
+    expect world.street.ended_wait
+      == if world.factory.sold > sold { some(tick - joined[sold]) } else { none }
+  }
+
+  expect world.factory.sold >= 4
+}

@@ -4,6 +4,7 @@ import ../floor/plan { Station }
 import ../floor/street { Demand }
 import ../floor/world { World, ticks_per_second }
 import ./tally { Tally }
+import ./trail { Trail, follow }
 
 // A shorter study has no trail, and isn't kept to compare with.
 const least_ticks = 30 * ticks_per_second
@@ -47,7 +48,12 @@ pub fn Study.notice_change(edit self, world: World) {
   self = Study { ..Study(world), earlier }
 }
 
-pub fn Study.is_long_enough(self) -> Bool { @tally.ticks() >= least_ticks }
+fn Study.is_long_enough(self) -> Bool { @tally.ticks() >= least_ticks }
+
+// It's none while the study is still measuring.
+pub fn Study.trail(self, world: World, start: Station) -> Trail? {
+  if @is_long_enough() { follow(world.factory, @tally, Int(start)) } else { none }
+}
 
 pub fn Study.figures(self) -> Figures {
   ticks = @tally.ticks()

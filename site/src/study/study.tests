@@ -121,3 +121,11 @@ test "a world that's watched runs just as one that isn't" {
   alone.run_for(150)
   expect watched == alone
 }
+
+test "there's no trail until the study is 30 seconds long" {
+  var world = World(), study = Study(world)
+  watch(edit study, edit world, 1799)
+  expect study.trail(world, :shop) is none
+  watch(edit study, edit world, 1)
+  expect study.trail(world, :shop) is not none
+}

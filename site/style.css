@@ -47,6 +47,8 @@ aside > footer {
 .demand output { text-align: right; font-variant-numeric: tabular-nums; }
 h1 { margin: 0; font-size: 1.7rem; font-weight: 400; color: #f4ead2; }
 h2 { margin: 0; font-size: 1.25rem; font-weight: 400; color: #f4ead2; }
+.mode { display: flex; flex: none; width: 100%; margin: -0.3rem 0; }
+.mode button { flex: 1; }
 
 /* The figures */
 .figures {
@@ -73,6 +75,10 @@ h2 { margin: 0; font-size: 1.25rem; font-weight: 400; color: #f4ead2; }
   stroke-width: 1.5px;
   vector-effect: non-scaling-stroke;
 }
+.study-figures { flex: none; border: none; border-radius: 0; background: none; }
+.study-figures :is(th, td) { height: auto; padding: 0.15rem 0 0.15rem 0.6rem; background: none; }
+.study-figures :is(th, td):first-child { padding-left: 0; }
+.study-figures :is(th, td:first-child) { font-size: 0.82rem; font-weight: 400; color: #93a4b8; }
 
 /* The inspector */
 .inspector { display: grid; gap: 0.6rem; align-content: start; }

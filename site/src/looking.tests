@@ -63,3 +63,14 @@ pub fn touch(tab: BrowserTab, at: Vec2) {
   tab.pointer_down()
   tab.pointer_up()
 }
+
+pub fn begin_drag(tab: BrowserTab, path: [Vec2]) {
+  point_at(tab, path[0])
+  tab.pointer_down()
+  for at in path[1..] { point_at(tab, at) }
+}
+
+pub fn drag(tab: BrowserTab, path: [Vec2]) {
+  begin_drag(tab, path)
+  tab.pointer_up()
+}

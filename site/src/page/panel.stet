@@ -3,12 +3,14 @@ import ../floor/street { highest_demand }
 import ./figures { Figures }
 import ./inspector { Inspector }
 import ./lesson_card { LessonCard }
-import ./state { Speed }
+import ./state { Mode, Speed }
+import ./study_figures { StudyFigures }
 
 pub view Panel() {
   <aside>
     <h1>"For Want of a Screw"</h1>
-    <Figures/>
+    <ModeSwitch/>
+    if state.mode == :now { <Figures/> } else { <StudyFigures/> }
     <Inspector/>
     <LessonCard/>
     <footer>
@@ -16,6 +18,14 @@ pub view Panel() {
       <TimeControls/>
     </footer>
   </aside>
+}
+
+view ModeSwitch() {
+  <div class="segmented mode" role="group" aria-label="Show">
+    for mode in Mode.all {
+      <button aria-pressed={state.mode == mode} on.click={state.set_mode(mode)}>{mode.label}</button>
+    }
+  </div>
 }
 
 view DemandSlider() {

@@ -1,15 +1,9 @@
-import shading { Vec2, vec2 }
-import test_tabs { BrowserTab, css }
+import shading { vec2 }
+import test_tabs { css }
 import ../floor/plan { Station }
-import ../looking { look, open_floor, point_at, run_for, shows, touch }
+import ../looking { begin_drag, look, open_floor, run_for, shows, touch }
 
 with test_tabs
-
-fn begin_drag(tab: BrowserTab, path: [Vec2]) {
-  point_at(tab, path[0])
-  tab.pointer_down()
-  for at in path[1..] { point_at(tab, at) }
-}
 
 test "a belt that's drawn from the spare bench follows the drag, and ends a stoppage" {
   set_time_limit(480s)

@@ -10,6 +10,7 @@ import ../floor/stroke { Stroke }
 import ../floor/world { Thing, World, ticks_per_second }
 import ../rules/chain { trace }
 import ../rules/kit { Piece }
+import ../study/study { Study }
 import ./words { mistake_in_words }
 
 const deepest_shade = 0.8
@@ -20,7 +21,15 @@ pub table Speed | label: Str | factor: F64 {
   fast          | "Fast"     | 4.0
 }
 
+// The page shows either the floor as it is, or what the study has found. The study runs under both.
+pub table Mode | label: Str {
+  now          | "Now"
+  study        | "Time study"
+}
+
 pub var world = World.in_full_swing()
+pub var study = Study(@world)
+pub var mode = Mode.now
 pub var speed = Speed.normal
 pub var chosen: Thing? = none
 pub var passed = Set<Lesson>()
@@ -44,6 +53,7 @@ pub fn pass_time(seconds: F64) {
   @spare_ticks += seconds * @speed.factor * F64(ticks_per_second)
   while @spare_ticks >= 1.0 {
     @world.tick()
+    @study.observe(@world)
     @spare_ticks -= 1.0
   }
 
@@ -68,10 +78,14 @@ pub fn highlights() -> Highlights {
 
 pub fn choose(thing: Thing?) { (@chosen, @seconds_since_touch) = (thing, 0.0) }
 
-pub fn set_paused(station: Station, is_paused: Bool) { @world.set_paused(station, is_paused) }
+pub fn set_paused(station: Station, is_paused: Bool) {
+  @world.set_paused(station, is_paused)
+  @study.notice_change(@world)
+}
 
 pub fn lay_belt(from: Station, to: Station, path: [Vec2]) {
   @world.lay_belt(from, to, path)
+  @study.notice_change(@world)
   choose(Thing.belt(from, to))
 }
 
@@ -85,12 +99,19 @@ pub fn finish_stroke(stroke: Stroke) {
   lay_belt(drawn.from, drawn.to, drawn.path)
 }
 
-pub fn add_card(belt: Size) { @world.add_card(belt) }
+pub fn add_card(belt: Size) {
+  @world.add_card(belt)
+  @study.notice_change(@world)
+}
 
-pub fn remove_card(belt: Size) { report_scrap(@world.remove_card(belt)) }
+pub fn remove_card(belt: Size) {
+  report_scrap(@world.remove_card(belt))
+  @study.notice_change(@world)
+}
 
 pub fn remove_belt(belt: Size) {
   report_scrap(@world.remove_belt(belt))
+  @study.notice_change(@world)
   choose(none)
 }
 
@@ -99,15 +120,24 @@ fn report_scrap(pieces: [Piece]) {
   toasts.show("{pieces.size.with_noun(part.name, part.plural)} went for scrap.")
 }
 
-pub fn set_demand(demand: Demand) { @world.set_demand(demand) }
+pub fn set_demand(demand: Demand) {
+  @world.set_demand(demand)
+  @study.notice_change(@world)
+}
 
 pub fn set_speed(wanted: Speed) { @speed = wanted }
+
+pub fn set_mode(wanted: Mode) { @mode = wanted }
 
 pub fn hide_a_fault() {
   @fault = hide_fault(edit @world, Random.below(1000))
     else return toasts.show("A fault wouldn't show. Call some riders, and get the floor selling.")
+  @study.notice_change(@world)
   choose(none)
   toasts.show("Two minutes later, something is wrong…")
 }
 
-pub fn start_over() { (@world, @chosen, @fault) = (World(), none, none) }
+pub fn start_over() {
+  (@world, @chosen, @fault) = (World(), none, none)
+  @study = Study(@world)
+}

@@ -22,6 +22,17 @@ main { display: grid; grid-template: 100dvh / minmax(0, 1fr) 320px; }
   color: #f4ead2;
   background: #2a1e16;
 }
+.bar {
+  display: flex;
+  width: 7em;
+  height: 0.9em;
+  translate: -50% 0.8em;
+  overflow: clip;
+  border-radius: 0.25em;
+  background: #3b4756;
+  box-shadow: 0 0 0 0.12em #10161f;
+}
+.bar i { background: var(--lamp); }
 
 /* The panel */
 aside {
@@ -86,6 +97,7 @@ h2 { margin: 0; font-size: 1.25rem; font-weight: 400; color: #f4ead2; }
 .inspector strong { color: #f4ead2; }
 .legend, .proverb { display: grid; gap: 0.3rem; margin: 0; padding: 0; list-style: none; }
 .legend { grid-template-columns: 1fr 1fr; color: #b8c6d6; }
+.shares { font-variant-numeric: tabular-nums; }
 .proverb { font: 0.98rem/1.35 var(--font-heading); }
 .proverb .cause { font-style: italic; --lamp: #ff4d55; }
 .proverb .cause.lamp { color: #ffb3b0; }

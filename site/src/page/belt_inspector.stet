@@ -4,6 +4,7 @@ import ../floor/plan { Station, usual_path }
 import ../floor/world { Thing, ticks_per_second }
 import ../rules/belt { most_cards }
 import ./state
+import ./study_views { HeldBack }
 
 pub view BeltInspector(index: Size) {
   belt = state.world.factory.belts.get(index) else return
@@ -13,6 +14,7 @@ pub view BeltInspector(index: Size) {
   <p>
     "A bin holds {belt.part.bin_size.with_noun(belt.part.name, belt.part.plural)}, and rides for {seconds.to_fixed(1)} seconds."
   </p>
+  if state.mode == :study { <HeldBack index={index}/> }
   <div class="cards">
     <button
       class="icon"

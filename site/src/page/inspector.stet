@@ -4,6 +4,7 @@ import ../floor/world { Thing }
 import ../rules/chain { Chain }
 import ./belt_inspector { BeltButtons, BeltInspector }
 import ./state
+import ./study_views { ShareList }
 import ./words { cause_in_words, link_in_words }
 
 pub view Inspector() {
@@ -51,6 +52,7 @@ view BenchInspector(station: Station) {
       if @is_paused { "Resume" } else { "Pause" }
     </button>
   </header>
+  if state.mode == :study { <ShareList station={station}/> }
   <BeltButtons station={station}/>
   if state.chain is some(chain) { <Proverb chain={chain}/> }
 }

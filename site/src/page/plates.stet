@@ -5,6 +5,7 @@ import ../floor/plan { Station }
 import ../floor/world { Thing }
 import ./pointer
 import ./state
+import ./study_views { ShareBar }
 
 pub view Plates() {
   <div class="plates" style.font-size="{pointer.viewport.pixels_per_unit() * 1.9}px">
@@ -30,6 +31,9 @@ view NamePlate(station: Station) {
   >
     {station.label}
   </button>
+  if state.mode == :study {
+    <ShareBar station={station} style.left="{@place.0}px" style.top="{@place.1}px"/>
+  }
 }
 
 view BoardCaptions() {

@@ -3,6 +3,7 @@ import fields
 import extra/data_table
 import ../study/study { Figures }
 import ./state
+import ./study_words { dash }
 
 data Row { figure: Text, latest: Text, earlier: Text }
 
@@ -50,7 +51,7 @@ fn in_words(figures: Figures) -> List<Text> {
     figures.sales_a_minute.map(sales => sales.to_fixed(1)),
     figures.stock.map(parts => parts.to_fixed(0)),
     figures.wait.map(seconds => "{seconds.to_fixed(1)} s"),
-  ].map(words => words else "–")
+  ].map(words => words else dash)
 }
 
 // It's rounded down, so that a study never says 0:30 while it's still measuring.

@@ -11,7 +11,7 @@ const amber = 0xffa826
 const blue = 0x6f9fdc
 const red = 0xff4d55
 
-fn floor_with_spare_wheels() -> BrowserTab {
+pub fn floor_with_spare_wheels() -> BrowserTab {
   tab = open_floor()
   for label in ["from Spokes", "from Tires", "from Rims", "to Bicycles"] {
     tab.press_in("Spare wheels", "enter")

@@ -1,0 +1,59 @@
+import shading { vec2 }
+import test_tabs { BrowserTab, css }
+import ../looking { open_floor, run_for, touch }
+import ./tracing { floor_with_spare_wheels }
+
+with test_tabs
+
+pub fn bar_of(station: Station, inside: Str = "") -> Text {
+  css(".bar[aria-label^='{station.label}:'] {inside}")
+}
+
+// The percent of a bench's bar that each lamp's color takes up on the screen.
+fn widths_in_bar(tab: BrowserTab, station: Station) -> List<F64> {
+  whole = tab.bounding_box(bar_of(station)).width
+  [".working", ".short", ".unasked", ".stopped"].map(
+    lamp => (tab.bounding_box(bar_of(station, inside: lamp)).width * 100.0 / whole).round()
+  )
+}
+
+test "each bench wears its shares, and a touch gives them, or how long a belt held back" {
+  set_time_limit(480s)
+  tab = floor_with_spare_wheels()
+  tab.press_in("Wheels", "enter")
+  tab.click("Pause")
+  run_for(tab, 240)
+  expect tab.count(css(".bar")) == 0 and tab.count(css(".shares")) == 0
+  tab.click("Time study")
+  expect tab.count(css(".bar")) == 17
+  expect tab.texts(css(".shares li")) == ["At work 0%", "Short 0%", "No card 0%", "Paused 100%"]
+  expect widths_in_bar(tab, :wheels) == [0.0, 0.0, 0.0, 100.0]
+
+  touch(tab, Station.spare_wheels.center)
+  expect tab.texts(css(".shares li")) == ["At work 34%", "Short 66%", "No card 0%", "Paused 0%"]
+  expect widths_in_bar(tab, :spare_wheels) == [34.0, 66.0, 0.0, 0.0]
+  expect widths_in_bar(tab, :spare_screws) == [0.0, 0.0, 100.0, 0.0]
+
+  tab.click("from Spokes")
+  expect tab.texts(css(".held-back"))
+    == ["Share of the study for which it held back Spare wheels: 56%"]
+  tab.click("Now")
+  expect tab.count(css(".held-back")) == 0 and tab.count(css(".bar")) == 0
+}
+
+test "the shop lacks a rider where a bench lacks a card, and an empty study has no shares" {
+  set_time_limit(480s)
+  tab = open_floor()
+  tab.click("Time study")
+  tab.type("Riders a minute", "5")
+  touch(tab, vec2(70, 104.5))
+  expect tab.texts(css(".held-back strong")) == ["–"]
+  touch(tab, Station.shop.center)
+  expect tab.texts(css(".shares li")) == ["At work –", "Short –", "No rider –", "Paused –"]
+  expect tab.count(css(".bar i")) == 0
+
+  run_for(tab, 240)
+  expect tab.texts(css(".shares li")) == ["At work 5%", "Short 0%", "No rider 95%", "Paused 0%"]
+  expect tab.attribute(bar_of(:spare_screws), "aria-label")
+    == "Spare screws: At work 0%, Short 0%, No card 100%, Paused 0%"
+}

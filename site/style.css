@@ -101,6 +101,11 @@ h2 { margin: 0; font-size: 1.25rem; font-weight: 400; color: #f4ead2; }
 .proverb { font: 0.98rem/1.35 var(--font-heading); }
 .proverb .cause { font-style: italic; --lamp: #ff4d55; }
 .proverb .cause.lamp { color: #ffb3b0; }
+.trail { display: grid; gap: 0.3rem; justify-items: start; }
+.trail h3 { margin: 0; font: 1.05rem var(--font-heading); color: #d9b8ff; }
+.trail ol { display: grid; gap: 0.2rem; margin: 0; padding-left: 1.3rem; }
+.trail li { margin: 0; font-size: 0.93rem; line-height: 1.35; font-variant-numeric: tabular-nums; }
+.trail li::marker, .trail li:last-child { color: #d9b8ff; }
 .lamp { position: relative; margin: 0; padding-left: 1.15rem; }
 .lamp::before {
   content: "";

@@ -4,7 +4,7 @@ import ../floor/world { Thing }
 import ../rules/chain { Chain }
 import ./belt_inspector { BeltButtons, BeltInspector }
 import ./state
-import ./study_views { ShareList }
+import ./study_views { ShareList, StudyLegend, TrailStory }
 import ./words { cause_in_words, link_in_words }
 
 pub view Inspector() {
@@ -14,8 +14,9 @@ pub view Inspector() {
       some(:belt(from, to)) => if state.world.belt_between(from, to) is some(index) {
         <BeltInspector index={index}/>
       }
-      none => <Legend/>
+      none => if state.mode == :now { <Legend/> } else { <StudyLegend/> }
     }
+    if state.mode == :study { <TrailStory/> }
   </section>
 }
 

@@ -36,11 +36,15 @@ pub var passed = Set<Lesson>()
 var fault: Fault? = none
 
 // The chain is traced afresh whenever the world changes, so it's never out of date.
-pub live chain = if @chosen is some(:bench(station)) {
+pub live chain = if @mode == :now and @chosen is some(:bench(station)) {
   some(trace(@world.factory, Int(station)))
 } else {
   none
 }
+
+// The Shop's trail stays while a belt is touched, since that's how a learner acts on it.
+pub live trail_start = if @chosen is some(:bench(station)) { station } else { Station.shop }
+pub live trail = if @mode == :study { @study.trail(@world, @trail_start) } else { none }
 
 var seconds_since_touch = 0.0
 var shade = 0.0

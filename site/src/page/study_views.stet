@@ -1,8 +1,14 @@
-// What the study has found about one bench or one belt.
+// What the study has found about one bench or one belt, and the trail.
 import ../floor/plan { Station }
+import ../floor/world { Thing }
 import ../study/shares { share_of_short, shares_of }
 import ./state
-import ./study_words { percent_in_words, shares_in_words, title_of }
+import ./study_words { percent_in_words, shares_in_words, title_of, trail_in_words }
+
+pub view StudyLegend() {
+  <p>"Each bar shows how a bench spent its time. Touch one for its shares. The Shop's are:"</p>
+  <ShareList station={:shop}/>
+}
 
 pub view ShareList(station: Station) {
   live shares = shares_of(state.study.tally.times[Int(station)])
@@ -39,4 +45,31 @@ pub view HeldBack(index: Size) {
     "Share of the study for which it held back {title_of(belt.to)}: "
     <strong>{percent_in_words(share)}</strong>
   </p>
+}
+
+pub view TrailStory() {
+  live sentences =
+    state.trail.map(trail => trail_in_words(state.world.factory, state.study.tally, trail))
+  live blamed = if state.trail?.ending == :slow_loop {
+    state.trail?.steps.last()?.belt.map(index => {
+      route = state.world.routes[index]
+      Thing.belt(route.from, route.to)
+    })
+  } else {
+    none
+  }
+
+  <div class="trail">
+    <h3>"The trail from {title_of(Int(state.trail_start))}"</h3>
+    if @sentences is some(told) {
+      <ol>
+        for i, sentence in told key i { <li>{sentence}</li> }
+      </ol>
+    } else {
+      <p>"Still measuring"</p>
+    }
+    if @blamed is not none and @blamed != state.chosen {
+      <button class="small" on.click={state.choose(@blamed)}>"Go to that belt"</button>
+    }
+  </div>
 }

@@ -1,6 +1,7 @@
 import shading { vec2 }
-import test_tabs { BrowserTab, css }
+import test_tabs { BrowserTab, css, role, wait }
 import ../looking { open_floor, run_for, touch }
+import ./study_figures { earlier_figures, latest_figures }
 import ./tracing { floor_with_spare_wheels }
 
 with test_tabs
@@ -56,4 +57,56 @@ test "the shop lacks a rider where a bench lacks a card, and an empty study has 
   expect tab.texts(css(".shares li")) == ["At work 5%", "Short 0%", "No rider 95%", "Paused 0%"]
   expect tab.attribute(bar_of(:spare_screws), "aria-label")
     == "Spare screws: At work 0%, Short 0%, No card 100%, Paused 0%"
+}
+
+test "a learner follows the trail to a loop, adds cards, and sees that it helped" {
+  set_time_limit(480s)
+  tab = floor_with_spare_wheels()
+  tab.press_in("Wheels", "enter")
+  tab.click("Pause")
+  tab.click("Time study")
+  run_for(tab, 240)
+  expect tab.texts(css(".trail li")) == ["Wheels is paused."]
+  tab.press("escape")
+  expect tab.is_visible("The trail from the Shop") and latest_figures(tab)[1] == "4.0"
+  expect tab.has_text(css(".trail li:last-child"), "The loop from Spokes to Spare wheels")
+
+  tab.click("Go to that belt")
+  expect tab.texts(css("h2")) == ["Spokes → Spare wheels"]
+  for _ in 0..4 { tab.click("Add a card") }
+  expect tab.is_visible("Still measuring") and tab.count(css(".trail li")) == 0
+  expect latest_figures(tab) == ["–", "–", "–", "–"] and earlier_figures(tab)[1] == "4.0"
+
+  run_for(tab, 29)
+  expect tab.is_visible("Still measuring")
+  run_for(tab, 1)
+  expect not tab.is_visible("Still measuring")
+  run_for(tab, 210)
+  expect latest_figures(tab)[1] == "8.0" and earlier_figures(tab)[1] == "4.0"
+  expect tab.has_text(css(".trail li:last-child"), "The loop from Spare wheels to Bicycles")
+}
+
+test "a trail to the paused screws passes no lesson, and the chain does" {
+  set_time_limit(480s)
+  tab = open_floor()
+  tab.click("Time study")
+  touch(tab, Station.screws.center)
+  tab.click("Pause")
+  run_for(tab, 240)
+  touch(tab, Station.shop.center)
+  wait(1s)
+  expect tab.texts(css(".trail li")) == [
+    "The Shop was short of bicycles 100% of the time.",
+    "Bicycles was short of cranks 100% of the time.",
+    "Cranks was short of pedals 100% of the time.",
+    "Pedals was short of screws 100% of the time.",
+    "Screws is paused.",
+  ]
+  expect latest_figures(tab)[1] == "0.0" and latest_figures(tab)[3] == "–"
+  expect tab.texts(role(:tab))[0] == "1" and tab.count(css(".proverb")) == 0
+
+  tab.click("Now")
+  wait(250ms)
+  expect tab.texts(role(:tab))[0] == "1 ✓" and tab.count(css(".proverb")) == 1
+  expect tab.count(css(".trail")) == 0
 }

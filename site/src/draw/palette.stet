@@ -12,6 +12,7 @@ pub const blueprint = srgb(0x173a63)
 pub const steel = srgb(0xc9d5df)
 pub const ink = srgb(0x10161f)
 pub const chosen = srgb(0xb4c4d8)
+pub const trail = srgb(0xd9b8ff)
 pub const lamplight = srgb(0xffd9a0)
 
 // A bench's lamp shows one of these.

@@ -5,6 +5,7 @@ import shading { Camera2d }
 import ../floor/plan { Station }
 import ../floor/stroke { Stroke }
 import ../floor/world { Thing, World }
+import ../study/trail { Trail }
 import ./belts { draw_belt, draw_bins, draw_loose_cards }
 import ./benches { draw_bench, draw_pause_sign, draw_worklight }
 import ./board { draw_board }
@@ -14,9 +15,15 @@ import ./palette
 import ./sketch { Sketch }
 import ./spotlight { Spotlight, draw_belt_glow, draw_chain_glow, draw_chain_marks, draw_halo }
 import ./street { draw_street }
+import ./trail_marks { draw_trail, draw_trail_end }
 
 // What the user has picked out on the floor.
-pub data Highlights { spotlight: Spotlight, chosen: Thing?, stroke: Stroke? = none }
+pub data Highlights {
+  spotlight: Spotlight,
+  chosen: Thing?,
+  trail: Trail? = none,
+  stroke: Stroke? = none,
+}
 
 pub fn draw_scene(
   canvas: HTMLCanvasElement,
@@ -47,6 +54,7 @@ fn sketch_of(world: World, highlights: Highlights) -> Sketch {
   }
 
   draw_chain_glow(edit sketch, world, spotlight)
+  if highlights.trail is some(trail) { draw_trail(edit sketch, world, trail) }
   if highlights.stroke is some(stroke) { draw_targets(edit sketch, world, stroke) }
   draw_machinery(edit sketch, world, spotlight)
 
@@ -55,6 +63,7 @@ fn sketch_of(world: World, highlights: Highlights) -> Sketch {
 
   sketch.dimness = 0
   draw_chain_marks(edit sketch, world, spotlight)
+  if highlights.trail is some(trail) { draw_trail_end(edit sketch, world, trail) }
   if highlights.stroke is some(stroke) { draw_stroke(edit sketch, stroke) }
   sketch
 }

@@ -1,5 +1,6 @@
 import shading { vec2 }
 import ../rules/chain { trace }
+import ../study/study { Study, watch }
 import ./sketch { is_finite }
 
 type Change = wait(u8) | pause(Station) | strip_cards(u8) | take_up(u8) | lay(u8, List<(u8, u8)>)
@@ -36,4 +37,14 @@ test "any floor can be sketched with any chain lit, and each belt keeps its own 
     expect belt.length == world.routes[i].ticks()
     expect Station.all[belt.from].covers(world.routes[i].spot(0).at, margin: 2.5)
   }
+}
+
+test "any floor can be sketched with any trail lit" (changes: List<Change>, touched: Station) {
+  set_time_limit(120s)
+  var world = World()
+  for change in changes { apply(edit world, change) }
+  var study = Study(world)
+  watch(edit study, edit world, 1800)
+  trail = study.trail(world, touched) else panic("it's long enough")
+  expect is_finite(sketch_of(world, Highlights { spotlight: Spotlight {}, chosen: none, trail }))
 }

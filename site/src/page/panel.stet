@@ -23,7 +23,9 @@ pub view Panel() {
 view ModeSwitch() {
   <div class="segmented mode" role="group" aria-label="Show">
     for mode in Mode.all {
-      <button aria-pressed={state.mode == mode} on.click={state.set_mode(mode)}>{mode.label}</button>
+      <button aria-pressed={state.mode == mode} on.click={state.set_mode(mode)}>
+        {mode.label}
+      </button>
     }
   </div>
 }

@@ -77,7 +77,7 @@ fn mark_lessons() {
 
 pub fn highlights() -> Highlights {
   spotlight = Spotlight { chain: @chain, age: F32(@seconds_since_touch), shade: F32(@shade) }
-  Highlights { spotlight, chosen: @chosen }
+  Highlights { spotlight, chosen: @chosen, trail: @trail }
 }
 
 pub fn choose(thing: Thing?) { (@chosen, @seconds_since_touch) = (thing, 0.0) }

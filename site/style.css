@@ -10,7 +10,7 @@ main { display: grid; grid-template: 100dvh / minmax(0, 1fr) 320px; }
 .stage canvas { position: absolute; width: 100%; height: 100%; touch-action: none; }
 .stage .pointing { cursor: pointer; }
 .stage .alert { position: absolute; inset: 2rem 2rem auto; }
-.plates { pointer-events: none; user-select: none; }
+.plates { pointer-events: none; user-select: none; font-size: calc(1.9 * var(--unit)); }
 .plates > * { position: absolute; white-space: nowrap; }
 .plates > span { translate: -50% -50%; font: 0.9em/1 system-ui, sans-serif; color: #b8c6d6; }
 .plates > strong, .plates > button {
@@ -22,15 +22,23 @@ main { display: grid; grid-template: 100dvh / minmax(0, 1fr) 320px; }
   color: #f4ead2;
   background: #2a1e16;
 }
+
+/* Names and bars shrink with the floor only so far. A name then spreads back over its own bench,
+   and moves along if it would cross the floor's left edge, which is --room away. */
+.plates > button {
+  translate: max(-50%, 1px - var(--room)) calc(1.5 * var(--unit) - 100%);
+  padding: calc(0.23 * var(--unit)) calc(0.95 * var(--unit));
+  font-size: max(1em, 11px);
+}
 .bar {
   display: flex;
-  width: 7em;
-  height: 0.9em;
-  translate: -50% 0.8em;
+  width: max(7em, 40px);
+  height: max(0.9em, 7px);
+  translate: -50% calc(1.5 * var(--unit));
   overflow: clip;
   border-radius: 0.25em;
   background: #3b4756;
-  box-shadow: 0 0 0 0.12em #10161f;
+  box-shadow: 0 0 0 max(0.12em, 1px) #10161f;
 }
 .bar i { background: var(--lamp); }
 

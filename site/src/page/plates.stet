@@ -8,7 +8,7 @@ import ./state
 import ./study_views { ShareBar }
 
 pub view Plates() {
-  <div class="plates" style.font-size="{pointer.viewport.pixels_per_unit() * 1.9}px">
+  <div class="plates" style.--unit="{pointer.viewport.pixels_per_unit()}px">
     for station in Station.all { <NamePlate station={station}/> }
     <BoardCaptions/>
   </div>
@@ -25,6 +25,7 @@ view NamePlate(station: Station) {
     class="plain"
     style.left="{@place.0}px"
     style.top="{@place.1}px"
+    style.--room="{pointer.viewport.pixels_per_unit() * F64(station.center.x)}px"
     aria-pressed={@is_chosen}
     on.focus={pointer.pan_to(front_of(station))}
     on.click={state.choose(Thing.bench(station))}

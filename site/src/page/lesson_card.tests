@@ -45,3 +45,12 @@ test "a measured lesson shows how near it is" {
   tab.click(role(:tab, "4"))
   expect tab.is_visible("Last two minutes: 0 sold, with up to 59 cards.")
 }
+
+test "the two measured lessons point to the study" {
+  set_time_limit(120s)
+  tab = open_page()
+  for number in 1..=5 {
+    tab.click(role(:tab, "{number}"))
+    expect tab.has_text(css(".lessons"), "Time study") == (number >= 4)
+  }
+}

@@ -3,7 +3,7 @@ import shading { Vec2 }
 import ../floor/plan { Station }
 import ../floor/street { Demand }
 import ../floor/world { World, ticks_per_second }
-import ./tally { Tally }
+import ./tally { Tally, has_counted }
 import ./trail { Trail, follow }
 
 // A shorter study has no trail, and isn't kept to compare with.
@@ -38,6 +38,9 @@ fn setup_of(world: World) -> Setup {
 
 // Call this after each of the world's ticks.
 pub fn Study.observe(edit self, world: World) {
+  claim has_counted(@tally, old @tally, world.factory, world.street.ended_wait)
+  claim identical(self, Study { ..old self, tally: @tally })
+
   @tally.count(world.factory, world.street.ended_wait)
 }
 
@@ -52,6 +55,9 @@ fn Study.is_long_enough(self) -> Bool { @tally.ticks() >= least_ticks }
 
 // It's none while the study is still measuring.
 pub fn Study.trail(self, world: World, start: Station) -> Trail? {
+  require @tally.is_for(world.factory)
+  claim (result is none) == (@tally.ticks() < 30 * 60)
+
   if @is_long_enough() { follow(world.factory, @tally, Int(start)) } else { none }
 }
 

@@ -109,9 +109,19 @@ pub fn hide_fault(edit world: World, dice: Size) -> Fault? {
       and joins(world.factory.belts[i], Int(hidden.from), Int(hidden.to))
   }
 
+  // It refuses only when the shop would miss no loop.
+  claim if result is none {
+    every i in 0..before.size { would_not_be_missed(old world, i) }
+  }
+
   count = world.factory.belts.size
   for turn in 0..count {
     invariant identical(world, old world)
+    invariant every i in 0..count {
+      // The loops that have been tried are those less than `turn` round from the first.
+      steps = if i >= dice % count { i - dice % count } else { i - dice % count + count }
+      if steps < turn { would_not_be_missed(world, i) }
+    }
 
     index = (dice % count + turn) % count
     belt = world.factory.belts[index]
@@ -126,6 +136,16 @@ pub fn hide_fault(edit world: World, dice: Size) -> Fault? {
   }
 
   none
+}
+
+// A loop is missed if, two minutes after it has lost its cards, the shop is stopped for want of
+// them.
+spec fn would_not_be_missed(world: World, belt: Size) -> Bool {
+  if world.factory.belts[belt].issued > 0 and without_cards(world, belt) returns later {
+    if trace(later.factory, Int(Station.shop)) returns chain {
+      chain.cause != :no_cards or chain.links.last()?.belt != belt
+    }
+  }
 }
 
 // The world two minutes after a belt has lost its cards.

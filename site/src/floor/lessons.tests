@@ -129,6 +129,16 @@ test "there's no fault to hide on a floor with no belts" {
   expect hide_fault(edit world, 3) is none
 }
 
+test "a fault is hidden whenever an open shop has riders coming, and a loop that could serve them" {
+  set_time_limit(120s)
+  var world = World.in_full_swing()
+  (demand, paused) = (each(1, 20), each(Station.spare_screws, :screws, :bicycles, :shop))
+  world.set_demand(demand)
+  world.set_paused(paused, true)
+  world.run_for(each(0, 45, 100))
+  expect (hide_fault(edit world, each(0, 18)) is not none) == (paused != :shop)
+}
+
 test "the floor can run lean with a card less on most loops, once it has kept that up" {
   var world = World.in_full_swing()
   for belt in 0..19 {

@@ -49,6 +49,8 @@ pub fn Street.tick(edit self, edit factory: Factory) {
     or @queue.size == factory.riders + 1 and factory.sold > 0
   claim @queue.size == factory.riders and has_only_new_riders(factory, old factory)
   claim ridden_off(self) == ridden_off(old self) + old @queue.size - old factory.riders
+  claim @ended_wait
+    == if old @queue.size > old factory.riders { some((old @queue)[0].waited) } else { none }
 
   // Nobody is turned away while there's room.
   claim @turned_away == old @turned_away

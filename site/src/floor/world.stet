@@ -82,6 +82,9 @@ pub fn World.tick(edit self) {
 
   claim every i, was in old @factory.belts { has_moved_on(@factory.belts[i], was) }
 
+  // A study counts sales by the waits that end.
+  claim @factory.sold == old @factory.sold + Int(@street.ended_wait is not none)
+
   @ticks += 1
   @factory.tick()
   @history.observe(@factory)

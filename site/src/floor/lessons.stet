@@ -116,7 +116,6 @@ pub fn hide_fault(edit world: World, dice: Size) -> Fault? {
 
   count = world.factory.belts.size
   for turn in 0..count {
-    invariant identical(world, old world)
     invariant every i in 0..count {
       // The loops that have been tried are those less than `turn` round from the first.
       steps = if i >= dice % count { i - dice % count } else { i - dice % count + count }

@@ -159,8 +159,6 @@ proof fn counts_the_rest(after: Times, before: Times, readings: [Reading], bench
   require readings.size > 0 and are_times_of(before, readings, bench)
   require has_added(after, before, readings[0].lamps[bench], -1)
   claim are_times_of(after, readings[1..], bench)
-
-  prove readings == [readings[0]] + readings[1..]
 }
 
 fn add_lamps(edit all: [Times], lamps: [Lamp], ticks: Int) {

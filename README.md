@@ -11,9 +11,10 @@ A bicycle factory where parts move only when a returning card asks for them. Eve
 - **Pause a bench,** and watch the stoppage spread.
 - **Touch a belt** to add or remove its cards, up to six, or to take it up. If every card is on a bin, removing one scraps that bin.
 - **Drag from bench to bench** to draw a belt, or to move one. A longer belt needs more cards. Two spare benches start with no belts.
+- **Switch from Now to Time study** to find what slows the line. Every bench wears a bar of how it spent its time, and a dashed trail leads to the likely cause. Touch a bench for its shares and its trail, or a belt for how long it held back its customer. Change something, and the figures from before stay beside the new ones.
 - **Call more riders or fewer,** stop time or speed it up, and zoom in.
 - **Try the five lessons.** One hides a fault for you to find, provided that the shop would miss it.
-- **Use a keyboard.** Tab to a bench and press Enter, and its belts are buttons in the panel. Escape lets go. While the focus is on the floor, the arrows pan, and +, - and 0 zoom.
+- **Use a keyboard.** Tab reaches the switch and every bench. Press Enter on a bench, and its belts are buttons in the panel. Escape lets go. While the focus is on the floor, the arrows pan, and +, - and 0 zoom.
 
 ## The rules that it keeps
 ### Proved for any floor
@@ -36,18 +37,30 @@ These are proved in site/src/floor.
 - **One person stands in the street's queue for each of the shop's riders.** Nobody is turned away while there's room, and everyone who has come is on the way, waiting, counted as turned away, or has bought a bicycle.
 - **A drag is refused only if it doesn't end on a bench that fits,** and otherwise runs from the supplier to the customer. Finding the bench under the pointer is only tested.
 - **A hidden fault takes all the cards of one belt,** and no others, and the shop's chain then ends at that belt. The chain is checked on every call, and if no fault is hidden then nothing changes. That one can be hidden on any belt of the opening floor is only tested.
+- **"Hide a fault" refuses only when the shop would miss no loop.** A loop is missed if, two minutes after it has lost its cards, the shop's chain ends at it.
+
+### Proved for the time study
+These are proved in site/src/study.
+- **Each tick that a study observes is counted exactly once for each bench,** as its lamp shows, and a short one for the part that its chain would name. A loop's count is just the ticks in which it held back its customer. The counts are those of the last two minutes, and observing never restarts them. That the page has it observe every tick, once, is only tested.
+- **Every trail ends, and each step is true of those counts.** It starts at the bench that was asked for, and takes the first of the five rules that fits, ties included. It never names a shortage that didn't happen, or blames a loop that held nothing back. There's a trail just when the study has 30 seconds.
+- **A bench's four shares add to 100,** and each is less than a point out.
+- **The study only watches.** It's given the floor to read, so the compiler lets it change nothing.
 
 ### Where the proofs stop
 - They take the recipes, the list of parts, the times, the speeds and the limits as they're written. They check only that the recipes and the list agree.
 - They're about calls that return. The code in site/src/rules is proved not to panic, short of a counter passing 2^56 or the stack or memory running out. But it's checked at run time that the bench or belt which it's asked about exists, and that a belt which it's asked to lay fits. The rest of the code isn't proved never to panic.
 - None of the project's functions is assumed to return. `can_work` and `want_of`, which a chain rests on, are proved to match definitions that are written apart from them. The claims on a chain do share two short helpers with the code, `could_bring` and `far_end`, so read those as part of the claims.
+- The claim on refusing a fault shares `without_cards`, which skips the two minutes, with the code.
+- A study's claims hold for the floor that it's handed. That its counts were made on the same belts rests on its beginning afresh, which is only tested.
 - They follow a bench a tick at a time, and don't say that a whole floor goes on selling.
 - Nothing in site/src/draw or site/src/page is proved.
 
 ### Only tested
 - The floor keeps up with the usual demand, any floor sells again once it's whole and each loop has a card, and a bench with several customers serves them in turn.
 - Each lesson can be done, and isn't passed by the near misses that were tried.
-- The picture, the words and the figures match the rules' state, and each control changes the thing that it names. The page's tests look in the picture for benches, lamps, kits, belts, bins, cards, riders, the lit chain and its beacon.
+- The picture, the words and the figures match the rules' state, and each control changes the thing that it names. The page's tests look in the picture for benches, lamps, kits, belts, bins, cards, riders, the lit chain and its beacon, and the trail and its sign.
+- When a study begins afresh, and which earlier one is kept. Its four figures, how long a rider waited, and the rounding of a step's share or a belt's.
+- Names and bars are legible on a phone 390 wide, and don't overlap.
 - The line that a route takes, how long it is, and that it runs under no bench.
 - How often riders come and where they walk, zooming, and the keys.
 
@@ -74,7 +87,7 @@ Each tick counts, for each bench, as its lamp shows when the tick ends: at work,
 The figures are the study's length, sales a minute, the average of the parts in bins, and the average wait of the riders who were served during it. A wait runs from joining the queue, even if that was before the study began. Beside them are those of the last earlier study that reached 30 seconds, until Start over. A figure with nothing to go on is a dash.
 
 ### Which way a trail goes
-A trail is a rule of thumb. It says where to look first, and doesn't promise that a change there will sell more. Its benches needn't be waiting now, and it passes no lesson. It needs 30 seconds of study. It starts at the touched bench, or else at the Shop, and at each bench takes the first rule that fits:
+A trail is a rule of thumb. It says where to look first, and doesn't promise that a change there will sell more. Its benches needn't be waiting now, and it passes no lesson, so lessons 1 and 2 have to be finished under Now. It needs 30 seconds of study. It starts at the touched bench, or else at the Shop, whose trail stays while a belt is touched. At each bench it takes the first rule that fits:
 
 1. The bench is paused. End there.
 2. It was short for under a tenth of the study. End there: it's a bottleneck if it worked nine tenths or more, and otherwise it keeps up.
@@ -92,8 +105,9 @@ Other ties go to the belt that was laid first. The rules go by ticks, and not by
 ## The code
 - site/src/rules has the factory, in whole numbers. Start with belt.stet and factory.stet. over_time.stet has the proofs that span many ticks.
 - site/src/floor gives it a place: the plan, the belts' routes, the street and the lessons.
+- site/src/study has the time study: its counts, its trail and its shares.
 - site/src/draw turns that into a list of rounded boxes, which one shader draws over the ground. There are no images.
 - site/src/page has the page's state, the pointer and the panel.
 - proofs/found has the proofs that took a long search. `stet prove` keeps it up to date.
 
-The page uses Stet's look, tabs, toasts, icons and gestures, and the rules and buttons of extra/zoomable. It leaves out the `Zoomable` frame, since a drag from a bench has to draw a belt and the canvas has to be redrawn sharp at each scale. It leaves out the shortcuts widget too, since Escape is its only command, and the other keys come from gestures. It has no tables or dialogs.
+The page uses Stet's look, tabs, toasts, icons and gestures, extra/data_table for the study's figures, and the rules and buttons of extra/zoomable. It leaves out the `Zoomable` frame, since a drag from a bench has to draw a belt and the canvas has to be redrawn sharp at each scale. It leaves out the shortcuts widget too, since Escape is its only command, and the other keys come from gestures. It has no dialogs.

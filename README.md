@@ -8,13 +8,14 @@ A bicycle factory where parts move only when a returning card asks for them. Eve
 
 ## What you can do
 - **Touch an idle bench** to light the chain of shortages behind it. Amber links lack a part, blue ones lack a card, and a red beacon marks the cause. The panel tells it as the proverb does.
+- **Tick "One why at a time"** to guess each link before you see it. A touch then shows only the first link, and each press of "Why?" adds the next, and at last the cause.
 - **Pause a bench,** and watch the stoppage spread.
 - **Touch a belt** to add or remove its cards, up to six, or to take it up. If every card is on a bin, removing one scraps that bin.
 - **Drag from bench to bench** to draw a belt, or to move one. A longer belt needs more cards. Two spare benches start with no belts.
 - **Switch from Now to Time study** to find what slows the line. Every bench wears a bar of how it spent its time, and a dashed trail leads to the likely cause. Touch a bench for its shares and its trail, or a belt for how long it held back its customer. Change something, and the figures from before stay beside the new ones.
 - **Call more riders or fewer,** stop time or speed it up, and zoom in.
 - **Try the five lessons.** One hides a fault for you to find, provided that the shop would miss it.
-- **Use a keyboard.** Tab reaches the switch and every bench. Press Enter on a bench, and its belts are buttons in the panel. Escape lets go. While the focus is on the floor, the arrows pan, and +, - and 0 zoom.
+- **Use a keyboard.** Tab reaches the switch, the checkbox, "Why?" and every bench. Press Enter on a bench, and its belts are buttons in the panel. Escape lets go. While the focus is on the floor, the arrows pan, and +, - and 0 zoom.
 
 ## The rules that it keeps
 ### Proved for any floor
@@ -76,6 +77,18 @@ Where a bench lacks several parts, the chain follows the first in its recipe. At
 Ties go to the belt that was laid first. Moving a belt doesn't change its turn, but one that's taken up and laid again comes last.
 
 The rule goes by the floor as it stands, and isn't a forecast: another belt may turn out to end the wait sooner. The chain is traced afresh on each frame, so stop time to study one on a busy floor.
+
+## One why at a time
+The checkbox is under Now. It's clear on opening, and Start over leaves it as it is. Time study doesn't show it, and tells its trail whole.
+
+While it's ticked, a chain starts at its first link, on the floor and in the panel. A link lights its own bench and belt, and the next bench stays dim until its turn. The press after the last link gives the cause, with its beacon and any "Go to that belt", and "Why?" goes. Until then the chain passes neither lesson 1 nor lesson 2. A chain with no links is told at once.
+
+Touching any bench, or ticking the box, begins again at the first link, and clearing the box shows the whole chain. A visit to Time study doesn't begin again. Asking why changes nothing on the floor, and doesn't restart the study.
+
+Time goes on while the learner thinks, so the chain may change, and a link that's shown has to be really waiting:
+- The links that were shown stay, up to the first where the chain now has another bench or another want. That one goes, with those after it, and they have to be asked for again even if they come back. The chain's first link is always shown.
+- A hidden cause stays hidden when the chain grows shorter, so long as it has a link.
+- A cause that has been given is kept up to date, until the chain has a link that wasn't shown. Then "Why?" comes back.
 
 ## The time study
 A chain explains a stopped line, and the study explains a slow one. It covers the floor's last two minutes, or as much as it has seen, and runs under both Now and Time study.

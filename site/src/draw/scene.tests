@@ -1,5 +1,6 @@
 import shading { vec2 }
 import ../rules/chain { trace }
+import ../rules/story { asked }
 import ../study/study { Study, watch }
 import ./sketch { is_finite }
 
@@ -31,8 +32,12 @@ test "any floor can be sketched with any chain lit, and each belt keeps its own 
   var world = World()
   world.run_for(20)
   for change in changes { apply(edit world, change) }
-  spotlight = Spotlight { chain: trace(world.factory, Int(touched)), age: 2 }
-  expect is_finite(sketch_of(world, Highlights { spotlight, chosen: Thing.bench(touched) }))
+  traced = trace(world.factory, Int(touched))
+  for presses in 0..=traced.links.size {
+    spotlight = Spotlight { story: asked(traced, presses), age: 2 }
+    expect is_finite(sketch_of(world, Highlights { spotlight, chosen: Thing.bench(touched) }))
+  }
+
   for i, belt in world.factory.belts {
     expect belt.length == world.routes[i].ticks()
     expect Station.all[belt.from].covers(world.routes[i].spot(0).at, margin: 2.5)

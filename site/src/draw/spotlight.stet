@@ -4,6 +4,7 @@ import ../floor/plan { Station }
 import ../floor/route { Route }
 import ../floor/world { World }
 import ../rules/chain { Chain, Link, Want }
+import ../rules/story { Story }
 import ./belts { belt_width, bin_place, card_place, track_of }
 import ./kits { draw_wanted_piece }
 import ./palette
@@ -12,21 +13,22 @@ import ./sketch { Sketch }
 const seconds_per_link: F32 = 0.12
 
 // `age` is the seconds since the touch, and `shade` is how far the rest of the floor is dimmed.
-pub data Spotlight { chain: Chain? = none, age: F32 = 0, shade: F32 = 0 }
+pub data Spotlight { story: Story? = none, age: F32 = 0, shade: F32 = 0 }
 
 // The light runs along the chain one link at a time, and this is how much has reached a link.
 fn Spotlight.reach(self, link: Int) -> F32 { saturate(@age / seconds_per_link - F32(link)) }
 
-pub fn Spotlight.has_links(self) -> Bool { @chain is some(chain) and not chain.links.is_empty() }
+pub fn Spotlight.has_links(self) -> Bool { @story is some(shown) and not shown.links().is_empty() }
 
 pub fn Spotlight.dimness_of_bench(self, bench: Size) -> F32 {
-  chain = @chain else return @shade
-  if chain.end == bench or chain.links.any(link => link.bench == bench) { 0 } else { @shade }
+  shown = @story else return @shade
+  is_lit = shown.chain()?.end == bench or shown.links().any(link => link.bench == bench)
+  if is_lit { 0 } else { @shade }
 }
 
 pub fn Spotlight.dimness_of_belt(self, belt: Size) -> F32 {
-  chain = @chain else return @shade
-  if chain.links.any(link => link.belt == belt) { 0 } else { @shade }
+  shown = @story else return @shade
+  if shown.links().any(link => link.belt == belt) { 0 } else { @shade }
 }
 
 fn color_of(want: Want) -> Rgb {
@@ -35,8 +37,8 @@ fn color_of(want: Want) -> Rgb {
 
 // The part of the light that lies on the floor, under the belts and benches.
 pub fn draw_chain_glow(edit sketch: Sketch, world: World, spotlight: Spotlight) {
-  chain = spotlight.chain else return
-  for i, link in chain.links {
+  shown = spotlight.story else return
+  for i, link in shown.links() {
     sketch.opacity = spotlight.reach(i)
     draw_halo(edit sketch, Station.all[link.bench], color_of(link.want))
     if link.belt is some(belt) {
@@ -59,8 +61,8 @@ pub fn draw_belt_glow(edit sketch: Sketch, route: Route, color: Rgb) {
 
 // The part that lies over everything: beads that run toward the cause, and a beacon there.
 pub fn draw_chain_marks(edit sketch: Sketch, world: World, spotlight: Spotlight) {
-  chain = spotlight.chain else return
-  for i, link in chain.links {
+  shown = spotlight.story else return
+  for i, link in shown.links() {
     sketch.opacity = spotlight.reach(i)
     draw_beads(edit sketch, world, link, spotlight.age)
     if link.want is :piece(part) {
@@ -69,8 +71,11 @@ pub fn draw_chain_marks(edit sketch: Sketch, world: World, spotlight: Spotlight)
     }
   }
 
-  sketch.opacity = spotlight.reach(chain.links.size)
-  if not chain.links.is_empty() { draw_beacon(edit sketch, world, chain, spotlight.age) }
+  if shown is :whole(chain) and not chain.links.is_empty() {
+    sketch.opacity = spotlight.reach(chain.links.size)
+    draw_beacon(edit sketch, world, chain, spotlight.age)
+  }
+
   sketch.opacity = 1
 }
 

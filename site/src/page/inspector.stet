@@ -1,7 +1,7 @@
 // The part of the panel that's about whatever was touched.
 import ../floor/plan { Station }
 import ../floor/world { Thing }
-import ../rules/chain { Chain }
+import ../rules/story { Story }
 import ./belt_inspector { BeltButtons, BeltInspector }
 import ./state
 import ./study_views { ShareList, StudyLegend, TrailStory }
@@ -55,21 +55,24 @@ view BenchInspector(station: Station) {
   </header>
   if state.mode == :study { <ShareList station={station}/> }
   <BeltButtons station={station}/>
-  if state.chain is some(chain) { <Proverb chain={chain}/> }
+  if state.story is some(shown) { <Proverb shown={shown}/> }
 }
 
-view Proverb(chain: Chain) {
+view Proverb(shown: Story) {
   <ol class="proverb">
-    for i, link in chain.links key i {
+    for i, link in shown.links() key i {
       <li class="lamp" class.unasked={link.want == :card} class.short={link.want != :card}>
         {link_in_words(link)}
       </li>
     }
-    <li class="cause" class.lamp={not chain.links.is_empty()}>
-      {cause_in_words(state.world.factory, chain)}
-    </li>
+    if shown is :whole(chain) {
+      <li class="cause" class.lamp={not chain.links.is_empty()}>
+        {cause_in_words(state.world.factory, chain)}
+      </li>
+    }
   </ol>
-  if chain.cause == :no_cards
+  if shown is :whole(chain)
+      and chain.cause == :no_cards
       and chain.links.last()?.belt is some(index)
       and state.world.factory.belts.get(index) is some(belt) {
     <button

@@ -10,6 +10,7 @@ import ../floor/stroke { Stroke }
 import ../floor/world { Thing, World, ticks_per_second }
 import ../rules/chain { trace }
 import ../rules/kit { Piece }
+import ../rules/story { Story }
 import ../study/study { Study }
 import ./words { mistake_in_words }
 
@@ -36,11 +37,14 @@ pub var passed = Set<Lesson>()
 var fault: Fault? = none
 
 // The chain is traced afresh whenever the world changes, so it's never out of date.
-pub live chain = if @mode == :now and @chosen is some(:bench(station)) {
+live chain = if @mode == :now and @chosen is some(:bench(station)) {
   some(trace(@world.factory, Int(station)))
 } else {
   none
 }
+
+// This is all that the floor, the panel and the lessons get to see of the chain.
+pub live story = @chain.map(traced => Story.whole(traced))
 
 // The Shop's trail stays while a belt is touched, since that's how a learner acts on it.
 pub live trail_start = if @chosen is some(:bench(station)) { station } else { Station.shop }
@@ -69,14 +73,14 @@ pub fn pass_time(seconds: F64) {
 
 fn mark_lessons() {
   for lesson in Lesson.all {
-    if @passed.has(lesson) or not lesson.is_done(@world, @chain, @fault) { continue }
+    if @passed.has(lesson) or not lesson.is_done(@world, @story?.chain(), @fault) { continue }
     _ = @passed.add(lesson)
     toasts.show("Lesson {Int(lesson) + 1} is done: {lesson.title}.", kind: :success)
   }
 }
 
 pub fn highlights() -> Highlights {
-  spotlight = Spotlight { chain: @chain, age: F32(@seconds_since_touch), shade: F32(@shade) }
+  spotlight = Spotlight { story: @story, age: F32(@seconds_since_touch), shade: F32(@shade) }
   Highlights { spotlight, chosen: @chosen, trail: @trail }
 }
 

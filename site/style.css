@@ -100,6 +100,7 @@ h2 { margin: 0; font-size: 1.25rem; font-weight: 400; color: #f4ead2; }
 .study-figures :is(th, td:first-child) { font-size: 0.82rem; font-weight: 400; color: #93a4b8; }
 
 /* The inspector */
+.one-why { margin: -0.4rem 0; }
 .inspector { display: grid; gap: 0.6rem; align-content: start; }
 .inspector p { margin: 0; color: #b8c6d6; }
 .inspector strong { color: #f4ead2; }

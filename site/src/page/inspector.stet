@@ -71,6 +71,9 @@ view Proverb(shown: Story) {
       </li>
     }
   </ol>
+  if shown is :begun(_) {
+    <button class="small primary" on.click={state.ask_why()}>"Why?"</button>
+  }
   if shown is :whole(chain)
       and chain.cause == :no_cards
       and chain.links.last()?.belt is some(index)

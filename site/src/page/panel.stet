@@ -10,7 +10,12 @@ pub view Panel() {
   <aside>
     <h1>"For Want of a Screw"</h1>
     <ModeSwitch/>
-    if state.mode == :now { <Figures/> } else { <StudyFigures/> }
+    if state.mode == :now {
+      <Figures/>
+      <WhyCheckbox/>
+    } else {
+      <StudyFigures/>
+    }
     <Inspector/>
     <LessonCard/>
     <footer>
@@ -28,6 +33,17 @@ view ModeSwitch() {
       </button>
     }
   </div>
+}
+
+view WhyCheckbox() {
+  <label class="one-why">
+    <input
+      type="checkbox"
+      checked={state.is_one_why_at_a_time}
+      on.change={state.set_one_why_at_a_time(checked)}
+    />
+    "One why at a time"
+  </label>
 }
 
 view DemandSlider() {

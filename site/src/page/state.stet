@@ -10,7 +10,7 @@ import ../floor/stroke { Stroke }
 import ../floor/world { Thing, World, ticks_per_second }
 import ../rules/chain { trace }
 import ../rules/kit { Piece }
-import ../rules/story { Story }
+import ../rules/story { Story, untold }
 import ../study/study { Study }
 import ./words { mistake_in_words }
 
@@ -34,7 +34,11 @@ pub var mode = Mode.now
 pub var speed = Speed.normal
 pub var chosen: Thing? = none
 pub var passed = Set<Lesson>()
+pub var is_one_why_at_a_time = false
 var fault: Fault? = none
+
+// How far the learner has got, one why at a time.
+var told = untold
 
 // The chain is traced afresh whenever the world changes, so it's never out of date.
 live chain = if @mode == :now and @chosen is some(:bench(station)) {
@@ -44,7 +48,11 @@ live chain = if @mode == :now and @chosen is some(:bench(station)) {
 }
 
 // This is all that the floor, the panel and the lessons get to see of the chain.
-pub live story = @chain.map(traced => Story.whole(traced))
+pub live story = @chain.map(traced => if @is_one_why_at_a_time {
+  @told.fitted_to(traced)
+} else {
+  Story.whole(traced)
+})
 
 // The Shop's trail stays while a belt is touched, since that's how a learner acts on it.
 pub live trail_start = if @chosen is some(:bench(station)) { station } else { Station.shop }
@@ -65,6 +73,8 @@ pub fn pass_time(seconds: F64) {
     @spare_ticks -= 1.0
   }
 
+  // A link that has left the story is forgotten, so that it can't come back unasked.
+  if @story is some(shown) { @told = shown }
   mark_lessons()
   @seconds_since_touch += seconds
   is_tracing = highlights().spotlight.has_links()
@@ -84,7 +94,17 @@ pub fn highlights() -> Highlights {
   Highlights { spotlight, chosen: @chosen, trail: @trail }
 }
 
-pub fn choose(thing: Thing?) { (@chosen, @seconds_since_touch) = (thing, 0.0) }
+pub fn choose(thing: Thing?) {
+  (@chosen, @told, @seconds_since_touch) = (thing, untold, 0.0)
+}
+
+pub fn set_one_why_at_a_time(is_ticked: Bool) {
+  (@is_one_why_at_a_time, @told) = (is_ticked, untold)
+}
+
+pub fn ask_why() {
+  if @chain is some(traced) { @told = @told.after_why(traced) }
+}
 
 pub fn set_paused(station: Station, is_paused: Bool) {
   @world.set_paused(station, is_paused)

@@ -28,13 +28,13 @@ fn proverb_at(tab: BrowserTab, station: Station) -> List<Text> {
 }
 
 // A lit belt has a rim of the chain's color. This looks on the side that has no wire for cards.
-fn is_lit(tab: BrowserTab, from: Station, to: Station, color: Int) -> Bool {
+pub fn is_lit(tab: BrowserTab, from: Station, to: Station, color: Int) -> Bool {
   spot = Route.between(from, to, usual_path(from, to)).spot(0.3)
   shows(tab, spot.at + spot.heading.perpendicular() * 2.1, color)
 }
 
 // The beacon is a ring round the bench, and this looks at its left side.
-fn has_beacon(tab: BrowserTab, station: Station) -> Bool {
+pub fn has_beacon(tab: BrowserTab, station: Station) -> Bool {
   shows(tab, station.center - vec2(station.half.x + 1.5, 0), red)
 }
 

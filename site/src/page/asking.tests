@@ -1,0 +1,182 @@
+// A learner asks why, one link at a time.
+import shading { vec2 }
+import test_tabs { BrowserTab, css, role, wait }
+import ../floor/plan { Station }
+import ../looking { look, open_floor, run_for, shows, touch }
+import ./study_figures { latest_figures }
+import ./tracing { has_beacon, is_lit }
+
+with test_tabs
+
+const amber = 0xffa826
+const blue = 0x6f9fdc
+const checkbox = "One why at a time"
+
+const shop_to_screws: List<Text> = [
+  "For want of a bicycle, the rider waits.",
+  "For want of a crank, the bicycle waits.",
+  "For want of a pedal, the crank waits.",
+  "For want of a screw, the pedal waits.",
+  "And all because the screw bench is paused.",
+]
+
+fn open_ticked() -> BrowserTab {
+  tab = open_floor()
+  tab.click(checkbox)
+  tab
+}
+
+fn floor_without_screws() -> BrowserTab {
+  tab = open_ticked()
+  touch(tab, Station.screws.center)
+  tab.click("Pause")
+  run_for(tab, 120)
+  tab
+}
+
+fn lines(tab: BrowserTab) -> List<Text> { tab.texts(css(".proverb li")) }
+
+fn has_passed(tab: BrowserTab, lesson: Int) -> Bool {
+  wait(250ms)
+  tab.texts(role(:tab))[lesson - 1] == "{lesson} ✓"
+}
+
+// This looks at a corner of the bench's mat.
+fn is_dim(tab: BrowserTab, station: Station) -> Bool {
+  shows(tab, station.center - station.half + vec2(1.7, 2.5), 0x0f2035)
+}
+
+test "each why adds a link to the panel and the floor, and the last gives the cause" {
+  set_time_limit(480s)
+  tab = floor_without_screws()
+  touch(tab, Station.shop.center)
+  wait(1s)
+  way = [Station.shop, :bicycles, :cranks, :pedals, :screws]
+  (sign, dim_red, red) = (vec2(14.1, 76.6), 0x7d2730, 0xff4d55)
+  for shown in 1..=4 {
+    expect lines(tab) == shop_to_screws[..shown] and not has_passed(tab, 1)
+    look(tab)
+    for i in 0..4 {
+      expect is_dim(tab, way[i]) == (i >= shown)
+      expect is_lit(tab, way[i + 1], way[i], amber) == (i < shown)
+    }
+
+    expect shows(tab, sign, dim_red) and not way.any(station => has_beacon(tab, station))
+    tab.click("Why?")
+  }
+
+  expect lines(tab) == shop_to_screws and not tab.is_visible("Why?") and has_passed(tab, 1)
+  look(tab)
+  expect shows(tab, sign, red) and has_beacon(tab, :screws)
+}
+
+test "a touch or a tick begins again, and clearing the box shows the whole chain" {
+  set_time_limit(480s)
+  tab = floor_without_screws()
+  touch(tab, Station.shop.center)
+  for _ in 0..4 { tab.click("Why?") }
+  touch(tab, Station.shop.center)
+  expect lines(tab) == shop_to_screws[..1]
+  tab.click("Why?")
+  tab.click(checkbox)
+  expect lines(tab) == shop_to_screws and not tab.is_visible("Why?")
+  wait(250ms)
+  tab.click(checkbox)
+  expect lines(tab) == shop_to_screws[..1] and tab.is_visible("Why?")
+
+  touch(tab, Station.screws.center)
+  expect lines(tab) == ["It's paused. Touch a bench that has run dry, to see how far that reaches."]
+  expect not tab.is_visible("Why?")
+}
+
+fn tab_to(tab: BrowserTab, target: Str) {
+  for _ in 0..50 {
+    if not tab.is_focused(target) { tab.press("tab") }
+  }
+
+  expect tab.is_focused(target)
+}
+
+test "a keyboard reaches the box and the button, and Enter asks again and again" {
+  set_time_limit(480s)
+  tab = floor_without_screws()
+  tab.press_in("Spokes", "enter")
+  tab_to(tab, checkbox)
+  tab.press("space")
+  expect lines(tab).size == 6
+  tab.press("space")
+  tab_to(tab, "Why?")
+  story: List<Text> = [
+    "For want of a card, the spoke waits.",
+    "For want of a card, the wheel waits.",
+  ] + shop_to_screws[1..]
+  for shown in 1..=5 {
+    wait(250ms)
+    expect lines(tab) == story[..shown] and tab.is_focused("Why?")
+    tab.press("enter")
+  }
+
+  expect lines(tab) == story
+  expect tab.texts(css(".proverb .unasked")) == story[..2]
+  expect tab.texts(css(".proverb .short")) == story[2..5]
+  look(tab)
+  expect is_lit(tab, :wheels, :bicycles, blue) and is_lit(tab, :cranks, :bicycles, amber)
+}
+
+test "the way to a belt with no cards comes only with the cause" {
+  set_time_limit(480s)
+  tab = open_ticked()
+  touch(tab, vec2(70, 104.5))
+  for _ in 0..5 { tab.click("Remove a card") }
+  run_for(tab, 120)
+  touch(tab, Station.shop.center)
+  for _ in 0..2 { tab.click("Why?") }
+  expect lines(tab)[2..] == ["For want of a cog, the crank waits."]
+  expect not tab.is_visible("Go to that belt")
+
+  // One Enter too many doesn't take the learner away from the cause.
+  tab.press_in("Why?", "enter")
+  tab.press("enter")
+  expect lines(tab)[3..]
+    == ["And all because the belt from the cog bench to the crank bench has no cards."]
+  tab.click("Go to that belt")
+  expect tab.texts(css("h2")) == ["Cogs → Cranks"]
+}
+
+test "the second lesson waits for the cause" {
+  set_time_limit(480s)
+  tab = open_ticked()
+  tab.type("Riders a minute", "0")
+  run_for(tab, 120)
+  touch(tab, Station.cogs.center)
+  for _ in 0..2 { tab.click("Why?") }
+  expect lines(tab)
+    == ["cog", "crank", "bicycle"].map(part => "For want of a card, the {part} waits.")
+  expect not has_passed(tab, 2)
+  tab.click("Why?")
+  expect lines(tab)[3..] == ["And all because no rider is at the shop."] and has_passed(tab, 2)
+}
+
+test "asking why leaves the floor and the study alone, and only a reload clears the box" {
+  set_time_limit(480s)
+  tab = floor_without_screws()
+  figures = tab.texts(css("dd"))
+  for presses in [4, 1] {
+    touch(tab, Station.shop.center)
+    for _ in 0..presses { tab.click("Why?") }
+  }
+
+  expect tab.texts(css("dd")) == figures
+  tab.click("Time study")
+  wait(250ms)
+  expect not tab.is_visible(checkbox) and not tab.is_visible("Why?")
+  expect latest_figures(tab)[0] == "2:00"
+  expect tab.texts(css(".trail li"))[4..] == ["Screws is paused."]
+
+  tab.click("Now")
+  expect lines(tab) == shop_to_screws[..2]
+  tab.click("Start over")
+  expect tab.is_checked(checkbox)
+  tab.reload()
+  expect not tab.is_checked(checkbox)
+}

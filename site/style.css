@@ -107,6 +107,8 @@ h2 { margin: 0; font-size: 1.25rem; font-weight: 400; color: #f4ead2; }
 .legend, .proverb { display: grid; gap: 0.3rem; margin: 0; padding: 0; list-style: none; }
 .legend { grid-template-columns: 1fr 1fr; color: #b8c6d6; }
 .shares { font-variant-numeric: tabular-nums; }
+.story { display: grid; gap: inherit; outline: none; }
+.story, .story button { scroll-margin-bottom: 7rem; }
 .proverb { font: 0.98rem/1.35 var(--font-heading); }
 .proverb .cause { font-style: italic; --lamp: #ff4d55; }
 .proverb .cause.lamp { color: #ffb3b0; }

@@ -1,6 +1,6 @@
 // A learner asks why, one link at a time.
 import shading { vec2 }
-import test_tabs { BrowserTab, css, role, wait }
+import test_tabs { BrowserTab, becomes_true, css, role, wait }
 import ../floor/plan { Station }
 import ../looking { look, open_floor, run_for, shows, touch }
 import ./study_figures { latest_figures }
@@ -179,4 +179,33 @@ test "asking why leaves the floor and the study alone, and only a reload clears 
   expect tab.is_checked(checkbox)
   tab.reload()
   expect not tab.is_checked(checkbox)
+}
+
+test "the button gets its focus back after the bench has worked, and takes it from nothing else" {
+  set_time_limit(480s)
+  tab = open_ticked()
+  tab.press_in("Pedals", "enter")
+  tab.click("Run")
+  for focused in ["Why?", "Riders a minute"] {
+    tab.focus(focused)
+    expect becomes_true(30s, () => lines(tab) == ["It's at work, and wants for nothing."])
+    expect not tab.is_visible("Why?")
+    expect becomes_true(30s, () => tab.is_visible("Why?"))
+    expect tab.is_focused(focused)
+  }
+}
+
+test "on a phone, the story and its button stay clear of the panel's footer" {
+  set_time_limit(480s)
+  tab = floor_without_screws()
+  tab.resize(390, 740)
+  tab.press_in("Spokes", "enter")
+  for shown in 1..=6 {
+    wait(250ms)
+    story = tab.bounding_box(css(".story"))
+    expect lines(tab).size == shown and story.y >= tab.bounding_box(css("aside")).y
+    expect story.y + story.height <= tab.bounding_box(css("aside > footer")).y
+    if shown == 1 { tab.focus("Why?") }
+    tab.press("enter")
+  }
 }

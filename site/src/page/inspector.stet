@@ -55,7 +55,47 @@ view BenchInspector(station: Station) {
   </header>
   if state.mode == :study { <ShareList station={station}/> }
   <BeltButtons station={station}/>
-  if state.story is some(shown) { <Proverb shown={shown}/> }
+  if state.story is some(shown) {
+    if state.is_one_why_at_a_time {
+      <OneWhyAtATime shown={shown}/>
+    } else {
+      <Proverb shown={shown}/>
+    }
+  }
+}
+
+view OneWhyAtATime(shown: Story) {
+  var presses = 0
+
+  // "Why?" goes while the bench works for a moment. Its focus falls to the story, which hands it
+  // back.
+  var is_holding_focus = false
+
+  // In a short window the story grows under the panel's footer. Only the learner's acts scroll it.
+  task keep_in_sight {
+    restart on @presses, state.chosen
+
+    Window.scroll_into_view("story")
+  }
+
+  fn ask() {
+    state.ask_why()
+    @presses += 1
+  }
+
+  <div
+    id="story"
+    class="story"
+    tabindex="-1"
+    aria-live="polite"
+    on.focus={@is_holding_focus = true}
+    on.blur={@is_holding_focus = false}
+  >
+    <Proverb shown={shown}/>
+    if shown is :begun(_) {
+      <button class="small primary" autofocus={@is_holding_focus} on.click={ask()}>"Why?"</button>
+    }
+  </div>
 }
 
 view Proverb(shown: Story) {
@@ -71,9 +111,6 @@ view Proverb(shown: Story) {
       </li>
     }
   </ol>
-  if shown is :begun(_) {
-    <button class="small primary" on.click={state.ask_why()}>"Why?"</button>
-  }
   if shown is :whole(chain)
       and chain.cause == :no_cards
       and chain.links.last()?.belt is some(index)

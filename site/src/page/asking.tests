@@ -2,9 +2,12 @@
 import shading { vec2 }
 import test_tabs { BrowserTab, becomes_true, css, role, wait }
 import ../floor/plan { Station }
+import ../floor/world { World }
 import ../looking { look, open_floor, run_for, shows, touch }
+import ../rules/chain { trace }
 import ./study_figures { latest_figures }
 import ./tracing { has_beacon, is_lit }
+import ./words { link_in_words }
 
 with test_tabs
 
@@ -208,4 +211,51 @@ test "on a phone, the story and its button stay clear of the panel's footer" {
     if shown == 1 { tab.focus("Why?") }
     tab.press("enter")
   }
+}
+
+test "time goes on while the learner thinks, and the story waits" {
+  set_time_limit(480s)
+  tab = open_ticked()
+  tab.press_in("Screws", "enter")
+  tab.click("Pause")
+  run_for(tab, 120)
+  tab.click("Fast")
+  tab.press_in("Shop", "enter")
+  tab.press_in("Why?", "enter")
+  wait(30s)
+  expect lines(tab) == shop_to_screws[..2] and tab.is_focused("Why?")
+
+  var world = World()
+  world.set_paused(:screws, true)
+  world.run_for(240)
+  expect tab.texts(css("dd"))[2] == "{world.street.turned_away}" and not has_passed(tab, 1)
+}
+
+test "on a busy floor, each link that's shown is waiting now, and nothing comes unasked" {
+  set_time_limit(480s)
+  tab = open_ticked()
+  tab.press_in("Shop", "enter")
+  var world = World(), times_cut_short = 0
+  for second in 0..90 {
+    // The learner twice asks for every link, but never for the cause. The first chain then shrinks
+    // and turns from frames to cranks. The second loses its want of a wheel, which later comes
+    // back.
+    if second is 8 | 56 {
+      for _ in lines(tab).size..trace(world.factory, Int(Station.shop)).links.size {
+        tab.click("Why?")
+      }
+    }
+
+    before = lines(tab)
+    run_for(tab, 1)
+    world.run_for(1)
+    (shown, links) = (lines(tab), trace(world.factory, Int(Station.shop)).links.map(link_in_words))
+    expect tab.is_visible("Why?") == (links.size > 0)
+    if links.is_empty() { continue }
+    expect shown == links[..shown.size]
+    expect shown.size == 1 or shown == before[..shown.size]
+    if shown.size < before.size { times_cut_short += 1 }
+  }
+
+  expect times_cut_short == 3
 }

@@ -22,7 +22,7 @@ pub fn Lesson.task(self) -> Text {
     :shortage =>
       "Touch Screws, and pause it. Let the riders queue (Fast helps), and then touch the Shop."
     :pull => "While bicycles are selling and no bench is paused, slide the riders down to 0. When every lamp is blue, touch a bench."
-    :fault => "Have one loop's cards taken away while you aren't looking. Trace the stoppage, and give that belt a card."
+    :fault => "Have one loop's cards taken away while you aren't looking. Trace the stoppage, and give that belt a card. Tick “One why at a time” to guess each link before you see it."
     :lean => "Sell {lean_sales} bicycles in two minutes, with no more than {lean_cards} cards on the floor. Which loops can spare some? Time study shows how long each holds its customer back."
     :rush => "Call more riders, and sell {rush_sales} bicycles in two minutes. You'll have to draw belts for the spare wheel bench. Then follow the trail under Time study to what slows the line."
   }

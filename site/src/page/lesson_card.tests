@@ -54,3 +54,11 @@ test "the two measured lessons point to the study" {
     expect tab.has_text(css(".lessons"), "Time study") == (number >= 4)
   }
 }
+
+test "the third lesson points to the checkbox" {
+  set_time_limit(120s)
+  tab = open_page()
+  tab.click(role(:tab, "3"))
+  expect tab.has_text(css(".lessons"), "Tick “One why at a time”")
+  expect not tab.is_checked("One why at a time")
+}

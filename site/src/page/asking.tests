@@ -238,8 +238,7 @@ test "on a busy floor, each link that's shown is waiting now, and nothing comes 
   var world = World(), times_cut_short = 0
   for second in 0..90 {
     // The learner twice asks for every link, but never for the cause. The first chain then shrinks
-    // and turns from frames to cranks. The second loses its want of a wheel, which later comes
-    // back.
+    // and turns from frames to cranks. The second loses its want of a wheel.
     if second is 8 | 56 {
       for _ in lines(tab).size..trace(world.factory, Int(Station.shop)).links.size {
         tab.click("Why?")
@@ -258,4 +257,19 @@ test "on a busy floor, each link that's shown is waiting now, and nothing comes 
   }
 
   expect times_cut_short == 3
+}
+
+test "links that have left the story don't come back unasked" {
+  set_time_limit(240s)
+  tab = open_ticked()
+  run_for(tab, 8)
+  tab.press_in("Shop", "enter")
+  for _ in 0..3 { tab.click("Why?") }
+  whole = lines(tab)
+  tab.click("Pause")
+  wait(250ms)
+  tab.click("Resume")
+  expect lines(tab) == whole[..1]
+  for _ in 0..3 { tab.click("Why?") }
+  expect lines(tab) == whole
 }

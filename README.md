@@ -30,6 +30,7 @@ These are proved in site/src/rules, for anything that a user does to a floor. A 
 - **Every link in a chain is really waiting.** Its bench isn't paused, and does nothing in the next tick. Either it holds no card, or it has nothing that it can pick up, and the part that's named is the first in its recipe that it lacks. The chain starts at the touched bench, each link leads along its belt to whoever is holding it up, tracing always comes to an end, and the cause that it gives is true.
 - **Every link follows the belt that the rule below picks.** So a chain blames a paused bench, a missing belt or a loop without cards only when, at each of its links, every belt that could end the wait leads to one of those too.
 - **What a chain awaits does come, and a fault that it blames does stop it,** if the user changes nothing, and whenever riders come. A bin or a card that it says is on its way arrives, within its belt's time. If it blames a paused bench, a missing belt or a loop without cards, its benches finish nothing. A bench at work or a shop with no rider is only proved to be so at that moment.
+- **A story that's told one why at a time is always the start of the chain as it now stands,** so its links are really waiting too. Each "Why?" adds just one link, or the cause if no link is left. However the chain changes, a link stays while it and those before it are still the chain's, and neither a hidden cause nor any link but the first comes unasked. That the page shows this story, and no more, is only tested.
 
 ### Proved for the page's floor
 These are proved in site/src/floor.
@@ -51,6 +52,7 @@ These are proved in site/src/study.
 - They take the recipes, the list of parts, the times, the speeds and the limits as they're written. They check only that the recipes and the list agree.
 - They're about calls that return. The code in site/src/rules is proved not to panic, short of a counter passing 2^56 or the stack or memory running out. But it's checked at run time that the bench or belt which it's asked about exists, and that a belt which it's asked to lay fits. The rest of the code isn't proved never to panic.
 - None of the project's functions is assumed to return. `can_work` and `want_of`, which a chain rests on, are proved to match definitions that are written apart from them. The claims on a chain do share two short helpers with the code, `could_bring` and `far_end`, so read those as part of the claims.
+- The claims on a story share `Story.links`, which reads its links, with the code.
 - The claim on refusing a fault shares `without_cards`, which skips the two minutes, with the code.
 - A study's claims hold for the floor that it's handed. That its counts were made on the same belts rests on its beginning afresh, which is only tested.
 - They follow a bench a tick at a time, and don't say that a whole floor goes on selling.
@@ -60,6 +62,7 @@ These are proved in site/src/study.
 - The floor keeps up with the usual demand, any floor sells again once it's whole and each loop has a card, and a bench with several customers serves them in turn.
 - Each lesson can be done, and isn't passed by the near misses that were tried.
 - The picture, the words and the figures match the rules' state, and each control changes the thing that it names. The page's tests look in the picture for benches, lamps, kits, belts, bins, cards, riders, the lit chain and its beacon, and the trail and its sign.
+- When a story begins again, that a hidden cause passes no lesson, and that asking why leaves the floor and the study alone. That "Why?" keeps the focus, and stays in sight on a phone.
 - When a study begins afresh, and which earlier one is kept. Its four figures, how long a rider waited, and the rounding of a step's share or a belt's.
 - Names and bars are legible on a phone 390 wide, and don't overlap.
 - The line that a route takes, how long it is, and that it runs under no bench.
@@ -83,12 +86,15 @@ The checkbox is under Now. It's clear on opening, and Start over leaves it as it
 
 While it's ticked, a chain starts at its first link, on the floor and in the panel. A link lights its own bench and belt, and the next bench stays dim until its turn. The press after the last link gives the cause, with its beacon and any "Go to that belt", and "Why?" goes. Until then the chain passes neither lesson 1 nor lesson 2. A chain with no links is told at once.
 
-Touching any bench, or ticking the box, begins again at the first link, and clearing the box shows the whole chain. A visit to Time study doesn't begin again. Asking why changes nothing on the floor, and doesn't restart the study.
+Touching any bench, or ticking the box, begins again at the first link, and clearing the box shows the whole chain. After a visit to Time study, the story goes on from where it was, as far as that's still true. Asking why changes nothing on the floor, and doesn't restart the study.
 
 Time goes on while the learner thinks, so the chain may change, and a link that's shown has to be really waiting:
 - The links that were shown stay, up to the first where the chain now has another bench or another want. That one goes, with those after it, and they have to be asked for again even if they come back. The chain's first link is always shown.
 - A hidden cause stays hidden when the chain grows shorter, so long as it has a link.
 - A cause that has been given is kept up to date, until the chain has a link that wasn't shown. Then "Why?" comes back.
+- If "Why?" goes while it has the focus, it gets that back when it returns, unless the learner has moved on.
+
+So on a busy floor a story seldom lasts long, and it helps to stop time. In a short window, the panel scrolls to the story on a tick, a press, or a touch on another bench.
 
 ## The time study
 A chain explains a stopped line, and the study explains a slow one. It covers the floor's last two minutes, or as much as it has seen, and runs under both Now and Time study.
@@ -116,7 +122,7 @@ Other ties go to the belt that was laid first. The rules go by ticks, and not by
 - **A pick doesn't stay with the bin that it began on.** If a belt that was laid earlier delivers partway through, the bench takes that piece instead, in the time that's left. That's about one pick in sixty, and the piece in flight is seen to swap.
 
 ## The code
-- site/src/rules has the factory, in whole numbers. Start with belt.stet and factory.stet. over_time.stet has the proofs that span many ticks.
+- site/src/rules has the factory, in whole numbers. Start with belt.stet and factory.stet. over_time.stet has the proofs that span many ticks, and story.stet tells a chain one why at a time.
 - site/src/floor gives it a place: the plan, the belts' routes, the street and the lessons.
 - site/src/study has the time study: its counts, its trail and its shares.
 - site/src/draw turns that into a list of rounded boxes, which one shader draws over the ground. There are no images.

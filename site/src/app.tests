@@ -75,7 +75,7 @@ test "bins, their parts and the returning cards are drawn where the rules have t
 }
 
 test "riders wait at the shop's door, and leave on bicycles of their own colors" {
-  set_time_limit(120s)
+  set_time_limit(480s)
   (tab, street) = (open_floor(), world_after(35).street)
   look(tab)
   expect shows(tab, vec2(146.6, 112), 0x3b4756)

@@ -18,51 +18,53 @@ A bicycle factory where parts move only when a returning card asks for them. Eve
 - **Use a keyboard.** Tab reaches the switch, the checkbox, "Why?" and every bench. Press Enter on a bench, and its belts are buttons in the panel. Escape lets go. While the focus is on the floor, the arrows pan, and +, - and 0 zoom.
 
 ## The rules that it keeps
+The proofs cover the factory and what's worked out from it. What a touch finds, and what the page draws and says, are only tested. A *loop* is a belt with its cards, and a *tick* is a sixtieth of a second.
+
 ### Proved for any floor
-These are proved in site/src/rules, for anything that a user does to a floor. A tick is a sixtieth of a second.
+These are proved in site/src/rules, for anything that a user does to a floor.
 - **Every finished bicycle contains exactly its list of parts,** and so does every assembly. A piece records what really went into it, and the list is written apart from the recipes.
-- **Nothing is built without a card.** A bench that holds no free card, and none on the bin that it's filling, finishes nothing. Each card stands for one bin, which is never overfilled. At the shop a waiting rider does the job of a card, and each sale takes one rider from the queue.
-- **No part is lost or doubled.** Of each kind, all that the benches count as made is in a kit, in a bin, in a bicycle that was sold, or scrapped along with a card or a belt. So each piece in a bin was counted as made, and each sale uses up one bicycle.
+- **Nothing is built without a card.** To finish anything, a bench needs a free card, or one on the bin that it's filling. Each card stands for one bin, which is never overfilled. At the shop a waiting rider does the job of a card, and each sale takes one rider from the queue.
+- **No part is lost or doubled.** Every part that has been made is on a bench, in a bin, in a bicycle that was sold, or scrapped along with a card or a belt. There are no others, and each sale uses up one bicycle.
 - **Cards are conserved.** Each card of a loop is free, on a bin or on its way back. Time never changes how many a loop has. Adding or removing a card changes that loop by one, within its limits, and leaves the others alone. Removing one scraps a bin only if every card is on one.
 - **A bench that can work does,** in every tick, and spends just the set time on each pick or build. The exception is a second shop, once the first has served the last rider. The page's floor has only one.
 - **Bins and cards take their belt's time.** Each starts with the whole belt to go. In every tick a bin comes one step nearer and a card two, unless the bin is at the end or queuing behind others. Nothing overtakes.
 - **The user's changes do just what they say.** A new belt joins the two benches that were asked for, and starts with two free cards. One that's moved keeps its cards and bins, each the same share of the way along. No two belts join the same benches. Pausing or resuming a bench keeps its work so far, and changes nothing else.
-- **Every link in a chain is really waiting.** Its bench isn't paused, and does nothing in the next tick. Either it holds no card, or it has nothing that it can pick up, and the part that's named is the first in its recipe that it lacks. The chain starts at the touched bench, each link leads along its belt to whoever is holding it up, tracing always comes to an end, and the cause that it gives is true.
+- **Every link in a chain is really waiting.** Its bench isn't paused, and does nothing in the next tick. Either it holds no card, or it has nothing that it can pick up, and the part that's named is the first in its recipe that it lacks.
+- **Every chain ends at a true cause.** It starts at the touched bench, and each link leads along its belt to whoever is holding it up.
 - **Every link follows the belt that the rule below picks.** So a chain blames a paused bench, a missing belt or a loop without cards only when, at each of its links, every belt that could end the wait leads to one of those too.
-- **What a chain awaits does come, and a fault that it blames does stop it,** if the user changes nothing, and whenever riders come. A bin or a card that it says is on its way arrives, within its belt's time. If it blames a paused bench, a missing belt or a loop without cards, its benches finish nothing. A bench at work or a shop with no rider is only proved to be so at that moment.
-- **A story that's told one why at a time is always the start of the chain as it now stands,** so its links are really waiting too. Each "Why?" adds just one link, or the cause if no link is left. However the chain changes, a link stays while it and those before it are still the chain's, and neither a hidden cause nor any link but the first comes unasked. That the page shows this story, and no more, is only tested.
+- **A bin or a card that a chain says is on its way does arrive,** within its belt's time, if the user changes nothing. That needn't end the wait, since a card may come back to a paused bench.
+- **A fault that a chain blames does stop it.** If it blames a paused bench, a missing belt or a loop without cards, its waiting benches finish nothing until the user changes something, however many riders come. A bench at work or a shop with no rider is only proved to be so at that moment.
+- **One why at a time shows the start of the chain as it now stands,** so its links are really waiting too. Each "Why?" adds just one link, or the cause if no link is left. A link stays while it and those before it are still the chain's.
+- **Only the first link comes unasked.** The cause stays hidden until it's asked for, unless the chain has no links. Once it's given, it follows the floor, so it may change to another cause with no further press.
 
 ### Proved for the page's floor
 These are proved in site/src/floor.
 - **The page's floor passes on the user's changes faithfully.** A new belt has two free cards, a moved one keeps its cards and bins, and removing a card scraps a bin only if it must. No change to a belt disturbs a bench, and no pause or change of demand disturbs a belt.
 - **Each belt has its own route,** which was made for its two benches, and its time is the one that this route gives.
 - **One person stands in the street's queue for each of the shop's riders.** Nobody is turned away while there's room, and everyone who has come is on the way, waiting, counted as turned away, or has bought a bicycle.
-- **A drag is refused only if it doesn't end on a bench that fits,** and otherwise runs from the supplier to the customer. Finding the bench under the pointer is only tested.
+- **A drag is refused only if it doesn't end on a bench that fits,** and otherwise runs from the supplier to the customer.
 - **A hidden fault takes all the cards of one belt,** and no others, and the shop's chain then ends at that belt. The chain is checked on every call, and if no fault is hidden then nothing changes. That one can be hidden on any belt of the opening floor is only tested.
 - **"Hide a fault" refuses only when the shop would miss no loop.** A loop is missed if, two minutes after it has lost its cards, the shop's chain ends at it.
 
 ### Proved for the time study
 These are proved in site/src/study.
-- **Each tick that a study observes is counted exactly once for each bench,** as its lamp shows, and a short one for the part that its chain would name. A loop's count is just the ticks in which it held back its customer. The counts are those of the last two minutes, and observing never restarts them. That the page has it observe every tick, once, is only tested.
-- **Every trail ends, and each step is true of those counts.** It starts at the bench that was asked for, and takes the first of the five rules that fits, ties included. It never names a shortage that didn't happen, or blames a loop that held nothing back. There's a trail just when the study has 30 seconds.
+- **Each tick that a study observes is counted exactly once for each bench,** as its lamp shows, and a short one for the part that its chain would name. A loop's count is just the ticks in which it held back its customer. The counts are those of the last two minutes, and observing never restarts them. That it's given every tick, once, is only tested.
+- **Every trail ends, and each step is true of those counts.** At each bench it takes the first of the five rules below that fits, ties included. It never names a shortage that didn't happen, or blames a loop that held nothing back. There's a trail just when the study has 30 seconds. That the study starts it at the touched bench is only tested.
 - **A bench's four shares add to 100,** and each is less than a point out.
 - **The study only watches.** It's given the floor to read, so the compiler lets it change nothing.
 
 ### Where the proofs stop
 - They take the recipes, the list of parts, the times, the speeds and the limits as they're written. They check only that the recipes and the list agree.
-- They're about calls that return. The code in site/src/rules is proved not to panic, short of a counter passing 2^56 or the stack or memory running out. But it's checked at run time that the bench or belt which it's asked about exists, and that a belt which it's asked to lay fits. The rest of the code isn't proved never to panic.
-- None of the project's functions is assumed to return. `can_work` and `want_of`, which a chain rests on, are proved to match definitions that are written apart from them. The claims on a chain do share two short helpers with the code, `could_bring` and `far_end`, so read those as part of the claims.
-- The claims on a story share `Story.links`, which reads its links, with the code.
-- The claim on refusing a fault shares `without_cards`, which skips the two minutes, with the code.
-- A study's claims hold for the floor that it's handed. That its counts were made on the same belts rests on its beginning afresh, which is only tested.
 - They follow a bench a tick at a time, and don't say that a whole floor goes on selling.
-- Nothing in site/src/draw or site/src/page is proved.
+- They say nothing about a call that panics, or stops with an error. The code in site/src/rules is proved not to panic, short of a counter passing 2^56 or the stack or memory running out. But it's checked at run time that the bench or belt which it's asked about exists, and that a belt which it's asked to lay fits. The rest of the code isn't proved never to panic.
+- None of the project's functions is assumed to return. But some claims use the same helpers as the code that they check, so a slip in one of these could go unseen: `could_bring` and `far_end` for a chain, `Story.links` for one why at a time, `Route.ticks` for a belt's time, and `without_cards`, which skips the two minutes, for a fault.
+- A study's claims assume that its counts were made on the belts that the floor has now. That rests on its beginning afresh after a change, which is only tested.
 
 ### Only tested
 - The floor keeps up with the usual demand, any floor sells again once it's whole and each loop has a card, and a bench with several customers serves them in turn.
 - Each lesson can be done, and isn't passed by the near misses that were tried.
 - The picture, the words and the figures match the rules' state, and each control changes the thing that it names. The page's tests look in the picture for benches, lamps, kits, belts, bins, cards, riders, the lit chain and its beacon, and the trail and its sign.
-- When a story begins again, that a hidden cause passes no lesson, and that asking why leaves the floor and the study alone. That "Why?" keeps the focus, and stays in sight on a phone.
+- With one why at a time, the page shows no more than was asked for, and begins again when it should. A hidden cause passes no lesson, and asking why leaves the floor and the study alone. "Why?" keeps the focus, and stays in sight on a phone.
 - When a study begins afresh, and which earlier one is kept. Its four figures, how long a rider waited, and the rounding of a step's share or a belt's.
 - Names and bars are legible on a phone 390 wide, and don't overlap.
 - The line that a route takes, how long it is, and that it runs under no bench.

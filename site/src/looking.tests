@@ -8,10 +8,11 @@ const window = (880 + 320, 640)
 const pixels_per_unit = 5.0
 
 // The page as a visitor finds it. Drawing in software is slow, so it's off until `look` is called.
-pub fn open_page() -> BrowserTab {
+pub fn open_page(size: (Int, Int) = window, has_touch_screen: Bool = false) -> BrowserTab {
   tab = open_blank_tab()
   tab.add_gpu()
-  tab.resize(window.0, window.1)
+  if has_touch_screen { tab.add_touch_screen() }
+  tab.resize(size.0, size.1)
   tab.set_frame_rate(4)
   tab.set_gpu_drawing(false)
   tab.visit("/")
@@ -74,3 +75,24 @@ pub fn drag(tab: BrowserTab, path: [Vec2]) {
   begin_drag(tab, path)
   tab.pointer_up()
 }
+
+// These three take pixels from the window's top left corner, and so suit a window of any size.
+pub fn click_at(tab: BrowserTab, x: F64, y: F64) {
+  tab.point_at(css(".stage"), x, y)
+  tab.pointer_down()
+  tab.pointer_up()
+}
+
+pub fn tap_at(tab: BrowserTab, x: F64, y: F64) {
+  tab.finger_down(css(".stage"), x, y)
+  tab.finger_up()
+}
+
+pub fn swipe(tab: BrowserTab, from: (F64, F64), to: (F64, F64)) {
+  tab.finger_down(css(".stage"), from.0, from.1)
+  tab.finger_move(css(".stage"), to.0, to.1)
+  tab.finger_up()
+}
+
+// The bench or the belt that the panel is about.
+pub fn heading(tab: BrowserTab) -> Text { tab.texts(css("h2")).join("") }

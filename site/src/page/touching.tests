@@ -1,7 +1,10 @@
 // A touch chooses what the learner sees under their finger.
 import test_tabs { BoundingBox, BrowserTab, css }
 import ../floor/plan { Station }
+import ../floor/world { World }
 import ../looking { click_at, heading, open_page, run_for, swipe, tap_at }
+import ./study_views { bar_of }
+import ./viewport { Viewport }
 
 with test_tabs
 
@@ -47,4 +50,103 @@ test "on a phone, a drag from the end of a name lays a belt" {
   tab = open_phone()
   swipe(tab, (62.0, 151.0), middle_of(tab.bounding_box(Station.handlebars.label)))
   expect heading(tab) == "Spare screws → Handlebars"
+}
+
+// Places from just inside a box's left end to just inside its right.
+fn along(box: BoundingBox, count: Int, y: F64) -> List<(F64, F64)> {
+  List.filled_by(count, i => (box.x + 1.0 + (box.width - 2.0) * F64(i) / F64(count - 1), y))
+}
+
+fn dot_at(x: F64, y: F64) -> BoundingBox { BoundingBox { x, y, width: 0.01, height: 0.01 } }
+
+test "at any size and zoom, each name and bar that's in sight chooses its bench, out to its edges" {
+  set_time_limit(480s)
+  (size, zooms) = each(((1280, 800), 0), ((1280, 800), 1), ((390, 800), 0), ((844, 390), 2))
+  tab = open_page(size: size)
+  tab.click("Stop")
+  tab.click("Time study")
+  for _ in 0..zooms { tab.click("Zoom in") }
+  stage = tab.bounding_box(css(".stage"))
+  buttons = ["Zoom in", "Zoom out", "Show all"].map(label => tab.bounding_box(label))
+  var touches = 0
+
+  // No bench is touched twice running, so that a touch which did nothing would be noticed.
+  for place in 0..3 {
+    for targets in [Station.all.map(it => Text(it.label)), Station.all.map(it => bar_of(it))] {
+      for i, station in Station.all {
+        box = tab.bounding_box(targets[i])
+        (x, y) = along(box, 3, box.y + 1.0 + (box.height - 2.0) * F64(place) / 2.0)[place]
+        if not dot_at(x, y).overlaps(stage) or buttons.any(it => it.overlaps(dot_at(x, y))) {
+          continue
+        }
+
+        click_at(tab, x, y)
+        expect heading(tab) == station.label
+        touches += 1
+      }
+    }
+  }
+
+  expect if zooms == 0 { touches == 102 } else { touches >= 12 }
+}
+
+test "on a phone, ten taps along each name all choose its bench" {
+  set_time_limit(480s)
+  tab = open_phone()
+  names = Station.all.map(station => tab.bounding_box(station.label))
+  for place in 0..10 {
+    for i, name in names {
+      (x, y) = along(name, 10, middle_of(name).1)[place]
+      tap_at(tab, x, y)
+      expect heading(tab) == Station.all[i].label
+    }
+  }
+}
+
+test "on a phone, any belt can be dragged from the end of a name to a bar, or back" {
+  set_time_limit(480s)
+  tab = open_phone()
+  tab.click("Time study")
+  for i, route in World().routes {
+    (name, bar) = (tab.bounding_box(route.from.label), tab.bounding_box(bar_of(route.to)))
+    (start, end) = (along(name, 2, middle_of(name).1)[1], along(bar, 2, middle_of(bar).1)[0])
+    if i % 2 == 0 { swipe(tab, start, end) } else { swipe(tab, end, start) }
+    expect heading(tab) == "{route.from.label} → {route.to.label}"
+  }
+}
+
+test "on a phone, the names and bars leave some part of each belt to be tapped" {
+  set_time_limit(480s)
+  tab = open_phone()
+  tab.click("Time study")
+  plates = tab.bounding_boxes(css(".plates > button, .bar"))
+  viewport = Viewport { width: 390.0, height: 312.0 }
+  for route in World().routes {
+    (x, y) = route.points.map(point => viewport.pixel_of(point)).first_where(((x, y)) => {
+      around = BoundingBox { x: x - 2.0, y: y - 2.0, width: 4.0, height: 4.0 }
+      not plates.any(plate => plate.overlaps(around))
+    }) else panic("the belt is wholly hidden")
+
+    tap_at(tab, x, y)
+    expect heading(tab) == "{route.from.label} → {route.to.label}"
+  }
+}
+
+test "the wheel and a pinch zoom over a name or a bar, and choose nothing" {
+  set_time_limit(240s)
+  tab = open_phone()
+  tab.click("Time study")
+  (name, bar) = (middle_of(tab.bounding_box("Frames")), middle_of(tab.bounding_box(bar_of(:pads))))
+  tab.finger_down(css(".stage"), name.0, name.1)
+  tab.finger_down(css(".stage"), bar.0, bar.1, finger: 2)
+  tab.finger_move(css(".stage"), bar.0 - 60.0, bar.1 + 60.0, finger: 2)
+  tab.finger_up(finger: 2)
+  tab.finger_up()
+  expect tab.is_enabled("Zoom out") and heading(tab) == ""
+
+  // The wheel goes to whatever the pointer is on, and this step fails unless that's the canvas.
+  before = tab.bounding_box("Frames")
+  tab.point_at(css("canvas"), middle_of(before).0, middle_of(before).1)
+  tab.scroll_by(css("canvas"), 0.0, -200.0)
+  expect tab.bounding_box("Frames").width > before.width and heading(tab) == ""
 }

@@ -70,6 +70,9 @@ These are proved in site/src/study.
 - The line that a route takes, how long it is, and that it runs under no bench.
 - How often riders come and where they walk, zooming, and the keys.
 
+## What a touch finds
+A touch chooses what the learner sees under their finger. Anywhere on a name, or on a bar that's shown, it chooses that bench, at any size and zoom, whatever lies under it. A drag may begin or end there too, and the wheel and a pinch work there as they do on the floor.
+
 ## Which way a chain goes
 Where a bench lacks several parts, the chain follows the first in its recipe. At every link, of the belts that could end the wait, it follows the first that fits:
 

@@ -30,15 +30,20 @@ main { display: grid; grid-template: 100dvh / minmax(0, 1fr) 320px; }
   padding: calc(0.23 * var(--unit)) calc(0.95 * var(--unit));
   font-size: max(1em, 11px);
 }
+.rim {
+  --rim: max(0.12em, 1px);
+  translate: -50% calc(1.5 * var(--unit) - var(--rim));
+  padding: var(--rim);
+  border-radius: calc(0.25em + var(--rim));
+  background: #10161f;
+}
 .bar {
   display: flex;
   width: max(7em, 40px);
   height: max(0.9em, 7px);
-  translate: -50% calc(1.5 * var(--unit));
   overflow: clip;
   border-radius: 0.25em;
   background: #3b4756;
-  box-shadow: 0 0 0 max(0.12em, 1px) #10161f;
 }
 .bar i { background: var(--lamp); }
 

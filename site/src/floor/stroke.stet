@@ -6,8 +6,12 @@ import ./plan { Station, floor_depth, station_at, world_size }
 const most_points = 600
 const wall_gap: F32 = 2.5
 
-pub type Stroke { pub readonly from: Station, pub readonly points: List<Vec2> }
-  where points.size >= 2
+// `plate` is the bench whose name or bar the pointer is on, which hides whatever is under it.
+pub type Stroke {
+  pub readonly from: Station,
+  pub readonly points: List<Vec2>,
+  plate: Station? = none,
+} where points.size >= 2
 
 // A belt for a world to lay.
 pub data Drawn { from: Station, to: Station, path: List<Vec2> }
@@ -17,7 +21,8 @@ pub type Mistake = ends_nowhere | no_use(Station)
 pub fn Stroke.new(from: Station, at: Vec2) -> Stroke { Stroke { from, points: [at, at] } }
 
 // The last point follows the pointer, and is left behind once it's a step from the one before.
-pub fn Stroke.reach(edit self, pointer: Vec2) {
+pub fn Stroke.reach(edit self, pointer: Vec2, plate: Station? = none) {
+  @plate = plate
   at = pointer.max(vec2(wall_gap, wall_gap)).min(vec2(world_size.x, floor_depth) - wall_gap)
   last = @points.size - 1
   if @points.size < most_points and (@points[last] - @points[last - 1]).length() >= 1 {
@@ -32,7 +37,7 @@ pub fn Stroke.can_end_at(self, factory: Factory, to: Station) -> Bool {
   factory.can_supply(Int(@from), Int(to)) or factory.can_supply(Int(to), Int(@from))
 }
 
-pub fn Stroke.target(self) -> Station? { station_at(@points[@points.size - 1]) }
+pub fn Stroke.target(self) -> Station? { @plate else station_at(@points[@points.size - 1]) }
 
 pub fn Stroke.finish(self, factory: Factory) -> Drawn {
   // A stroke is refused only if no belt fits between its ends, and a world can lay any other.

@@ -1,4 +1,5 @@
 // The words that lie over the canvas.
+import page
 import shading { Vec2, vec2 }
 import ../draw/board { board_center, board_half, rows }
 import ../floor/plan { Station }
@@ -14,6 +15,18 @@ pub view Plates() {
   </div>
 }
 
+// The bench whose name or bar is uppermost under the pointer. Their sizes depend on the font and
+// the style sheet, so this asks the browser where they are.
+pub fn plate_under(event: PointerEvent) -> Station? {
+  Station.all.last_where(
+    station => ["name", "bar"].any(
+      kind => page.rect("#{kind}-{station.name}") is some(box)
+        and box.x <= event.client_x <= box.x + box.width
+        and box.y <= event.client_y <= box.y + box.height
+    )
+  )
+}
+
 fn front_of(station: Station) -> Vec2 { station.center + vec2(0, station.half.y) }
 
 // A plate lets the pointer through to the canvas, and is a button for the sake of the keyboard.
@@ -22,6 +35,7 @@ view NamePlate(station: Station) {
   live is_chosen = state.chosen == Thing.bench(station)
 
   <button
+    id="name-{station.name}"
     class="plain"
     style.left="{@place.0}px"
     style.top="{@place.1}px"
@@ -33,7 +47,9 @@ view NamePlate(station: Station) {
     {station.label}
   </button>
   if state.mode == :study {
-    <ShareBar station={station} style.left="{@place.0}px" style.top="{@place.1}px"/>
+    <div id="bar-{station.name}" class="rim" style.left="{@place.0}px" style.top="{@place.1}px">
+      <ShareBar station={station}/>
+    </div>
   }
 }
 

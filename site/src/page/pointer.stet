@@ -2,8 +2,9 @@
 // Any other drag pans, and a pinch or the wheel zooms. Keys can pan and zoom too.
 import shading { Vec2 }
 import extra/gestures
-import ../floor/plan { station_at }
 import ../floor/stroke { Stroke }
+import ../floor/world { Thing }
+import ./plates { plate_under }
 import ./state
 import ./viewport { Viewport }
 
@@ -23,26 +24,40 @@ pub fn resize(width: F64, height: F64) {
   }
 }
 
+// Names and bars lie over the floor, so they come first.
+fn thing_under(event: PointerEvent) -> Thing? {
+  if plate_under(event) is some(station) { return Thing.bench(station) }
+  state.world.thing_at(@viewport.point_under(event.x, event.y))
+}
+
 pub fn press(event: PointerEvent) {
   if event.button != 0 { return }
   @pointers.press(event)
-  at = @viewport.point_under(event.x, event.y)
-  @stroke = if @pointers.count() == 1 { station_at(at).map(from => Stroke(from, at)) } else { none }
+  @stroke = if @pointers.count() == 1 and thing_under(event) is some(:bench(from)) {
+    Stroke(from, @viewport.point_under(event.x, event.y))
+  } else {
+    none
+  }
+
   @has_moved = false
 }
 
 pub fn move(event: PointerEvent) {
-  at = @viewport.point_under(event.x, event.y)
-  @is_over_something = state.world.thing_at(at) is not none
+  @is_over_something = thing_under(event) is not none
   motion = @pointers.move(event) else return
   @has_moved = true
-  if edit @stroke is some(drawing) { drawing.reach(at) } else { @viewport.follow(motion) }
+  if edit @stroke is some(drawing) {
+    drawing.reach(@viewport.point_under(event.x, event.y), plate: plate_under(event))
+  } else {
+    @viewport.follow(motion)
+  }
 }
 
 pub fn lift(event: PointerEvent) {
   drawn = @stroke.take()
   if @pointers.lift(event) {
-    state.choose(state.world.thing_at(@viewport.point_under(event.x, event.y)))
+    // A bar is so thin that a finger may roll off it in the course of a tap.
+    state.choose(if drawn is some(begun) { Thing.bench(begun.from) } else { thing_under(event) })
   } else if drawn is some(finished) {
     state.finish_stroke(finished)
   }

@@ -23,11 +23,11 @@ pub view ShareList(station: Station) {
 }
 
 // The bar is bare until the study has seen a tick.
-pub view ShareBar(station: Station, ...div) {
+pub view ShareBar(station: Station) {
   live shares = shares_of(state.study.tally.times[Int(station)])
   live words = shares_in_words(station, @shares).join(", ")
 
-  <div class="bar" role="img" aria-label="{station.label}: {@words}" ...>
+  <div class="bar" role="img" aria-label="{station.label}: {@words}">
     if @shares is some(known) {
       <i class="working" style.width="{known.working}%"></i>
       <i class="short" style.width="{known.short}%"></i>

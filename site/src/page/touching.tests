@@ -150,3 +150,17 @@ test "the wheel and a pinch zoom over a name or a bar, and choose nothing" {
   tab.scroll_by(css("canvas"), 0.0, -200.0)
   expect tab.bounding_box("Frames").width > before.width and heading(tab) == ""
 }
+
+test "a tap that lands on a bar's rim, or rolls off the bar, chooses its bench" {
+  set_time_limit(240s)
+  tab = open_phone()
+  tab.click("Time study")
+  bar = tab.bounding_box(bar_of(:pads))
+  (x, bottom) = (middle_of(bar).0, bar.y + bar.height)
+  tap_at(tab, x, bottom + 0.5)
+  expect heading(tab) == "Pads"
+  tap_at(tab, x, bottom + 3.0)
+  expect heading(tab) == "Screws → Pedals"
+  swipe(tab, (x, bottom - 1.0), (x, bottom + 3.0))
+  expect heading(tab) == "Pads"
+}

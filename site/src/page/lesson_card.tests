@@ -1,5 +1,5 @@
-import test_tabs { css, role, wait }
-import ../looking { open_page }
+import test_tabs { BrowserTab, css, role, wait }
+import ../looking { open_page, run_for }
 
 with test_tabs
 
@@ -61,4 +61,55 @@ test "the third lesson points to the checkbox" {
   tab.click(role(:tab, "3"))
   expect tab.has_text(css(".lessons"), "Tick “One why at a time”")
   expect not tab.is_checked("One why at a time")
+}
+
+fn open_third_lesson() -> BrowserTab {
+  tab = open_page()
+  tab.click("Stop")
+  tab.click(role(:tab, "3"))
+  tab
+}
+
+fn give_the_blamed_belt_a_card(tab: BrowserTab) {
+  tab.press_in("Shop", "enter")
+  tab.click("Go to that belt")
+  tab.click("Add a card")
+  wait(250ms)
+}
+
+fn is_third_done(tab: BrowserTab) -> Bool { tab.texts(role(:tab))[2] == "3 ✓" }
+
+fn last_sale(tab: BrowserTab) -> List<Text> { tab.texts(css(".plates > strong")) }
+
+test "the third lesson isn't done while the screws are still paused, and is once a bicycle sells" {
+  set_time_limit(480s)
+  tab = open_third_lesson()
+  tab.press_in("Screws", "enter")
+  tab.click("Pause")
+  run_for(tab, 120)
+  tab.click("Hide a fault")
+  before = last_sale(tab)
+  give_the_blamed_belt_a_card(tab)
+  run_for(tab, 120)
+  expect last_sale(tab) == before and not is_third_done(tab)
+
+  tab.press_in("Screws", "enter")
+  tab.click("Resume")
+  run_for(tab, 30)
+  expect last_sale(tab) != before and is_third_done(tab)
+}
+
+test "the third lesson isn't done by mending just the second of two faults" {
+  set_time_limit(480s)
+  tab = open_third_lesson()
+  for _ in 0..2 { tab.click("Hide a fault") }
+  expect tab.count(css(".toasts"), showing: "A fault wouldn't show") == 0
+  before = last_sale(tab)
+  give_the_blamed_belt_a_card(tab)
+  run_for(tab, 120)
+  expect last_sale(tab) == before and not is_third_done(tab)
+
+  give_the_blamed_belt_a_card(tab)
+  run_for(tab, 30)
+  expect last_sale(tab) != before and is_third_done(tab)
 }

@@ -105,6 +105,80 @@ test "a hidden fault can be traced from the shop, wherever it is, and a card men
   expect done(world, :shop, fault: fault) == [:fault]
 }
 
+// What a learner may do once a fault is hidden. The first three are done to the latest one's belt.
+type Move =
+  | give_a_card
+  | take_a_card
+  | take_up_or_lay
+  | hide_another(u8)
+  | lay_spare_belts
+  | pause_or_resume_screws
+  | wait_seconds(u8)
+  | wait_for_a_sale
+
+type Moves = List<Move> where it.size <= 8
+
+fn make_move(edit world: World, edit fault: Fault, move: Move) {
+  belt = world.belt_between(fault.from, fault.to)
+  match move {
+    :give_a_card => if belt is some(i) { world.add_card(i) }
+    :take_a_card => if belt is some(i) { _ = world.remove_card(i) }
+    :take_up_or_lay => if belt is some(i) {
+      _ = world.remove_belt(i)
+    } else {
+      world.lay_belt(fault.from, fault.to, [])
+    }
+    :hide_another(dice) => if hide_fault(edit world, dice) is some(latest) { fault = latest }
+    :lay_spare_belts => lay_spare_wheel_belts(edit world)
+    :pause_or_resume_screws =>
+      world.set_paused(:screws, not world.factory.benches[Int(Station.screws)].is_paused)
+    :wait_seconds(_) | :wait_for_a_sale => {}
+  }
+}
+
+// Makes the moves, and holds the third lesson to its rule after each of them and after each tick.
+fn follow_the_third_lesson(dice: Size, moves: [Move]) {
+  var world = World()
+  var fault = hide_fault(edit world, dice) else panic("the shop would miss any loop")
+  var has_sold_with_a_card = false
+  for move in moves {
+    hidden_at = world.ticks
+    make_move(edit world, edit fault, move)
+    if world.ticks != hidden_at { has_sold_with_a_card = false }
+    expect Lesson.fault.is_done(world, none, fault) == has_sold_with_a_card
+
+    has_a_card = world.factory.belts.any(
+      belt => belt.from == Int(fault.from) and belt.to == Int(fault.to) and belt.issued > 0
+    )
+    seconds = match move {
+      :wait_seconds(some_seconds) => Int(some_seconds) % 40
+      :wait_for_a_sale => 40
+      else => 0
+    }
+
+    for _ in 0..seconds * 60 {
+      before = world.factory.sold
+      world.tick()
+      is_sale = world.factory.sold > before
+      if is_sale and has_a_card { has_sold_with_a_card = true }
+      expect Lesson.fault.is_done(world, none, fault) == has_sold_with_a_card
+      if is_sale and move is :wait_for_a_sale { break }
+    }
+  }
+}
+
+test "whatever a learner does, the third lesson waits for a sale while the latest belt has a card" (
+  dice: u8,
+  moves: Moves,
+) {
+  set_time_limit(240s)
+  follow_the_third_lesson(dice, moves)
+}
+
+test "a sale that a spare bench made doesn't count, even for a card that's added in the same tick" {
+  follow_the_third_lesson(0, [:lay_spare_belts, :wait_for_a_sale, :give_a_card, :wait_for_a_sale])
+}
+
 test "no fault is hidden while the riders are still away after the second lesson" {
   var world = World.in_full_swing()
   world.set_demand(0)

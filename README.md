@@ -101,6 +101,9 @@ Time goes on while the learner thinks, so the chain may change, and a link that'
 
 So on a busy floor a story seldom lasts long, and it helps to stop time. In a short window, the panel scrolls to the story on a tick, a press, or a touch on another bench.
 
+## Finding the fault
+Lesson 3 is done at the first sale that's made while the belt of the latest hidden fault has a card. So a bench that's still paused, or an earlier fault, may have to be seen to as well. While that belt has a card and the lesson isn't done, the lesson says so, and points to the Shop.
+
 ## The time study
 A chain explains a stopped line, and the study explains a slow one. It covers the floor's last two minutes, or as much as it has seen, and runs under both Now and Time study.
 

@@ -36,8 +36,24 @@ pub table moral(lesson: Lesson) -> Str {
   :rush     => "Only help for the slowest bench sells more. After that, something else is the slowest."
 }
 
-// The belt whose cards were hidden.
-pub data Fault { from: Station, to: Station }
+// The belt whose cards were hidden. It's mended by a sale that's made while that belt has a card.
+pub type Fault { from: Station, to: Station, is_mended: Bool = false }
+
+// Call this after each of the world's ticks.
+pub fn Fault.observe(edit self, world: World) {
+  spec is_sale = world.street.ended_wait is not none
+  spec has_a_card = any belt in world.factory.belts {
+    joins(belt, Int(old @from), Int(old @to)) and belt.issued > 0
+  }
+
+  claim self == Fault { ..old self, is_mended: old @is_mended or is_sale and has_a_card }
+
+  if world.street.ended_wait is not none and @has_a_card(world) { @is_mended = true }
+}
+
+fn Fault.has_a_card(self, world: World) -> Bool {
+  world.belt_between(@from, @to) is some(belt) and world.factory.belts[belt].issued > 0
+}
 
 // `chain` is the one that the learner is looking at.
 pub fn Lesson.is_done(self, world: World, chain: Chain?, fault: Fault?) -> Bool {
@@ -50,18 +66,18 @@ pub fn Lesson.is_done(self, world: World, chain: Chain?, fault: Fault?) -> Bool 
       and world.street.demand == 0
       and is_at_rest(world)
       and lacks_only_riders(world)
-    :fault => fault is some(hidden)
-      and world.belt_between(hidden.from, hidden.to) is some(belt)
-      and world.factory.belts[belt].issued > 0
+    :fault => fault is some(hidden) and hidden.is_mended
     :lean => world.history.sold_in(2) >= lean_sales and most_cards_lately(world) <= lean_cards
     :rush => world.history.sold_in(2) >= rush_sales
   }
 }
 
-// How near the learner is, for the lessons that are measured.
-pub fn Lesson.progress(self, world: World) -> Text? {
+// How near the learner is, for the lessons that take time.
+pub fn Lesson.progress(self, world: World, fault: Fault?) -> Text? {
   sold = world.history.sold_in(2)
   match self {
+    :fault if fault is some(hidden) and hidden.has_a_card(world) =>
+      "That belt has a card again. Let time run, and if nothing sells, touch the Shop."
     :lean => "Last two minutes: {sold} sold, with up to {most_cards_lately(world)} cards."
     :rush => "Last two minutes: {sold} sold."
     else => none
@@ -89,6 +105,7 @@ pub fn hide_fault(edit world: World, dice: Size) -> Fault? {
   spec before = old world.factory.belts
   claim if result is none { identical(world, old world) }
   claim world.factory.belts.size == before.size
+  claim if result is some(hidden) { not hidden.is_mended }
 
   // The belt that's named had cards and has lost them all, and no other has lost any.
   claim if result is some(hidden) {

@@ -94,14 +94,20 @@ test "the second lesson is done by a touch on any bench, and only if the task wa
   expect not Lesson.pull.is_done(world, none, none)
 }
 
-test "a hidden fault can be traced from the shop, wherever it is, and a card mends it" {
+test "a hidden fault can be traced from the shop, wherever it is, and a card soon mends it" {
   var world = World.in_full_swing()
   belt = each(0..19)
-  fault = hide_fault(edit world, belt)
+  var fault = hide_fault(edit world, belt) else panic("the shop would miss any loop")
   chain = trace(world.factory, Int(Station.shop))
   expect chain.cause == :no_cards and chain.links.last()?.belt == belt
   expect done(world, :shop, fault: fault) == []
   world.add_card(belt)
+  expect done(world, :shop, fault: fault) == []
+  for _ in 0..30 * 60 {
+    world.tick()
+    fault.observe(world)
+  }
+
   expect done(world, :shop, fault: fault) == [:fault]
 }
 
@@ -159,6 +165,7 @@ fn follow_the_third_lesson(dice: Size, moves: [Move]) {
     for _ in 0..seconds * 60 {
       before = world.factory.sold
       world.tick()
+      fault.observe(world)
       is_sale = world.factory.sold > before
       if is_sale and has_a_card { has_sold_with_a_card = true }
       expect Lesson.fault.is_done(world, none, fault) == has_sold_with_a_card

@@ -30,7 +30,7 @@ pub view LessonCard() {
 }
 
 view Task(lesson: Lesson) {
-  live progress = lesson.progress(state.world)
+  live progress = lesson.progress(state.world, state.fault)
 
   <p>{lesson.task()}</p>
   if @progress is some(words) { <p class="muted">{words}</p> }

@@ -3,28 +3,57 @@ import ../looking { open_page, run_for }
 
 with test_tabs
 
-test "a hidden fault stops the shop, and mending it passes the lesson" {
-  set_time_limit(120s)
+const has_a_card = "That belt has a card again. Let time run, and if nothing sells, touch the Shop."
+
+fn open_third_lesson() -> BrowserTab {
   tab = open_page()
   tab.click("Stop")
   tab.click(role(:tab, "3"))
+  tab
+}
+
+fn give_the_blamed_belt_a_card(tab: BrowserTab) {
+  tab.press_in("Shop", "enter")
+  tab.click("Go to that belt")
+  tab.click("Add a card")
+  wait(250ms)
+}
+
+fn is_third_done(tab: BrowserTab) -> Bool { tab.texts(role(:tab))[2] == "3 ✓" }
+
+fn last_sale(tab: BrowserTab) -> List<Text> { tab.texts(css(".plates > strong")) }
+
+test "a hidden fault stops the shop, and the first sale with a card passes the lesson" {
+  set_time_limit(240s)
+  tab = open_third_lesson()
   tab.click("Hide a fault")
   tab.press_in("Shop", "enter")
   expect tab.has_text(css(".cause"), "has no cards.") and tab.count(css(".moral")) == 0
 
   tab.click("Go to that belt")
-  expect tab.is_visible("0 cards")
+  expect tab.is_visible("0 cards") and not tab.is_visible(has_a_card)
   tab.click("Add a card")
   wait(250ms)
+  expect tab.is_visible(has_a_card) and not is_third_done(tab)
+  tab.click("Remove a card")
+  expect not tab.is_visible(has_a_card)
+  tab.click("Add a card")
+
+  before = last_sale(tab)
+  tab.click("Fast")
+  for _ in 0..30 {
+    wait(250ms)
+    expect is_third_done(tab) == (last_sale(tab) != before)
+  }
+
+  expect not tab.is_visible(has_a_card)
   expect tab.texts(role(:tab)) == ["1", "2", "3 ✓", "4", "5"]
   expect tab.has_text(css(".moral"), "Keep asking why")
 }
 
 test "a fault that wouldn't show is refused, and the one before it can still be mended" {
   set_time_limit(240s)
-  tab = open_page()
-  tab.click("Stop")
-  tab.click(role(:tab, "3"))
+  tab = open_third_lesson()
   tab.click("Hide a fault")
   tab.press_in("Shop", "enter")
   tab.click("Pause")
@@ -34,7 +63,7 @@ test "a fault that wouldn't show is refused, and the one before it can still be 
   tab.click("Resume")
   tab.click("Go to that belt")
   tab.click("Add a card")
-  wait(250ms)
+  run_for(tab, 30)
   expect tab.texts(role(:tab)) == ["1", "2", "3 ✓", "4", "5"]
 }
 
@@ -62,24 +91,6 @@ test "the third lesson points to the checkbox" {
   expect tab.has_text(css(".lessons"), "Tick “One why at a time”")
   expect not tab.is_checked("One why at a time")
 }
-
-fn open_third_lesson() -> BrowserTab {
-  tab = open_page()
-  tab.click("Stop")
-  tab.click(role(:tab, "3"))
-  tab
-}
-
-fn give_the_blamed_belt_a_card(tab: BrowserTab) {
-  tab.press_in("Shop", "enter")
-  tab.click("Go to that belt")
-  tab.click("Add a card")
-  wait(250ms)
-}
-
-fn is_third_done(tab: BrowserTab) -> Bool { tab.texts(role(:tab))[2] == "3 ✓" }
-
-fn last_sale(tab: BrowserTab) -> List<Text> { tab.texts(css(".plates > strong")) }
 
 test "the third lesson isn't done while the screws are still paused, and is once a bicycle sells" {
   set_time_limit(480s)

@@ -35,7 +35,7 @@ pub var speed = Speed.normal
 pub var chosen: Thing? = none
 pub var passed = Set<Lesson>()
 pub var is_one_why_at_a_time = false
-var fault: Fault? = none
+pub var fault: Fault? = none
 
 // How far the learner has got, one why at a time.
 var told = untold
@@ -70,6 +70,7 @@ pub fn pass_time(seconds: F64) {
   while @spare_ticks >= 1.0 {
     @world.tick()
     @study.observe(@world)
+    if edit @fault is some(hidden) { hidden.observe(@world) }
     @spare_ticks -= 1.0
   }
 

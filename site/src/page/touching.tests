@@ -164,3 +164,29 @@ test "a tap that lands on a bar's rim, or rolls off the bar, chooses its bench" 
   swipe(tab, (x, bottom - 1.0), (x, bottom + 3.0))
   expect heading(tab) == "Pads"
 }
+
+test "a click on a belt that's dragged over another opens the one on top" {
+  set_time_limit(240s)
+  tab = open_page(size: (1280, 800))
+  tab.click("Stop")
+  tab.point_at(css(".stage"), 71.0, 367.0)
+  tab.pointer_down()
+  tab.point_at(css(".stage"), 513.0, 449.0)
+  tab.pointer_up()
+  for x in [360.0, 400.0, 440.0] {
+    tab.press("escape")
+    click_at(tab, x, 436.0)
+    expect heading(tab) == "Spare screws → Saddles"
+  }
+
+  tab.press_in("Saddles", "enter")
+  tab.click("from Screws")
+  expect heading(tab) == "Screws → Saddles"
+
+  click_at(tab, 360.0, 436.0)
+  tab.click("Take up the belt")
+  click_at(tab, 360.0, 436.0)
+  expect heading(tab) == "Screws → Saddles" and tab.is_visible("3 cards")
+  tab.press_in("Saddles", "enter")
+  expect tab.is_visible("Lay a belt from Spare screws")
+}

@@ -1,8 +1,9 @@
 import shading { vec2 }
+import ../floor/plan { station_at }
 import ../rules/chain { trace }
 import ../rules/story { asked }
 import ../study/study { Study, watch }
-import ./sketch { is_finite }
+import ./sketch { is_finite, shows_part }
 
 type Change = wait(u8) | pause(Station) | strip_cards(u8) | take_up(u8) | lay(u8, List<(u8, u8)>)
 
@@ -52,4 +53,29 @@ test "any floor can be sketched with any trail lit" (changes: List<Change>, touc
   watch(edit study, edit world, 1800)
   trail = study.trail(world, touched) else panic("it's long enough")
   expect is_finite(sketch_of(world, Highlights { spotlight: Spotlight {}, chosen: none, trail }))
+}
+
+type Drags = List<(u8, List<(u8, u8)>)> where 1 <= it.size <= 6
+
+test "wherever the picture shows a belt's track, a touch opens that belt" (drags: Drags) {
+  set_time_limit(240s)
+  var world = World()
+  for (pair, path) in drags { apply(edit world, :lay(pair, path[..min(path.size, 3)])) }
+  whole = sketch_of(world, Highlights { spotlight: Spotlight {}, chosen: none })
+  var touches = 0
+  for i, route in world.routes {
+    var own = Sketch()
+    draw_belt(edit own, world.factory.belts[i], route, world.ticks)
+
+    // These go from end to end, and from one edge of the track to the other.
+    for step in 0..=12 {
+      spot = route.spot(F32(step) / 12)
+      at = spot.at + spot.heading.perpendicular() * (F32((step + i) % 5 - 2) * 0.9)
+      if station_at(at) is not none or not shows_part(whole, own, at) { continue }
+      expect world.thing_at(at) == Thing.belt(route.from, route.to)
+      touches += 1
+    }
+  }
+
+  expect touches >= 100
 }

@@ -73,6 +73,8 @@ These are proved in site/src/study.
 ## What a touch finds
 A touch chooses what the learner sees under their finger. Anywhere on a name, or on a bar that's shown, it chooses that bench, at any size and zoom, whatever lies under it. A drag may begin or end there too, and the wheel and a pinch work there as they do on the floor.
 
+Where belts overlap, a touch opens the one whose track is drawn on top, which is the one that was laid last. Moving a belt doesn't bring it to the top. A touch that just misses a bench or a track still finds it.
+
 ## Which way a chain goes
 Where a bench lacks several parts, the chain follows the first in its recipe. At every link, of the belts that could end the wait, it follows the first that fits:
 
@@ -126,6 +128,7 @@ Other ties go to the belt that was laid first. The rules go by ticks, and not by
 
 ## Limits
 - **The floor isn't kept.** A reload loses a learner's belts, cards, studies and passed lessons. "Start over" and "Take up the belt" act at once, with no undo.
+- **A dragged belt goes where it's drawn, so it can hide another,** or lie where a "+" button will lay one. The buttons of the hidden belt's benches still reach it.
 - **A keyboard can't shape a belt.** It can lay any belt, but only along the usual path.
 - **A pick doesn't stay with the bin that it began on.** If a belt that was laid earlier delivers partway through, the bench takes that piece instead, in the time that's left. That's about one pick in sixty, and the piece in flight is seen to swap.
 

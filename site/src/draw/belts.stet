@@ -1,6 +1,6 @@
 // A belt, the wire beside it that its cards come back along, and the bins and cards themselves.
 import shading { Vec2, sin, srgb, vec2 }
-import ../floor/route { Route, Spot, belt_speed }
+import ../floor/route { Route, Spot, belt_speed, track_width }
 import ../rules/belt { Belt }
 import ../rules/kit { Piece }
 import ../rules/part { Part }
@@ -9,7 +9,9 @@ import ./parts { draw_part }
 import ./pen { Pen }
 import ./sketch { Sketch }
 
-pub const belt_width: F32 = 3.1
+// This is the colored part of a track, inside its dark edges.
+pub const belt_width: F32 = track_width - 0.7
+
 const wire_offset: F32 = 2.3
 const chevron_spacing: F32 = 3
 const bin_half = vec2(2.1, 2.1)
@@ -18,20 +20,14 @@ const card_paper = srgb(0xfff6dc)
 
 pub fn draw_belt(edit sketch: Sketch, belt: Belt, route: Route, ticks: Int) {
   color = palette.of_part(belt.part)
-  track = track_of(route)
-  sketch.polyline(track, belt_width + 0.7, palette.night)
+  track = route.track()
+  sketch.polyline(track, track_width, palette.night)
   sketch.polyline(track, belt_width, color * 0.5)
   sketch.polyline(track, belt_width - 0.55, palette.night.mix(color, 0.075))
   draw_chevrons(edit sketch, belt, route, ticks)
   for i in 0..route.points.size {
     sketch.disc(beside(route.spot(F32(i) / F32(route.points.size - 1))), 0.14, card_paper * 0.4)
   }
-}
-
-// The route, carried on at each end so that the belt runs under the benches.
-pub fn track_of(route: Route) -> List<Vec2> {
-  (first, last) = (route.spot(0), route.spot(1))
-  [first.at - first.heading * 2.2] + route.points + [last.at + last.heading * 2.2]
 }
 
 // A belt that has no cards stands still.

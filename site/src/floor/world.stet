@@ -11,7 +11,7 @@ import ./street { Demand, Street, ridden_off }
 
 pub const ticks_per_second = 60
 
-// A touch finds a belt if it's within this distance of the middle of it.
+// A touch that's on no track finds the nearest belt, if it's within this distance of its middle.
 const belt_reach: F32 = 3.5
 
 // Something that can be touched. A belt is known by its benches, since its place in the list
@@ -104,6 +104,12 @@ pub fn World.belt_between(self, from: Station, to: Station) -> Size? {
 
 pub fn World.thing_at(self, point: Vec2) -> Thing? {
   if station_at(point) is some(station) { return Thing.bench(station) }
+
+  // Belts are drawn in the order of their list, so the last is on top.
+  if @routes.last_where(route => route.covers(point)) is some(top) {
+    return Thing.belt(top.from, top.to)
+  }
+
   nearest = try List.filled_by(@routes.size, i => i).min_by(i => @routes[i].distance_to(point))
   if @routes[nearest].distance_to(point) > belt_reach { return none }
   Thing.belt(Station.all[@factory.belts[nearest].from], Station.all[@factory.belts[nearest].to])

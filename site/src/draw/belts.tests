@@ -1,5 +1,7 @@
 // The belts that the "+" buttons lay leave each other to be seen.
-import ../floor/plan { Station, usual_path }
+import ../floor/plan { Station, first_belts, usual_path }
+import ../floor/world { Thing, World }
+import ../rules/belt { most_cards }
 
 fn usual_route(from: Station, to: Station) -> Route {
   Route.between(from, to, usual_path(from, to))
@@ -18,4 +20,53 @@ test "the spare screws for the handlebars don't wait on top of the tubes" {
 fn do_bins_miss(a: Vec2, b: Vec2) -> Bool {
   offset = (a - b).abs()
   offset.x >= bin_half.x * 2 or offset.y >= bin_half.y * 2
+}
+
+// Every belt that fits, with those of the spare benches last.
+fn floor_with_every_belt() -> World {
+  var world = World()
+  for from in Station.all {
+    for to in Station.all {
+      if world.factory.can_supply(Int(from), Int(to)) {
+        world.lay_belt(from, to, usual_path(from, to))
+      }
+    }
+  }
+
+  world
+}
+
+test "any two belts keep clear of each other, or else cross and soon part" {
+  routes = floor_with_every_belt().routes
+  expect routes.size == 26
+  for i, upper in routes {
+    for lower in routes[..i] {
+      gaps = upper.points.map(point => lower.distance_to(point))
+      shared = F32(gaps.count(gap => gap < belt_width)) / F32(gaps.size) * upper.length()
+      does_cross = gaps.any(gap => gap < belt_width / 2)
+      expect if does_cross { shared <= belt_width * 4 } else { shared == 0 }
+    }
+  }
+}
+
+test "on a full floor no waiting bin covers another belt's, even if a spare belt has every card" {
+  var world = floor_with_every_belt()
+  fullest = each(first_belts().size..world.routes.size)
+  for _ in 0..most_cards { world.add_card(fullest) }
+  world.set_paused(:shop, true)
+  world.run_for(240)
+  var places = List<Vec2>()
+  for i, belt in world.factory.belts {
+    expect belt.bins.size == belt.issued
+    own = belt.bins.map(bin => bin_place(belt, world.routes[i], bin.to_go))
+    expect own.all(at => places.all(other => do_bins_miss(at, other)))
+    places.extend(own)
+  }
+}
+
+test "a touch on the middle of any belt opens it, so a beacon or a trail's sign can be followed" {
+  world = floor_with_every_belt()
+  for route in world.routes {
+    expect world.thing_at(route.spot(0.5).at) == Thing.belt(route.from, route.to)
+  }
 }

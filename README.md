@@ -75,6 +75,8 @@ A touch chooses what the learner sees under their finger. Anywhere on a name, or
 
 Where belts overlap, a touch opens the one whose track is drawn on top, which is the one that was laid last. Moving a belt doesn't bring it to the top. A touch that just misses a bench or a track still finds it.
 
+A belt that's laid by its "+" button follows a set path, and comes to its customer at a place of its own. It may cross the plan's other belts, but otherwise keeps clear of them as far as the floor has room, and its waiting bins cover no others.
+
 ## Which way a chain goes
 Where a bench lacks several parts, the chain follows the first in its recipe. At every link, of the belts that could end the wait, it follows the first that fits:
 
@@ -129,6 +131,7 @@ Other ties go to the belt that was laid first. The rules go by ticks, and not by
 ## Limits
 - **The floor isn't kept.** A reload loses a learner's belts, cards, studies and passed lessons. "Start over" and "Take up the belt" act at once, with no undo.
 - **A dragged belt goes where it's drawn, so it can hide another,** or lie where a "+" button will lay one. The buttons of the hidden belt's benches still reach it.
+- **Long queues can meet.** If cards are added to both of two belts that cross or run side by side, the bins at the backs of their queues may overlap.
 - **A keyboard can't shape a belt.** It can lay any belt, but only along the usual path.
 - **A pick doesn't stay with the bin that it began on.** If a belt that was laid earlier delivers partway through, the bench takes that piece instead, in the time that's left. That's about one pick in sixty, and the piece in flight is seen to swap.
 

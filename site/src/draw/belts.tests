@@ -23,7 +23,7 @@ fn do_bins_miss(a: Vec2, b: Vec2) -> Bool {
 }
 
 // Every belt that fits, with those of the spare benches last.
-fn floor_with_every_belt() -> World {
+pub fn floor_with_every_belt() -> World {
   var world = World()
   for from in Station.all {
     for to in Station.all {

@@ -23,7 +23,8 @@ pub fn top_color(sketch: Sketch, at: Vec2) -> Rgb? {
 // Whether a point of the whole picture shows one of the shapes of this part of it, other than a
 // speck or a thin line.
 pub fn shows_part(whole: Sketch, part: Sketch, at: Vec2) -> Bool {
-  whole.shapes.last_where(shape => shape.color.a == 1 and shape.coverage(at, 0.001) > 0) is some(top)
+  whole.shapes.last_where(shape => shape.color.a == 1 and shape.coverage(at, 0.001) > 0)
+      is some(top)
     and top.coverage(at, 0.001) == 1
     and top.half.y > 1
     and part.shapes.has(top)

@@ -1,9 +1,11 @@
 // A touch chooses what the learner sees under their finger.
 import test_tabs { BoundingBox, BrowserTab, css }
+import ../draw/belts { floor_with_every_belt }
 import ../floor/plan { Station }
 import ../floor/world { World }
-import ../looking { click_at, heading, open_page, run_for, swipe, tap_at }
+import ../looking { click_at, heading, open_page, run_for, swipe, tap_at, touch }
 import ./study_views { bar_of }
+import ./tracing { floor_with_spare_wheels }
 import ./viewport { Viewport }
 
 with test_tabs
@@ -189,4 +191,19 @@ test "a click on a belt that's dragged over another opens the one on top" {
   expect heading(tab) == "Screws → Saddles" and tab.is_visible("3 cards")
   tab.press_in("Saddles", "enter")
   expect tab.is_visible("Lay a belt from Spare screws")
+}
+
+test "with all seven spare belts laid by their buttons, the middle of each belt opens it" {
+  set_time_limit(480s)
+  tab = floor_with_spare_wheels()
+  for label in ["to Handlebars", "to Saddles", "to Pedals"] {
+    tab.press_in("Spare screws", "enter")
+    tab.click("Lay a belt {label}")
+  }
+
+  run_for(tab, 40)
+  for route in floor_with_every_belt().routes {
+    touch(tab, route.spot(0.5).at)
+    expect heading(tab) == "{route.from.label} → {route.to.label}"
+  }
 }

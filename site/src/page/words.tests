@@ -54,8 +54,8 @@ test "a bench with no card is traced past a paused customer, to a bin that's on 
 }
 
 test "the pedals are traced to the spare screws while the screws are paused" {
-  var world =
-    floor_with([(:spare_screws, :handlebars), (:spare_screws, :saddles), (:spare_screws, :pedals)])
+  var world = World()
+  for to in [Station.handlebars, :saddles, :pedals] { world.lay_belt(:spare_screws, to, []) }
   world.set_paused(:screws, true)
   world.run_for(23)
   expect proverb_at(world, :pedals) == [

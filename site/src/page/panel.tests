@@ -1,6 +1,6 @@
 // The panel holds still until the learner acts.
-import test_tabs { BoundingBox, BrowserTab, css, wait }
-import ../looking { click_at, heading, open_page, tap_at }
+import test_tabs { BoundingBox, BrowserTab, css, role, wait }
+import ../looking { heading, open_floor, open_page, run_for, tap_at }
 
 with test_tabs
 
@@ -26,4 +26,88 @@ test "in a phone's panel that's scrolled to the bottom, Pause stays put as the c
   }
 
   expect lengths.size >= 3
+}
+
+// All that lies above a chain or a trail, and the footer.
+fn fixtures(tab: BrowserTab) -> List<BoundingBox> {
+  tab.bounding_boxes(
+    css(
+      "aside :is(h1, h2, .trail h3, dd, tr, .mode, .one-why, .shares, header button, .chips button, footer)"
+    )
+  )
+}
+
+// Lets a minute of the floor's time pass at Fast, and returns how many heights the inspector had.
+fn expect_a_still_minute(tab: BrowserTab) -> Int {
+  before = fixtures(tab)
+  var heights = Set<Text>()
+  for _ in 0..60 {
+    wait(250ms)
+    expect fixtures(tab) == before
+    _ = heights.add("{tab.bounding_box(css(".inspector")).height}")
+  }
+
+  heights.size
+}
+
+test "however the panel is scrolled, time moves nothing above the chain or the trail" {
+  set_time_limit(480s)
+  (size, bench, control) = each(
+    ((390, 800), "Pedals", "One why at a time"),
+    ((390, 800), "Pedals", "Time study"),
+    ((390, 664), "Bicycles", "Now"),
+    ((1366, 640), "Bicycles", "Now"),
+    ((1366, 500), "Shop", "Time study"),
+  )
+
+  tab = open_page(size: size)
+  tab.click("Fast")
+  tab.click(control)
+  tab.press_in(bench, "enter")
+
+  // The second time, the panel goes a little way back up from its bottom.
+  for back_up in [0.0, 20.0] {
+    top = tab.bounding_box(css("h1")).y
+    scroll_panel(tab, 2000.0)
+    scroll_panel(tab, -back_up)
+    expect back_up > 0.0 or tab.bounding_box(css("h1")).y < top
+    heights = expect_a_still_minute(tab)
+    expect back_up > 0.0 or heights > 1
+  }
+}
+
+test "a lesson that's passed moves nothing above it" {
+  set_time_limit(240s)
+  tab = open_page(size: (390, 664))
+  tab.click(role(:tab, "3"))
+  tab.click("Fast")
+  tab.click("Hide a fault")
+  tab.press_in("Shop", "enter")
+  tab.press_in("Go to that belt", "enter")
+  tab.press_in("Add a card", "enter")
+  scroll_panel(tab, 2000.0)
+  expect not tab.is_visible(css(".moral"))
+  _ = expect_a_still_minute(tab)
+  expect tab.is_visible(css(".moral"))
+}
+
+test "at any width, a belt's buttons stay put as its share of the study grows" {
+  set_time_limit(240s)
+  tab = open_floor()
+  tab.click("Time study")
+  tab.press_in("Rims", "enter")
+  tab.click("from Tubes")
+  for _ in 0..2 { tab.click("Remove a card") }
+  var places = List<List<BoundingBox>>()
+  for share in ["–", "100%"] {
+    expect tab.texts(css(".held-back strong")) == [share]
+    places.push(List.filled_by(10, i => {
+      tab.resize(320 + i * 10, 1000)
+      tab.bounding_box("Add a card")
+    }))
+
+    run_for(tab, 1)
+  }
+
+  expect places[0] == places[1]
 }

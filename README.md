@@ -105,6 +105,9 @@ Time goes on while the learner thinks, so the chain may change, and a link that'
 
 So on a busy floor a story seldom lasts long, and it helps to stop time. In a short window, the panel scrolls to the story on a tick, a press, or a touch on another bench.
 
+## The panel holds still
+However the panel is scrolled, Pause, the belts' buttons and everything above them stay put until the learner acts, under both Now and Time study. Only what lies below a chain's or a trail's first line may move, and the lessons are there too. So a chain that grows shorter in a scrolled panel leaves a blank, until the learner scrolls back or turns to something else.
+
 ## Finding the fault
 Lesson 3 is done at the first sale that's made while the belt of the latest hidden fault has a card. So a bench that's still paused, or an earlier fault, may have to be seen to as well. While that belt has a card and the lesson isn't done, the lesson says so, and points to the Shop.
 

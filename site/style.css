@@ -49,15 +49,24 @@ main { display: grid; grid-template: 100dvh / minmax(0, 1fr) 320px; }
 
 /* The panel */
 aside {
-  display: flex;
-  flex-direction: column;
-  gap: 0.9rem;
-  padding: 1rem 1.2rem 0;
-  overflow-y: auto;
+  --panel-width: 319px;
+  overflow: hidden auto;
+  overflow-anchor: none;
   background: #111b28;
   border-left: 1px solid #26364a;
 }
-aside > footer {
+
+/* Its width is set, so that a scroll bar comes and goes in the margin, and moves nothing. */
+.sheet {
+  display: flex;
+  flex-direction: column;
+  gap: 0.9rem;
+  width: calc(var(--panel-width) - 2.4rem);
+  margin-left: 1.2rem;
+  padding-top: 1rem;
+  background: inherit;
+}
+.sheet > footer {
   position: sticky;
   bottom: 0;
   display: grid;
@@ -112,6 +121,7 @@ h2 { margin: 0; font-size: 1.25rem; font-weight: 400; color: #f4ead2; }
 .legend, .proverb { display: grid; gap: 0.3rem; margin: 0; padding: 0; list-style: none; }
 .legend { grid-template-columns: 1fr 1fr; color: #b8c6d6; }
 .shares { font-variant-numeric: tabular-nums; }
+.held-back strong { display: inline-block; width: 3em; }
 .story { display: grid; gap: inherit; outline: none; }
 .story, .story button { scroll-margin-bottom: 7rem; }
 .proverb { font: 0.98rem/1.35 var(--font-heading); }
@@ -171,5 +181,5 @@ h2 { margin: 0; font-size: 1.25rem; font-weight: 400; color: #f4ead2; }
 @media (max-aspect-ratio: 1) {
   main { grid-template: min(80vw, 58dvh) minmax(0, 1fr) / 100%; height: 100dvh; }
   .toasts { --toasts-inset: auto 1rem 6rem auto; }
-  aside { border-left: none; border-top: 1px solid #26364a; }
+  aside { --panel-width: 100vw; border-left: none; border-top: 1px solid #26364a; }
 }

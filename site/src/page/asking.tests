@@ -207,7 +207,7 @@ test "on a phone, the story and its button stay clear of the panel's footer" {
     wait(250ms)
     story = tab.bounding_box(css(".story"))
     expect lines(tab).size == shown and story.y >= tab.bounding_box(css("aside")).y
-    expect story.y + story.height <= tab.bounding_box(css("aside > footer")).y
+    expect story.y + story.height <= tab.bounding_box(css("aside footer")).y
     if shown == 1 { tab.focus("Why?") }
     tab.press("enter")
   }

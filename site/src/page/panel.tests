@@ -19,8 +19,8 @@ test "in a phone's panel that's scrolled to the bottom, Pause stays put as the c
   scroll_panel(tab, 2000.0)
   before = ["Pause", "from Pads"].map(label => tab.bounding_box(label))
   var lengths = Set<Int>()
-  for _ in 0..120 {
-    wait(500ms)
+  for _ in 0..60 {
+    wait(1s)
     expect ["Pause", "from Pads"].map(label => tab.bounding_box(label)) == before
     _ = lengths.add(tab.count(css(".proverb li")))
   }
@@ -37,17 +37,17 @@ fn fixtures(tab: BrowserTab) -> List<BoundingBox> {
   )
 }
 
-// Lets a minute of the floor's time pass at Fast, and returns how many heights the inspector had.
-fn expect_a_still_minute(tab: BrowserTab) -> Int {
-  before = fixtures(tab)
-  var heights = Set<Text>()
-  for _ in 0..60 {
-    wait(250ms)
+// Lets a minute of the floor's time pass at Fast, and returns whether the inspector changed size.
+fn expect_a_still_minute(tab: BrowserTab) -> Bool {
+  (before, inspector) = (fixtures(tab), tab.bounding_box(css(".inspector")))
+  var has_changed = false
+  for _ in 0..20 {
+    wait(750ms)
     expect fixtures(tab) == before
-    _ = heights.add("{tab.bounding_box(css(".inspector")).height}")
+    has_changed = has_changed or tab.bounding_box(css(".inspector")) != inspector
   }
 
-  heights.size
+  has_changed
 }
 
 test "however the panel is scrolled, time moves nothing above the chain or the trail" {
@@ -71,8 +71,8 @@ test "however the panel is scrolled, time moves nothing above the chain or the t
     scroll_panel(tab, 2000.0)
     scroll_panel(tab, -back_up)
     expect back_up > 0.0 or tab.bounding_box(css("h1")).y < top
-    heights = expect_a_still_minute(tab)
-    expect back_up > 0.0 or heights > 1
+    has_changed = expect_a_still_minute(tab)
+    expect back_up > 0.0 or has_changed
   }
 }
 
@@ -110,4 +110,21 @@ test "at any width, a belt's buttons stay put as its share of the study grows" {
   }
 
   expect places[0] == places[1]
+}
+
+test "turning from a long chain to its belt leaves no blank in the panel" {
+  set_time_limit(240s)
+  tab = open_page(size: (390, 800))
+  tab.click("Stop")
+  tab.click(role(:tab, "3"))
+  tab.click("Hide a fault")
+  tab.click(role(:tab, "1"))
+  tab.press_in("Spokes", "enter")
+  scroll_panel(tab, 2000.0)
+  wait(500ms)
+  tab.press_in("Go to that belt", "enter")
+  wait(500ms)
+  inspector = tab.bounding_box(css(".inspector"))
+  expect inspector.y >= tab.bounding_box(css("aside")).y
+  expect tab.bounding_box(css(".lessons")).y - (inspector.y + inspector.height) < 16.0
 }

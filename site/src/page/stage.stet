@@ -4,6 +4,7 @@ import gpu
 import graphics
 import extra/zoomable/buttons
 import ../draw/scene { Highlights, draw_scene }
+import ./panel { hold_scroll }
 import ./plates { Plates }
 import ./pointer
 import ./state
@@ -34,6 +35,7 @@ task play {
   var last_frame = await Window.next_frame()
   loop {
     now = await Window.next_frame()
+    hold_scroll()
     state.pass_time(min((now - last_frame) / 1000.0, longest_frame_seconds))
     last_frame = now
     graphics.resize_to_display(canvas)

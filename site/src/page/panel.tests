@@ -1,5 +1,5 @@
 // The panel holds still until the learner acts.
-import test_tabs { BoundingBox, BrowserTab, css, role, wait }
+import test_tabs { BoundingBox, BrowserTab, becomes_true, css, role, wait }
 import ../looking { heading, open_floor, open_page, run_for, tap_at }
 
 with test_tabs
@@ -127,4 +127,34 @@ test "turning from a long chain to its belt leaves no blank in the panel" {
   inspector = tab.bounding_box(css(".inspector"))
   expect inspector.y >= tab.bounding_box(css("aside")).y
   expect tab.bounding_box(css(".lessons")).y - (inspector.y + inspector.height) < 16.0
+}
+
+fn is_story_in_sight(tab: BrowserTab) -> Bool {
+  story = tab.bounding_box(css(".story"))
+  story.y >= tab.bounding_box(css("aside")).y
+    and story.y + story.height <= tab.bounding_box(css("aside footer")).y
+}
+
+test "after a press of Why?, a phone's panel stays at its top while the button goes and comes" {
+  set_time_limit(480s)
+  tab = open_page(size: (390, 664), has_touch_screen: true)
+  top = tab.bounding_box(css("h1"))
+  tab.tap("One why at a time")
+  tap_at(tab, 188.0, 218.0)
+  expect becomes_true(30s, () => tab.is_visible("Why?"))
+  tab.tap("Why?")
+  scroll_panel(tab, -2000.0)
+  var was_there = true, returns = 0
+  for _ in 0..60 {
+    wait(1s)
+    expect tab.bounding_box(css("h1")) == top
+    is_there = tab.is_visible("Why?")
+    if is_there and not was_there { returns += 1 }
+    was_there = is_there
+  }
+
+  expect returns >= 3 and becomes_true(30s, () => tab.is_visible("Why?"))
+  expect tab.is_focused("Why?") and not is_story_in_sight(tab)
+  tab.press("enter")
+  expect is_story_in_sight(tab)
 }

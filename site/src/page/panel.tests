@@ -158,3 +158,44 @@ test "after a press of Why?, a phone's panel stays at its top while the button g
   tab.press("enter")
   expect is_story_in_sight(tab)
 }
+
+test "wherever the focus was left, time doesn't scroll the panel to it, up or down" {
+  set_time_limit(480s)
+  (focused, down) = each(("Why?", -2000.0), ("Why?", 2000.0), ("Pause", -2000.0))
+  tab = open_page(size: (390, 600))
+  tab.click("Fast")
+  tab.click("One why at a time")
+  tab.click(role(:tab, "3"))
+  tab.press_in("Pedals", "enter")
+  expect becomes_true(30s, () => tab.is_visible("Why?"))
+  tab.focus(focused)
+  scroll_panel(tab, down)
+  expect expect_a_still_minute(tab)
+}
+
+test "only a tick, a press of Why? or a touch on another bench scrolls to the story" {
+  set_time_limit(240s)
+  tab = open_page(size: (390, 664))
+  tab.click("Stop")
+  tab.click(role(:tab, "3"))
+  tab.click("Hide a fault")
+  tab.press_in("Bicycles", "enter")
+  for (control, key, does_scroll) in [
+    ("One why at a time", "space", true),
+    ("Shop", "enter", true),
+    ("Why?", "enter", true),
+    ("Shop", "enter", false),
+    ("Time study", "enter", false),
+    ("Now", "enter", false),
+    ("Run", "enter", false),
+    ("One why at a time", "space", false),
+  ] {
+    tab.focus(control)
+    scroll_panel(tab, -2000.0)
+    top = tab.bounding_box(css("h1"))
+    tab.press(key)
+    wait(500ms)
+    expect (control, tab.bounding_box(css("h1")) != top) == (control, does_scroll)
+    if does_scroll { expect is_story_in_sight(tab) }
+  }
+}

@@ -101,12 +101,12 @@ Time goes on while the learner thinks, so the chain may change, and a link that'
 - The links that were shown stay, up to the first where the chain now has another bench or another want. That one goes, with those after it, and they have to be asked for again even if they come back. The chain's first link is always shown.
 - A hidden cause stays hidden when the chain grows shorter, so long as it has a link.
 - A cause that has been given is kept up to date, until the chain has a link that wasn't shown. Then "Why?" comes back.
-- If "Why?" goes while it has the focus, it gets that back when it returns, unless the learner has moved on.
+- If "Why?" goes while it has the focus, it gets that back when it returns, unless the learner has moved on. That doesn't scroll the panel.
 
-So on a busy floor a story seldom lasts long, and it helps to stop time. In a short window, the panel scrolls to the story on a tick, a press, or a touch on another bench.
+So on a busy floor a story seldom lasts long, and it helps to stop time. In a short window, the panel scrolls to the story on a tick, a press of "Why?", or a touch on another bench, and at no other time.
 
 ## The panel holds still
-However the panel is scrolled, Pause, the belts' buttons and everything above them stay put until the learner acts, under both Now and Time study. Only what lies below a chain's or a trail's first line may move, and the lessons are there too. So a chain that grows shorter in a scrolled panel leaves a blank, until the learner scrolls back or turns to something else.
+The panel never scrolls by itself. However it's scrolled, Pause, the belts' buttons and everything above them stay put until the learner acts, under both Now and Time study. Only what lies below a chain's or a trail's first line may move, and the lessons are there too. So a chain that grows shorter in a scrolled panel leaves a blank, until the learner scrolls back or turns to something else.
 
 ## Finding the fault
 Lesson 3 is done at the first sale that's made while the belt of the latest hidden fault has a card. So a bench that's still paused, or an earlier fault, may have to be seen to as well. While that belt has a card and the lesson isn't done, the lesson says so, and points to the Shop.

@@ -1,4 +1,5 @@
 // The part of the panel that's about whatever was touched.
+import browser
 import ../floor/plan { Station }
 import ../floor/world { Thing }
 import ../rules/story { Story }
@@ -42,6 +43,19 @@ view Legend() {
 
 view BenchInspector(station: Station) {
   live is_paused = state.world.factory.benches[Int(station)].is_paused
+  var presses = 0
+
+  // In a short window the story grows under the panel's footer. Only these three scroll to it.
+  task keep_story_in_sight {
+    restart on state.is_one_why_at_a_time, @presses, state.chosen
+
+    if state.is_one_why_at_a_time and state.mode == :now { Window.scroll_into_view("story") }
+  }
+
+  fn ask() {
+    state.ask_why()
+    @presses += 1
+  }
 
   <header class="row">
     <h2>{station.label}</h2>
@@ -57,30 +71,24 @@ view BenchInspector(station: Station) {
   <BeltButtons station={station}/>
   if state.story is some(shown) {
     if state.is_one_why_at_a_time {
-      <OneWhyAtATime shown={shown}/>
+      <OneWhyAtATime shown={shown} on.ask={ask()}/>
     } else {
       <Proverb shown={shown}/>
     }
   }
 }
 
-view OneWhyAtATime(shown: Story) {
-  var presses = 0
-
+view OneWhyAtATime(shown: Story, on.ask) {
   // "Why?" goes while the bench works for a moment. Its focus falls to the story, which hands it
-  // back.
+  // back. `autofocus` would scroll the panel to do that.
   var is_holding_focus = false
+  var why_button: HTMLElement? = none
 
-  // In a short window the story grows under the panel's footer. Only the learner's acts scroll it.
-  task keep_in_sight {
-    restart on @presses, state.chosen
+  task hand_back_focus {
+    run while @is_holding_focus and shown is :begun(_)
 
-    Window.scroll_into_view("story")
-  }
-
-  fn ask() {
-    state.ask_why()
-    @presses += 1
+    await next_draw()
+    if @why_button is some(button) { button.focus(prevent_scroll: true) }
   }
 
   <div
@@ -93,7 +101,7 @@ view OneWhyAtATime(shown: Story) {
   >
     <Proverb shown={shown}/>
     if shown is :begun(_) {
-      <button class="small primary" autofocus={@is_holding_focus} on.click={ask()}>"Why?"</button>
+      <button class="small primary" on.mount={@why_button = element} on.click={on.ask()}>"Why?"</button>
     }
   </div>
 }

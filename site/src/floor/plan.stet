@@ -92,8 +92,15 @@ fn spare_belts() -> List<PlannedBelt> {
       (56, 32), (67, 32), (74, 14), (92, 13.5), (100, 17.5), (114, 17.5),
     ]),
     belt(:spare_wheels, :bicycles, 0, [(114, 17), (126, 17), (127, 31), (139, 33), (139, 53)]),
-    belt(:spare_screws, :handlebars, 0, [(13, 53.3), (26, 53.3), (35, 49.6), (44, 52.2), (57.5, 52.2), (58, 56)]),
-    belt(:spare_screws, :saddles, 0, [(13, 58), (35, 58), (50, 75), (61, 75.5), (68, 83.5), (76, 83), (87, 79.4)]),
-    belt(:spare_screws, :pedals, 0, [(13, 62.7), (28, 62.7), (37.5, 84), (38.6, 100.5), (46, 100.7), (66, 100.8), (72, 99.8), (79, 98.2)]),
+    belt(:spare_screws, :handlebars, 0, [
+      (13, 53.3), (26, 53.3), (35, 49.6), (44, 52.2), (57.5, 52.2), (58, 56),
+    ]),
+    belt(:spare_screws, :saddles, 0, [
+      (13, 58), (35, 58), (50, 75), (61, 75.5), (68, 83.5), (76, 83), (87, 79.4),
+    ]),
+    belt(:spare_screws, :pedals, 0, [
+      (13, 62.7), (28, 62.7), (37.5, 84), (38.6, 100.5), (46, 100.7), (66, 100.8), (72, 99.8),
+      (79, 98.2),
+    ]),
   ]
 }

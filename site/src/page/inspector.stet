@@ -101,7 +101,9 @@ view OneWhyAtATime(shown: Story, on.ask) {
   >
     <Proverb shown={shown}/>
     if shown is :begun(_) {
-      <button class="small primary" on.mount={@why_button = element} on.click={on.ask()}>"Why?"</button>
+      <button class="small primary" on.mount={@why_button = element} on.click={on.ask()}>
+        "Why?"
+      </button>
     }
   </div>
 }

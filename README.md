@@ -44,6 +44,7 @@ These are proved in site/src/floor.
 - **One person stands in the street's queue for each of the shop's riders.** Nobody is turned away while there's room, and everyone who has come is on the way, waiting, counted as turned away, or has bought a bicycle.
 - **A drag is refused only if it doesn't end on a bench that fits,** and otherwise runs from the supplier to the customer.
 - **A hidden fault takes all the cards of one belt,** and no others, and the shop's chain then ends at that belt. The chain is checked on every call, and if no fault is hidden then nothing changes. That one can be hidden on any belt of the opening floor is only tested.
+- **A fault counts as mended from the first tick with a sale in which its belt has a card,** and a newly hidden one doesn't. That it's given every tick, and that lesson 3 goes by the latest fault, is only tested.
 - **"Hide a fault" refuses only when the shop would miss no loop.** A loop is missed if, two minutes after it has lost its cards, the shop's chain ends at it.
 
 ### Proved for the time study
@@ -57,13 +58,15 @@ These are proved in site/src/study.
 - They take the recipes, the list of parts, the times, the speeds and the limits as they're written. They check only that the recipes and the list agree.
 - They follow a bench a tick at a time, and don't say that a whole floor goes on selling.
 - They say nothing about a call that panics, or stops with an error. The code in site/src/rules is proved not to panic, short of a counter passing 2^56 or the stack or memory running out. But it's checked at run time that the bench or belt which it's asked about exists, and that a belt which it's asked to lay fits. The rest of the code isn't proved never to panic.
-- None of the project's functions is assumed to return. But some claims use the same helpers as the code that they check, so a slip in one of these could go unseen: `could_bring` and `far_end` for a chain, `Story.links` for one why at a time, `Route.ticks` for a belt's time, and `without_cards`, which skips the two minutes, for a fault.
+- None of the project's functions is assumed to return. But some claims use the same helpers as the code that they check, so a slip in one of these could go unseen: `could_bring` and `far_end` for a chain, `Story.links` for one why at a time, `Route.ticks` for a belt's time, `Stroke.target` for where a drag ends, and `without_cards`, which skips the two minutes, for a fault.
 - A study's claims assume that its counts were made on the belts that the floor has now. That rests on its beginning afresh after a change, which is only tested.
 
 ### Only tested
 - The floor keeps up with the usual demand, any floor sells again once it's whole and each loop has a card, and a bench with several customers serves them in turn.
 - Each lesson can be done, and isn't passed by the near misses that were tried.
 - The picture, the words and the figures match the rules' state, and each control changes the thing that it names. The page's tests look in the picture for benches, lamps, kits, belts, bins, cards, riders, the lit chain and its beacon, and the trail and its sign.
+- A touch finds the name, the bar or the uppermost track that's under it, and the belts of the "+" buttons and their waiting bins keep clear of the others.
+- The panel holds still while time runs, and scrolls to the story only when it should.
 - With one why at a time, the page shows no more than was asked for, and begins again when it should. A hidden cause passes no lesson, and asking why leaves the floor and the study alone. "Why?" keeps the focus, and stays in sight on a phone.
 - When a study begins afresh, and which earlier one is kept. Its four figures, how long a rider waited, and the rounding of a step's share or a belt's.
 - Names and bars are legible on a phone 390 wide, and don't overlap.
@@ -136,6 +139,8 @@ Other ties go to the belt that was laid first. The rules go by ticks, and not by
 - **A dragged belt goes where it's drawn, so it can hide another,** or lie where a "+" button will lay one. The buttons of the hidden belt's benches still reach it.
 - **Long queues can meet.** If cards are added to both of two belts that cross or run side by side, the bins at the backs of their queues may overlap.
 - **A keyboard can't shape a belt.** It can lay any belt, but only along the usual path.
+- **On a phone, a notice can briefly cover a control.**
+- **In a short window, the footer can cover the chain or the focused button.** Scrolling the panel brings it back.
 - **A pick doesn't stay with the bin that it began on.** If a belt that was laid earlier delivers partway through, the bench takes that piece instead, in the time that's left. That's about one pick in sixty, and the piece in flight is seen to swap.
 
 ## The code

@@ -1,8 +1,8 @@
 import shading { vec2 }
 import test_tabs { css, open_tab, wait }
-import ./floor/plan { Station }
 import ./floor/world { World }
-import ./looking { look, open_floor, open_page, run_for, shows, world_after }
+import ./looking { look, open_floor, open_page, run_for, shows }
+import ./testing/floors { belt_of, on_bare_floor, world_after }
 
 with test_tabs
 
@@ -27,7 +27,7 @@ test "an empty floor has benches, workers, lamps, names, belts and free cards" {
   set_time_limit(120s)
   tab = open_floor()
   look(tab)
-  expect shows(tab, vec2(120, 33), 0x1d2c3c) and shows(tab, vec2(2, 114), 0x3b4756)
+  expect shows(tab, on_bare_floor, 0x1d2c3c) and shows(tab, vec2(2, 114), 0x3b4756)
   expect shows(tab, vec2(7.2, 55), 0x173a63) and shows(tab, vec2(12, 50.5), 0xf4ead2)
   expect tab.count(css(".plates > button")) == 17 and tab.is_visible("Spare screws")
 
@@ -50,8 +50,7 @@ test "bins, their parts and the returning cards are drawn where the rules have t
   (tab, world) = (open_floor(), world_after(35))
   run_for(tab, 35)
   look(tab)
-  index =
-    world.factory.belt_between(Int(Station.cogs), Int(Station.cranks)) else panic("it's planned")
+  index = belt_of(world, :cogs, :cranks)
   (belt, route) = (world.factory.belts[index], world.routes[index])
   expect belt.bins.size >= 2 and belt.returning.size >= 1
   for bin in belt.bins {

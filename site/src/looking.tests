@@ -1,7 +1,6 @@
 // Helpers for tests that open the page and look at its picture.
 import shading { Vec2 }
 import test_tabs { BrowserTab, css, open_blank_tab, wait }
-import ./floor/world { World }
 
 // At this size of window, the canvas is just the shape of the world, at five pixels to a unit.
 const window = (880 + 320, 640)
@@ -33,13 +32,6 @@ pub fn run_for(tab: BrowserTab, seconds: Int) {
   tab.click("Fast")
   wait(250ms * seconds)
   tab.click("Stop")
-}
-
-// What the page's world should be after `run_for`, if nothing was touched.
-pub fn world_after(seconds: Int) -> World {
-  var world = World()
-  world.run_for(seconds)
-  world
 }
 
 pub fn look(tab: BrowserTab) {

@@ -1,11 +1,8 @@
 // The belts that the "+" buttons lay leave each other to be seen.
-import ../floor/plan { Station, first_belts, usual_path }
-import ../floor/world { Thing, World }
+import ../floor/plan { first_belts }
+import ../floor/world { Thing }
 import ../rules/belt { most_cards }
-
-fn usual_route(from: Station, to: Station) -> Route {
-  Route.between(from, to, usual_path(from, to))
-}
+import ../testing/floors { floor_with_every_belt, usual_route }
 
 test "the spare screws' belt to the saddles doesn't run along the first one" {
   (spare, first) = (usual_route(:spare_screws, :saddles), usual_route(:screws, :saddles))
@@ -20,20 +17,6 @@ test "the spare screws for the handlebars don't wait on top of the tubes" {
 fn do_bins_miss(a: Vec2, b: Vec2) -> Bool {
   offset = (a - b).abs()
   offset.x >= bin_half.x * 2 or offset.y >= bin_half.y * 2
-}
-
-// Every belt that fits, with those of the spare benches last.
-pub fn floor_with_every_belt() -> World {
-  var world = World()
-  for from in Station.all {
-    for to in Station.all {
-      if world.factory.can_supply(Int(from), Int(to)) {
-        world.lay_belt(from, to, usual_path(from, to))
-      }
-    }
-  }
-
-  world
 }
 
 test "any two belts keep clear of each other, or else cross and soon part" {

@@ -1,6 +1,7 @@
 import shading { vec2 }
 import test_tabs { css, wait }
-import ../looking { look, open_floor, run_for, shows, touch, world_after }
+import ../looking { look, open_floor, run_for, shows, touch }
+import ../testing/floors { world_after }
 
 with test_tabs
 

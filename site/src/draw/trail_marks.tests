@@ -1,6 +1,6 @@
 import test_tabs { BrowserTab, wait }
-import ../floor/plan { usual_path }
 import ../looking { look, open_floor, run_for, shows, touch }
+import ../testing/floors { on_bare_floor, on_cog_belt, usual_route }
 
 with test_tabs
 
@@ -13,10 +13,8 @@ fn in_front(station: Station) -> List<Vec2> {
   List.filled_by(6, i => station.center + vec2(F32(i) * 0.6, station.half.y + 1.8))
 }
 
-fn route_of(from: Station, to: Station) -> Route { Route.between(from, to, usual_path(from, to)) }
-
 fn beside(from: Station, to: Station) -> List<Vec2> {
-  route = route_of(from, to)
+  route = usual_route(from, to)
   List.filled_by(6, i => {
     spot = route.spot(0.3 + F32(i) * 0.6 / route.length())
     spot.at + spot.heading.perpendicular() * 3.05
@@ -60,15 +58,15 @@ test "the shop's trail is lit with nothing touched, once it's measured, and can 
   set_time_limit(480s)
   tab = open_floor()
   tab.click("Time study")
-  touch(tab, vec2(70, 104.5))
+  touch(tab, on_cog_belt)
   for _ in 0..5 { tab.click("Remove a card") }
-  touch(tab, vec2(120, 33))
+  touch(tab, on_bare_floor)
   run_for(tab, 29)
   look(tab)
   expect not is_dashed(tab, in_front(:shop))
   run_for(tab, 60)
   look(tab)
   expect is_dashed(tab, in_front(:shop)) and is_dashed(tab, beside(:cogs, :cranks))
-  expect has_sign(tab, route_of(:cogs, :cranks).spot(0.5).at)
+  expect has_sign(tab, usual_route(:cogs, :cranks).spot(0.5).at)
   expect not is_dashed(tab, in_front(:cogs))
 }

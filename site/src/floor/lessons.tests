@@ -1,19 +1,8 @@
 import ../rules/chain { trace }
-import ./plan { usual_path }
+import ../testing/floors { lay_spare_wheel_belts }
 
 fn done(world: World, touched: Station, fault: Fault? = none) -> List<Lesson> {
   Lesson.all.filter(lesson => lesson.is_done(world, trace(world.factory, Int(touched)), fault))
-}
-
-fn lay_spare_wheel_belts(edit world: World) {
-  for (from, to) in [
-    (Station.spokes, Station.spare_wheels),
-    (:tires, :spare_wheels),
-    (:rims, :spare_wheels),
-    (:spare_wheels, :bicycles),
-  ] {
-    world.lay_belt(from, to, usual_path(from, to))
-  }
 }
 
 test "no lesson does itself, however many riders come" {

@@ -1,3 +1,4 @@
+import ../testing/floors { on_bare_floor }
 import ./world { World }
 
 fn drag(from: Station, to: Vec2) -> Stroke {
@@ -16,7 +17,7 @@ test "a belt runs from supplier to customer, whichever end it's drawn from" {
 
 test "a belt has to end on a bench that fits" {
   factory = World().factory
-  expect drag(:tires, vec2(120, 33)).finish(factory) fails Mistake.ends_nowhere
+  expect drag(:tires, on_bare_floor).finish(factory) fails Mistake.ends_nowhere
   expect drag(:tires, Station.frames.center).finish(factory) fails Mistake.no_use(:frames)
   expect drag(:tires, Station.tires.center).finish(factory) fails Mistake.no_use(:tires)
 }

@@ -14,7 +14,7 @@ test "the plan has a belt wherever one fits, except at the spare benches" {
 }
 
 // How many bicycles are sold in five minutes, once the floor has settled down.
-pub fn sales_in_five_minutes(edit world: World) -> Int {
+fn sales_in_five_minutes(edit world: World) -> Int {
   world.run_for(120)
   before = world.factory.sold
   world.run_for(300)

@@ -5,6 +5,7 @@ import ../floor/plan { Station }
 import ../floor/world { World }
 import ../looking { look, open_floor, run_for, shows, touch }
 import ../rules/chain { trace }
+import ../testing/floors { on_cog_belt }
 import ./study_figures { latest_figures }
 import ./tracing { has_beacon, is_lit }
 import ./words { link_in_words }
@@ -129,7 +130,7 @@ test "a keyboard reaches the box and the button, and Enter asks again and again"
 test "the way to a belt with no cards comes only with the cause" {
   set_time_limit(480s)
   tab = open_ticked()
-  touch(tab, vec2(70, 104.5))
+  touch(tab, on_cog_belt)
   for _ in 0..5 { tab.click("Remove a card") }
   run_for(tab, 120)
   touch(tab, Station.shop.center)

@@ -1,6 +1,7 @@
 import shading { vec2 }
 import test_tabs { css, wait }
 import ../looking { look, open_floor, run_for, shows, touch }
+import ../testing/floors { on_bare_floor, on_cog_belt }
 
 with test_tabs
 
@@ -36,7 +37,7 @@ test "touching the shop lights the chain to a paused bench, and tells it in word
 
   // A bench that's not in the chain is dimmed, until the touch is let go.
   expect shows(tab, vec2(7.2, 55), 0x0f2035)
-  touch(tab, vec2(120, 33))
+  touch(tab, on_bare_floor)
   wait(1s)
   look(tab)
   expect shows(tab, vec2(7.2, 55), 0x173a63) and not shows(tab, vec2(79.5, 85.9), amber)
@@ -64,7 +65,7 @@ test "a touched belt is lit, and its cards can be added, counted and removed" {
   set_time_limit(120s)
   tab = open_floor()
   run_for(tab, 35)
-  touch(tab, vec2(70, 104.5))
+  touch(tab, on_cog_belt)
   expect tab.texts(css("h2")) == ["Cogs → Cranks"] and tab.is_visible("5 cards")
   expect tab.texts(css(".census li")) == [
     "0 free at the supplier",
@@ -92,7 +93,7 @@ test "a belt that's taken up is gone from the floor, and is named as the cause" 
   tab.click("Take up the belt")
   tab.press_in("Handlebars", "enter")
   expect tab.is_visible("And all because no belt leaves the handlebar bench.")
-  touch(tab, vec2(120, 33))
+  touch(tab, on_bare_floor)
   look(tab)
   expect shows(tab, vec2(85, 62.05), 0x1d2c3c)
 }

@@ -2,6 +2,7 @@ import shading { vec2 }
 import test_tabs { css }
 import ../floor/plan { Station }
 import ../looking { begin_drag, look, open_floor, run_for, shows, touch }
+import ../testing/floors { on_bare_floor }
 
 with test_tabs
 
@@ -10,7 +11,7 @@ test "a belt that's drawn from the spare bench follows the drag, and ends a stop
   tab = open_floor()
   touch(tab, Station.screws.center)
   tab.click("Pause")
-  touch(tab, vec2(120, 33))
+  touch(tab, on_bare_floor)
   begin_drag(tab, [vec2(13, 58), vec2(28, 58), vec2(28, 66), vec2(64, 66)])
   look(tab)
 
@@ -23,7 +24,7 @@ test "a belt that's drawn from the spare bench follows the drag, and ends a stop
   run_for(tab, 25)
   touch(tab, vec2(85, 61))
   expect tab.is_visible("0 free at the supplier")
-  touch(tab, vec2(120, 33))
+  touch(tab, on_bare_floor)
   look(tab)
   expect shows(tab, vec2(36, 65), 0x4b4024)
 }
@@ -34,7 +35,7 @@ test "a drag that can't be a belt says why, and one along an old belt moves it" 
   begin_drag(tab, [Station.tires.center, Station.frames.center])
   tab.pointer_up()
   expect tab.is_visible("There's no use for tires at the frame bench.")
-  begin_drag(tab, [Station.tires.center, vec2(120, 33)])
+  begin_drag(tab, [Station.tires.center, on_bare_floor])
   tab.pointer_up()
   expect tab.is_visible("A belt has to end on another bench.")
 

@@ -1,9 +1,9 @@
-import shading { vec2 }
 import test_tabs { BrowserTab, css, role, wait }
 import ../floor/plan { Station }
 import ../floor/world { World }
 import ../looking { drag, open_floor, open_page, run_for, touch }
 import ../study/study { Study, watch }
+import ../testing/floors { on_bare_floor, on_cog_belt }
 
 with test_tabs
 
@@ -72,12 +72,12 @@ test "looking round doesn't restart the study, moving a belt does, and Start ove
   tab = open_floor()
   tab.type("Riders a minute", "20")
   run_for(tab, 130)
-  for at in [Station.wheels.center, vec2(70, 104.5), vec2(120, 33)] { touch(tab, at) }
+  for at in [Station.wheels.center, on_cog_belt, on_bare_floor] { touch(tab, at) }
   for control in ["Zoom in", "Show all", "Run", "Stop", "Time study", "Now", "Time study"] {
     tab.click(control)
   }
 
-  drag(tab, [Station.tubes.center, vec2(120, 33)])
+  drag(tab, [Station.tubes.center, on_bare_floor])
   figures = latest_figures(tab)
   expect figures[0] == "2:00" and earlier_figures(tab) == []
 

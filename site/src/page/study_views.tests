@@ -1,8 +1,8 @@
-import shading { vec2 }
 import test_tabs { BrowserTab, css, role, wait }
 import ../looking { open_floor, run_for, touch }
+import ../testing/floors { on_cog_belt }
 import ./study_figures { earlier_figures, latest_figures }
-import ./tracing { floor_with_spare_wheels }
+import ./tracing { open_floor_with_spare_wheels }
 
 with test_tabs
 
@@ -20,7 +20,7 @@ fn widths_in_bar(tab: BrowserTab, station: Station) -> List<F64> {
 
 test "each bench wears its shares, and a touch gives them, or how long a belt held back" {
   set_time_limit(480s)
-  tab = floor_with_spare_wheels()
+  tab = open_floor_with_spare_wheels()
   tab.press_in("Wheels", "enter")
   tab.click("Pause")
   run_for(tab, 240)
@@ -47,7 +47,7 @@ test "the shop lacks a rider where a bench lacks a card, and an empty study has 
   tab = open_floor()
   tab.click("Time study")
   tab.type("Riders a minute", "5")
-  touch(tab, vec2(70, 104.5))
+  touch(tab, on_cog_belt)
   expect tab.texts(css(".held-back strong")) == ["–"]
   touch(tab, Station.shop.center)
   expect tab.texts(css(".shares li")) == ["At work –", "Short –", "No rider –", "Paused –"]
@@ -61,7 +61,7 @@ test "the shop lacks a rider where a bench lacks a card, and an empty study has 
 
 test "a learner follows the trail to a loop, adds cards, and sees that it helped" {
   set_time_limit(480s)
-  tab = floor_with_spare_wheels()
+  tab = open_floor_with_spare_wheels()
   tab.press_in("Wheels", "enter")
   tab.click("Pause")
   tab.click("Time study")

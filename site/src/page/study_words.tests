@@ -1,5 +1,6 @@
 import ../floor/world { World }
-import ../study/cases { floor_with_spare_wheels, lay, study_four_minutes }
+import ../study/study { study_four_minutes }
+import ../testing/floors { floor_with_spare_wheels, lay }
 
 fn told_after_four_minutes(take world: World, start: Station = :shop) -> List<Text> {
   study = study_four_minutes(edit world)

@@ -1,11 +1,11 @@
 // A touch chooses what the learner sees under their finger.
 import test_tabs { BoundingBox, BrowserTab, css }
-import ../draw/belts { floor_with_every_belt }
 import ../floor/plan { Station }
 import ../floor/world { World }
 import ../looking { click_at, heading, open_page, run_for, swipe, tap_at, touch }
+import ../testing/floors { floor_with_every_belt }
 import ./study_views { bar_of }
-import ./tracing { floor_with_spare_wheels }
+import ./tracing { open_floor_with_spare_wheels }
 import ./viewport { Viewport }
 
 with test_tabs
@@ -195,7 +195,7 @@ test "a click on a belt that's dragged over another opens the one on top" {
 
 test "with all seven spare belts laid by their buttons, the middle of each belt opens it" {
   set_time_limit(480s)
-  tab = floor_with_spare_wheels()
+  tab = open_floor_with_spare_wheels()
   for label in ["to Handlebars", "to Saddles", "to Pedals"] {
     tab.press_in("Spare screws", "enter")
     tab.click("Lay a belt {label}")

@@ -1,9 +1,9 @@
 // Which belt is lit, where several could end a wait. words.tests has cases that need no picture.
 import shading { vec2 }
 import test_tabs { BrowserTab, css, wait }
-import ../floor/plan { Station, usual_path }
-import ../floor/route { Route }
+import ../floor/plan { Station }
 import ../looking { look, open_floor, run_for, shows, touch }
+import ../testing/floors { usual_route }
 
 with test_tabs
 
@@ -11,7 +11,7 @@ const amber = 0xffa826
 const blue = 0x6f9fdc
 const red = 0xff4d55
 
-pub fn floor_with_spare_wheels() -> BrowserTab {
+pub fn open_floor_with_spare_wheels() -> BrowserTab {
   tab = open_floor()
   for label in ["from Spokes", "from Tires", "from Rims", "to Bicycles"] {
     tab.press_in("Spare wheels", "enter")
@@ -29,7 +29,7 @@ fn proverb_at(tab: BrowserTab, station: Station) -> List<Text> {
 
 // A lit belt has a rim of the chain's color. This looks on the side that has no wire for cards.
 pub fn is_lit(tab: BrowserTab, from: Station, to: Station, color: Int) -> Bool {
-  spot = Route.between(from, to, usual_path(from, to)).spot(0.3)
+  spot = usual_route(from, to).spot(0.3)
   shows(tab, spot.at + spot.heading.perpendicular() * 2.1, color)
 }
 
@@ -52,7 +52,7 @@ test "of three cards on their way back, the chain follows the nearest" {
 
 test "of two bins on their way, the chain follows the nearer" {
   set_time_limit(480s)
-  tab = floor_with_spare_wheels()
+  tab = open_floor_with_spare_wheels()
   tab.type("Riders a minute", "20")
   run_for(tab, 55)
   expect proverb_at(tab, :bicycles) == [
@@ -65,7 +65,7 @@ test "of two bins on their way, the chain follows the nearer" {
 
 test "the shop is traced to the spare bench that's building its wheel, and not to the paused one" {
   set_time_limit(480s)
-  tab = floor_with_spare_wheels()
+  tab = open_floor_with_spare_wheels()
   tab.press_in("Wheels", "enter")
   tab.click("Pause")
   run_for(tab, 45)

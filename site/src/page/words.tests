@@ -1,7 +1,7 @@
 import shading { vec2 }
-import ../floor/plan { usual_path }
 import ../floor/world { World }
 import ../rules/chain { trace }
+import ../testing/floors { belt_of, floor_with_spare_wheels }
 
 fn cause_behind(factory: Factory, station: Station) -> Text {
   cause_in_words(factory, trace(factory, Int(station)))
@@ -11,17 +11,6 @@ fn proverb_at(world: World, station: Station) -> List<Text> {
   links = trace(world.factory, Int(station)).links
   links.map(link => link_in_words(link)) + [cause_behind(world.factory, station)]
 }
-
-fn floor_with(belts: [(Station, Station)]) -> World {
-  var world = World()
-  for (from, to) in belts { world.lay_belt(from, to, usual_path(from, to)) }
-  world
-}
-
-const spare_wheel_belts: List<(Station, Station)> = [
-  (:spokes, :spare_wheels), (:tires, :spare_wheels), (:rims, :spare_wheels),
-  (:spare_wheels, :bicycles),
-]
 
 test "each cause names the bench or the belt where it lies" {
   var factory = World().factory
@@ -43,7 +32,7 @@ test "each cause names the bench or the belt where it lies" {
 }
 
 test "a bench with no card is traced past a paused customer, to a bin that's on its way" {
-  var world = floor_with(spare_wheel_belts)
+  var world = floor_with_spare_wheels()
   world.set_paused(:wheels, true)
   world.run_for(16)
   expect proverb_at(world, :tires) == [
@@ -65,7 +54,7 @@ test "the pedals are traced to the spare screws while the screws are paused" {
 }
 
 test "a shop with no rider is blamed before a paused bench that has a spare" {
-  var world = floor_with(spare_wheel_belts)
+  var world = floor_with_spare_wheels()
   world.set_paused(:wheels, true)
   world.set_demand(0)
   world.run_for(120)
@@ -78,7 +67,7 @@ test "a shop with no rider is blamed before a paused bench that has a spare" {
 }
 
 test "when a bench and its spare are both paused, the one whose belt was laid first is blamed" {
-  var world = floor_with(spare_wheel_belts)
+  var world = floor_with_spare_wheels()
   world.set_paused(:wheels, true)
   world.set_paused(:spare_wheels, true)
   world.run_for(120)
@@ -91,7 +80,7 @@ test "when a bench and its spare are both paused, the one whose belt was laid fi
 
 test "a bin or a card is said to be going to the right bench, from either end of its belt" {
   var world = World()
-  cogs = world.belt_between(:cogs, :cranks) else panic("it's planned")
+  cogs = belt_of(world, :cogs, :cranks)
   for _ in 0..4 { _ = world.remove_card(cogs) }
   world.run_for(5)
   for station in [Station.cogs, :cranks] {

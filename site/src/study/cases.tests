@@ -1,31 +1,11 @@
 // The floors that the owner gave as examples of a study. Shares are good to 3 points, and sales a
 // minute to a half.
-import ../floor/plan { Station, usual_path }
+import ../floor/plan { Station }
 import ../floor/world { World }
 import ../rules/part { Part }
-import ./study { Study, watch }
+import ../testing/floors { belt_of, floor_with_spare_wheels, lay }
+import ./study { Study, study_four_minutes, watch }
 import ./trail { Ending, Trail }
-
-pub fn floor_with_spare_wheels() -> World {
-  var world = World()
-  for from in [Station.spokes, :tires, :rims] { lay(edit world, from, :spare_wheels) }
-  lay(edit world, :spare_wheels, :bicycles)
-  world
-}
-
-pub fn lay(edit world: World, from: Station, to: Station) {
-  world.lay_belt(from, to, usual_path(from, to))
-}
-
-pub fn study_four_minutes(edit world: World) -> Study {
-  var study = Study(world)
-  watch(edit study, edit world, 4 * 3600)
-  study
-}
-
-fn belt_of(world: World, from: Station, to: Station) -> Size {
-  world.belt_between(from, to) else panic("there's no such belt")
-}
 
 fn shops_trail(study: Study, world: World) -> Trail {
   study.trail(world, :shop) else panic("it's still measuring")

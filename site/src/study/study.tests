@@ -9,6 +9,12 @@ pub fn watch(edit study: Study, edit world: World, ticks: Int) {
   }
 }
 
+pub fn study_four_minutes(edit world: World) -> Study {
+  var study = Study(world)
+  watch(edit study, edit world, 4 * 3600)
+  study
+}
+
 const dashes = Figures { length: none, sales_a_minute: none, stock: none, wait: none }
 
 test "a new study has seen nothing, however long the floor has run" {

@@ -1,8 +1,9 @@
 import shading { vec2 }
 import test_tabs { css, open_tab, wait }
 import ./floor/world { World }
-import ./looking { look, open_floor, open_page, run_for, shows }
+import ./testing/acting { open_floor, open_page, run_for }
 import ./testing/floors { belt_of, on_bare_floor, world_after }
+import ./testing/looking { amber, blue, look, shows }
 
 with test_tabs
 
@@ -32,9 +33,9 @@ test "an empty floor has benches, workers, lamps, names, belts and free cards" {
   expect tab.count(css(".plates > button")) == 17 and tab.is_visible("Spare screws")
 
   // One bench has no card, one is at work, and one is short of parts.
-  expect shows(tab, vec2(19, 52.5), 0x6f9fdc)
+  expect shows(tab, vec2(19, 52.5), blue)
   expect shows(tab, vec2(19, 71.5), 0x55e08a)
-  expect shows(tab, vec2(166.5, 40), 0xffa826)
+  expect shows(tab, vec2(166.5, 40), amber)
 
   // A bench with no pieces shows the ghost of its product.
   expect shows(tab, vec2(114, 8.8), 0x35619a) and shows(tab, vec2(109, 8.8), 0x173a63)

@@ -1,11 +1,11 @@
 import shading { vec2 }
 import test_tabs { css, wait }
-import ../looking { look, open_floor, run_for, shows, touch }
+import ../testing/acting { open_floor, run_for, touch }
 import ../testing/floors { world_after }
+import ../testing/looking { look, red, shows }
 
 with test_tabs
 
-const red = 0xff4d55
 const cog_belt = 10
 
 // The beacon is a ring round the cause, and this is the way to the bottom of it.

@@ -1,12 +1,11 @@
 import test_tabs { BrowserTab, wait }
-import ../looking { look, open_floor, run_for, shows, touch }
+import ../testing/acting { open_floor, run_for, touch }
 import ../testing/floors { on_bare_floor, on_cog_belt, usual_route }
+import ../testing/looking { amber, look, red, shows }
 
 with test_tabs
 
 const lilac = 0xd9b8ff
-const amber = 0xffa826
-const red = 0xff4d55
 
 // Points just in front of a bench, clear of its belts and its shadow.
 fn in_front(station: Station) -> List<Vec2> {

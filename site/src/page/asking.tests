@@ -1,19 +1,17 @@
 // A learner asks why, one link at a time.
 import shading { vec2 }
-import test_tabs { BrowserTab, becomes_true, css, role, wait }
+import test_tabs { BrowserTab, becomes_true, css, wait }
 import ../floor/plan { Station }
 import ../floor/world { World }
-import ../looking { look, open_floor, run_for, shows, touch }
 import ../rules/chain { trace }
+import ../testing/acting { open_floor, run_for, touch }
 import ../testing/floors { on_cog_belt }
-import ./study_figures { latest_figures }
-import ./tracing { has_beacon, is_lit }
+import ../testing/looking { amber, blue, has_beacon, is_lit, look, red, shows }
+import ../testing/reading { has_passed, heading, latest_figures, lines, trail_lines }
 import ./words { link_in_words }
 
 with test_tabs
 
-const amber = 0xffa826
-const blue = 0x6f9fdc
 const checkbox = "One why at a time"
 
 const shop_to_screws: List<Text> = [
@@ -30,19 +28,12 @@ fn open_ticked() -> BrowserTab {
   tab
 }
 
-fn floor_without_screws() -> BrowserTab {
+fn open_without_screws() -> BrowserTab {
   tab = open_ticked()
   touch(tab, Station.screws.center)
   tab.click("Pause")
   run_for(tab, 120)
   tab
-}
-
-fn lines(tab: BrowserTab) -> List<Text> { tab.texts(css(".proverb li")) }
-
-fn has_passed(tab: BrowserTab, lesson: Int) -> Bool {
-  wait(250ms)
-  tab.texts(role(:tab))[lesson - 1] == "{lesson} ✓"
 }
 
 // This looks at a corner of the bench's mat.
@@ -52,11 +43,11 @@ fn is_dim(tab: BrowserTab, station: Station) -> Bool {
 
 test "each why adds a link to the panel and the floor, and the last gives the cause" {
   set_time_limit(480s)
-  tab = floor_without_screws()
+  tab = open_without_screws()
   touch(tab, Station.shop.center)
   wait(1s)
   way = [Station.shop, :bicycles, :cranks, :pedals, :screws]
-  (sign, dim_red, red) = (vec2(14.1, 76.6), 0x7d2730, 0xff4d55)
+  (sign, dim_red) = (vec2(14.1, 76.6), 0x7d2730)
   for shown in 1..=4 {
     expect lines(tab) == shop_to_screws[..shown] and not has_passed(tab, 1)
     look(tab)
@@ -76,7 +67,7 @@ test "each why adds a link to the panel and the floor, and the last gives the ca
 
 test "a touch or a tick begins again, and clearing the box shows the whole chain" {
   set_time_limit(480s)
-  tab = floor_without_screws()
+  tab = open_without_screws()
   touch(tab, Station.shop.center)
   for _ in 0..4 { tab.click("Why?") }
   touch(tab, Station.shop.center)
@@ -103,7 +94,7 @@ fn tab_to(tab: BrowserTab, target: Str) {
 
 test "a keyboard reaches the box and the button, and Enter asks again and again" {
   set_time_limit(480s)
-  tab = floor_without_screws()
+  tab = open_without_screws()
   tab.press_in("Spokes", "enter")
   tab_to(tab, checkbox)
   tab.press("space")
@@ -144,7 +135,7 @@ test "the way to a belt with no cards comes only with the cause" {
   expect lines(tab)[3..]
     == ["And all because the belt from the cog bench to the crank bench has no cards."]
   tab.click("Go to that belt")
-  expect tab.texts(css("h2")) == ["Cogs → Cranks"]
+  expect heading(tab) == "Cogs → Cranks"
 }
 
 test "the second lesson waits for the cause" {
@@ -163,7 +154,7 @@ test "the second lesson waits for the cause" {
 
 test "asking why leaves the floor and the study alone, and only a reload clears the box" {
   set_time_limit(480s)
-  tab = floor_without_screws()
+  tab = open_without_screws()
   figures = tab.texts(css("dd"))
   for presses in [4, 1] {
     touch(tab, Station.shop.center)
@@ -175,7 +166,7 @@ test "asking why leaves the floor and the study alone, and only a reload clears 
   wait(250ms)
   expect not tab.is_visible(checkbox) and not tab.is_visible("Why?")
   expect latest_figures(tab)[0] == "2:00"
-  expect tab.texts(css(".trail li"))[4..] == ["Screws is paused."]
+  expect trail_lines(tab)[4..] == ["Screws is paused."]
 
   tab.click("Now")
   expect lines(tab) == shop_to_screws[..2]
@@ -201,7 +192,7 @@ test "the button gets its focus back after the bench has worked, and takes it fr
 
 test "on a phone, the story and its button stay clear of the panel's footer" {
   set_time_limit(480s)
-  tab = floor_without_screws()
+  tab = open_without_screws()
   tab.resize(390, 740)
   tab.press_in("Spokes", "enter")
   for shown in 1..=6 {

@@ -1,13 +1,11 @@
 import shading { vec2 }
 import test_tabs { css, wait }
-import ../looking { look, open_floor, run_for, shows, touch }
+import ../testing/acting { open_floor, run_for, touch }
 import ../testing/floors { on_bare_floor, on_cog_belt }
+import ../testing/looking { amber, blue, look, red, shows }
+import ../testing/reading { heading, lines }
 
 with test_tabs
-
-const amber = 0xffa826
-const blue = 0x6f9fdc
-const red = 0xff4d55
 
 test "touching the shop lights the chain to a paused bench, and tells it in words" {
   set_time_limit(480s)
@@ -16,7 +14,7 @@ test "touching the shop lights the chain to a paused bench, and tells it in word
   tab.click("Pause")
   run_for(tab, 50)
   touch(tab, Station.shop.center)
-  expect tab.texts(css(".proverb li")) == [
+  expect lines(tab) == [
     "For want of a bicycle, the rider waits.",
     "For want of a crank, the bicycle waits.",
     "For want of a pedal, the crank waits.",
@@ -50,7 +48,7 @@ test "a bench with no card is traced in blue, and the chain ends when its cause 
   tab.click("Pause")
   run_for(tab, 20)
   tab.press_in("Spokes", "enter")
-  expect tab.texts(css(".proverb li"))
+  expect lines(tab)
     == ["For want of a card, the spoke waits.", "And all because the wheel bench is paused."]
   wait(1s)
   look(tab)
@@ -58,7 +56,7 @@ test "a bench with no card is traced in blue, and the chain ends when its cause 
 
   tab.press_in("Wheels", "enter")
   tab.click("Resume")
-  expect tab.texts(css(".proverb li")) == ["It's at work, and wants for nothing."]
+  expect lines(tab) == ["It's at work, and wants for nothing."]
 }
 
 test "a touched belt is lit, and its cards can be added, counted and removed" {
@@ -66,7 +64,7 @@ test "a touched belt is lit, and its cards can be added, counted and removed" {
   tab = open_floor()
   run_for(tab, 35)
   touch(tab, on_cog_belt)
-  expect tab.texts(css("h2")) == ["Cogs → Cranks"] and tab.is_visible("5 cards")
+  expect heading(tab) == "Cogs → Cranks" and tab.is_visible("5 cards")
   expect tab.texts(css(".census li")) == [
     "0 free at the supplier",
     "0 on a bin that's being filled",

@@ -1,14 +1,10 @@
 // What someone can do on the floor with only a keyboard.
-import test_tabs { BoundingBox, css, wait }
+import test_tabs { css, wait }
 import ../floor/plan { Station }
-import ../looking { open_floor }
+import ../testing/acting { open_floor }
+import ../testing/reading { heading, is_within }
 
 with test_tabs
-
-pub fn is_within(inner: BoundingBox, outer: BoundingBox) -> Bool {
-  outer.x <= inner.x <= outer.x + outer.width - inner.width
-    and outer.y <= inner.y <= outer.y + outer.height - inner.height
-}
 
 test "tabbing to a bench that zooming has put out of sight leaves the floor in its place" {
   set_time_limit(240s)
@@ -45,16 +41,16 @@ test "Escape lets go of a bench or a belt, as a touch on the bare floor does" {
   set_time_limit(240s)
   tab = open_floor()
   tab.press_in("Wheels", "enter")
-  expect tab.texts(css("h2")) == ["Wheels"]
+  expect heading(tab) == "Wheels"
   tab.press("escape")
-  expect tab.count(css("h2")) == 0 and tab.is_visible("Short of a part")
+  expect heading(tab) is none and tab.is_visible("Short of a part")
 
   // The button that's pressed here goes away, and takes the focus with it.
   tab.press_in("Wheels", "enter")
   tab.press_in("to Bicycles", "enter")
-  expect tab.texts(css("h2")) == ["Wheels → Bicycles"]
+  expect heading(tab) == "Wheels → Bicycles"
   tab.press("escape")
-  expect tab.count(css("h2")) == 0
+  expect heading(tab) is none
 }
 
 test "the arrows pan a zoomed floor, as a drag does, unless they're meant for the slider" {

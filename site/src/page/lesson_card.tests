@@ -1,5 +1,6 @@
 import test_tabs { BrowserTab, css, role, wait }
-import ../looking { open_page, run_for }
+import ../testing/acting { open_page, run_for }
+import ../testing/reading { has_passed }
 
 with test_tabs
 
@@ -19,8 +20,6 @@ fn give_the_blamed_belt_a_card(tab: BrowserTab) {
   wait(250ms)
 }
 
-fn is_third_done(tab: BrowserTab) -> Bool { tab.texts(role(:tab))[2] == "3 ✓" }
-
 fn last_sale(tab: BrowserTab) -> List<Text> { tab.texts(css(".plates > strong")) }
 
 test "a hidden fault stops the shop, and the first sale with a card passes the lesson" {
@@ -33,8 +32,7 @@ test "a hidden fault stops the shop, and the first sale with a card passes the l
   tab.click("Go to that belt")
   expect tab.is_visible("0 cards") and not tab.is_visible(has_a_card)
   tab.click("Add a card")
-  wait(250ms)
-  expect tab.is_visible(has_a_card) and not is_third_done(tab)
+  expect not has_passed(tab, 3) and tab.is_visible(has_a_card)
   tab.click("Remove a card")
   expect not tab.is_visible(has_a_card)
   tab.click("Add a card")
@@ -42,8 +40,8 @@ test "a hidden fault stops the shop, and the first sale with a card passes the l
   before = last_sale(tab)
   tab.click("Fast")
   for _ in 0..30 {
-    wait(250ms)
-    expect is_third_done(tab) == (last_sale(tab) != before)
+    is_done = has_passed(tab, 3)
+    expect is_done == (last_sale(tab) != before)
   }
 
   expect not tab.is_visible(has_a_card)
@@ -102,12 +100,12 @@ test "the third lesson isn't done while the screws are still paused, and is once
   before = last_sale(tab)
   give_the_blamed_belt_a_card(tab)
   run_for(tab, 120)
-  expect last_sale(tab) == before and not is_third_done(tab)
+  expect last_sale(tab) == before and not has_passed(tab, 3)
 
   tab.press_in("Screws", "enter")
   tab.click("Resume")
   run_for(tab, 30)
-  expect last_sale(tab) != before and is_third_done(tab)
+  expect last_sale(tab) != before and has_passed(tab, 3)
 }
 
 test "the third lesson isn't done by mending just the second of two faults" {
@@ -118,9 +116,9 @@ test "the third lesson isn't done by mending just the second of two faults" {
   before = last_sale(tab)
   give_the_blamed_belt_a_card(tab)
   run_for(tab, 120)
-  expect last_sale(tab) == before and not is_third_done(tab)
+  expect last_sale(tab) == before and not has_passed(tab, 3)
 
   give_the_blamed_belt_a_card(tab)
   run_for(tab, 30)
-  expect last_sale(tab) != before and is_third_done(tab)
+  expect last_sale(tab) != before and has_passed(tab, 3)
 }

@@ -1,6 +1,7 @@
 // The panel holds still until the learner acts.
 import test_tabs { BoundingBox, BrowserTab, becomes_true, css, role, wait }
-import ../looking { heading, open_floor, open_page, run_for, tap_at }
+import ../testing/acting { open_floor, open_page, run_for, tap_at }
+import ../testing/reading { heading, lines }
 
 with test_tabs
 
@@ -22,7 +23,7 @@ test "in a phone's panel that's scrolled to the bottom, Pause stays put as the c
   for _ in 0..60 {
     wait(1s)
     expect ["Pause", "from Pads"].map(label => tab.bounding_box(label)) == before
-    _ = lengths.add(tab.count(css(".proverb li")))
+    _ = lengths.add(lines(tab).size)
   }
 
   expect lengths.size >= 3

@@ -1,7 +1,6 @@
 import test_tabs { BoundingBox, css, wait }
-import ../looking { open_floor, run_for }
-import ./keyboard { is_within }
-import ./study_views { bar_of }
+import ../testing/acting { open_floor, run_for }
+import ../testing/reading { bar_of, is_within }
 
 with test_tabs
 

@@ -1,8 +1,10 @@
 import shading { vec2 }
 import test_tabs { css }
 import ../floor/plan { Station }
-import ../looking { begin_drag, look, open_floor, run_for, shows, touch }
+import ../testing/acting { begin_drag, drag, open_floor, run_for, touch }
 import ../testing/floors { on_bare_floor }
+import ../testing/looking { blue, look, shows }
+import ../testing/reading { heading }
 
 with test_tabs
 
@@ -20,7 +22,7 @@ test "a belt that's drawn from the spare bench follows the drag, and ends a stop
   expect shows(tab, vec2(79.5, 85.9), 0x55e08a) and not shows(tab, vec2(82, 40.4), 0x55e08a)
 
   tab.pointer_up()
-  expect tab.texts(css("h2")) == ["Spare screws → Handlebars"] and tab.is_visible("2 cards")
+  expect heading(tab) == "Spare screws → Handlebars" and tab.is_visible("2 cards")
   run_for(tab, 25)
   touch(tab, vec2(85, 61))
   expect tab.is_visible("0 free at the supplier")
@@ -32,18 +34,15 @@ test "a belt that's drawn from the spare bench follows the drag, and ends a stop
 test "a drag that can't be a belt says why, and one along an old belt moves it" {
   set_time_limit(120s)
   tab = open_floor()
-  begin_drag(tab, [Station.tires.center, Station.frames.center])
-  tab.pointer_up()
+  drag(tab, [Station.tires.center, Station.frames.center])
   expect tab.is_visible("There's no use for tires at the frame bench.")
-  begin_drag(tab, [Station.tires.center, on_bare_floor])
-  tab.pointer_up()
+  drag(tab, [Station.tires.center, on_bare_floor])
   expect tab.is_visible("A belt has to end on another bench.")
 
-  begin_drag(tab, [Station.shop.center, vec2(172, 98), vec2(172, 70), vec2(160, 53)])
-  tab.pointer_up()
-  expect tab.texts(css("h2")) == ["Bicycles → Shop"] and tab.is_visible("3 cards")
+  drag(tab, [Station.shop.center, vec2(172, 98), vec2(172, 70), vec2(160, 53)])
+  expect heading(tab) == "Bicycles → Shop" and tab.is_visible("3 cards")
   touch(tab, vec2(158, 80))
-  expect tab.count(css("h2")) == 0
+  expect heading(tab) is none
 }
 
 test "a belt can be laid from the keyboard" {
@@ -51,7 +50,7 @@ test "a belt can be laid from the keyboard" {
   tab = open_floor()
   tab.press_in("Spare wheels", "enter")
   tab.press_in("Lay a belt from Rims", "enter")
-  expect tab.texts(css("h2")) == ["Rims → Spare wheels"]
+  expect heading(tab) == "Rims → Spare wheels"
 }
 
 test "zooming and panning move the picture, the names and what a touch finds together" {
@@ -60,15 +59,14 @@ test "zooming and panning move the picture, the names and what a touch finds tog
   tab.click("Zoom in")
 
   // The middle half of the world now fills the canvas, and this drags its corner into view.
-  begin_drag(tab, [vec2(20, 30), vec2(150, 120)])
-  tab.pointer_up()
+  drag(tab, [vec2(20, 30), vec2(150, 120)])
   look(tab)
-  expect shows(tab, vec2(19, 52.5) * 2, 0x6f9fdc)
+  expect shows(tab, vec2(19, 52.5) * 2, blue)
   plate = tab.bounding_box("Tires")
   expect (plate.x + plate.width / 2.0 - 420.0).abs() < 2.0
     and plate.y < 285.0 < plate.y + plate.height
   touch(tab, Station.tires.center * 2)
-  expect tab.texts(css("h2")) == ["Tires"]
+  expect heading(tab) == "Tires"
 }
 
 test "on a phone, the panel is below the floor and neither spills over" {
@@ -88,5 +86,5 @@ test "a second finger turns a drag from a bench into a pinch, and no belt is lai
   tab.finger_move(css("canvas"), 500.0, 305.0, finger: 2)
   tab.finger_up(finger: 2)
   tab.finger_up()
-  expect tab.count(css("h2")) == 0 and tab.is_enabled("Zoom out")
+  expect heading(tab) is none and tab.is_enabled("Zoom out")
 }

@@ -1,17 +1,14 @@
-import test_tabs { BrowserTab, css, role, wait }
+import test_tabs { css, role, wait }
 import ../floor/plan { Station }
 import ../floor/world { World }
-import ../looking { drag, open_floor, open_page, run_for, touch }
 import ../study/study { Study, watch }
+import ../testing/acting { drag, open_floor, open_page, run_for, touch }
 import ../testing/floors { on_bare_floor, on_cog_belt }
+import ../testing/reading { earlier_figures, latest_figures }
 
 with test_tabs
 
 const dashes: List<Text> = ["–", "–", "–", "–"]
-
-pub fn latest_figures(tab: BrowserTab) -> List<Text> { tab.texts(css("td:nth-child(2)")) }
-
-pub fn earlier_figures(tab: BrowserTab) -> List<Text> { tab.texts(css("td:nth-child(3)")) }
 
 test "a keyboard can flip the switch, and the study has been running since the page opened" {
   set_time_limit(120s)

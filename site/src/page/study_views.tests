@@ -1,14 +1,11 @@
-import test_tabs { BrowserTab, css, role, wait }
-import ../looking { open_floor, run_for, touch }
+import test_tabs { BrowserTab, css, wait }
+import ../testing/acting { open_floor, open_floor_with_spare_wheels, run_for, touch }
 import ../testing/floors { on_cog_belt }
-import ./study_figures { earlier_figures, latest_figures }
-import ./tracing { open_floor_with_spare_wheels }
+import ../testing/reading {
+  bar_of, earlier_figures, has_passed, heading, latest_figures, trail_lines,
+}
 
 with test_tabs
-
-pub fn bar_of(station: Station, inside: Str = "") -> Text {
-  css(".bar[aria-label^='{station.label}:'] {inside}")
-}
 
 // The percent of a bench's bar that each lamp's color takes up on the screen.
 fn widths_in_bar(tab: BrowserTab, station: Station) -> List<F64> {
@@ -66,15 +63,15 @@ test "a learner follows the trail to a loop, adds cards, and sees that it helped
   tab.click("Pause")
   tab.click("Time study")
   run_for(tab, 240)
-  expect tab.texts(css(".trail li")) == ["Wheels is paused."]
+  expect trail_lines(tab) == ["Wheels is paused."]
   tab.press("escape")
   expect tab.is_visible("The trail from the Shop") and latest_figures(tab)[1] == "4.0"
   expect tab.has_text(css(".trail li:last-child"), "The loop from Spokes to Spare wheels")
 
   tab.click("Go to that belt")
-  expect tab.texts(css("h2")) == ["Spokes → Spare wheels"]
+  expect heading(tab) == "Spokes → Spare wheels"
   for _ in 0..4 { tab.click("Add a card") }
-  expect tab.is_visible("Still measuring") and tab.count(css(".trail li")) == 0
+  expect tab.is_visible("Still measuring") and trail_lines(tab) == []
   expect latest_figures(tab) == ["–", "–", "–", "–"] and earlier_figures(tab)[1] == "4.0"
 
   run_for(tab, 29)
@@ -95,7 +92,7 @@ test "a trail to the paused screws passes no lesson, and the chain does" {
   run_for(tab, 240)
   touch(tab, Station.shop.center)
   wait(1s)
-  expect tab.texts(css(".trail li")) == [
+  expect trail_lines(tab) == [
     "The Shop was short of bicycles 100% of the time.",
     "Bicycles was short of cranks 100% of the time.",
     "Cranks was short of pedals 100% of the time.",
@@ -103,10 +100,9 @@ test "a trail to the paused screws passes no lesson, and the chain does" {
     "Screws is paused.",
   ]
   expect latest_figures(tab)[1] == "0.0" and latest_figures(tab)[3] == "–"
-  expect tab.texts(role(:tab))[0] == "1" and tab.count(css(".proverb")) == 0
+  expect not has_passed(tab, 1) and tab.count(css(".proverb")) == 0
 
   tab.click("Now")
-  wait(250ms)
-  expect tab.texts(role(:tab))[0] == "1 ✓" and tab.count(css(".proverb")) == 1
+  expect has_passed(tab, 1) and tab.count(css(".proverb")) == 1
   expect tab.count(css(".trail")) == 0
 }

@@ -2,10 +2,11 @@
 import test_tabs { BoundingBox, BrowserTab, css }
 import ../floor/plan { Station }
 import ../floor/world { World }
-import ../looking { click_at, heading, open_page, run_for, swipe, tap_at, touch }
+import ../testing/acting {
+  click_at, open_floor_with_spare_wheels, open_page, run_for, swipe, tap_at, touch,
+}
 import ../testing/floors { floor_with_every_belt }
-import ./study_views { bar_of }
-import ./tracing { open_floor_with_spare_wheels }
+import ../testing/reading { bar_of, heading }
 import ./viewport { Viewport }
 
 with test_tabs
@@ -144,13 +145,13 @@ test "the wheel and a pinch zoom over a name or a bar, and choose nothing" {
   tab.finger_move(css(".stage"), bar.0 - 60.0, bar.1 + 60.0, finger: 2)
   tab.finger_up(finger: 2)
   tab.finger_up()
-  expect tab.is_enabled("Zoom out") and heading(tab) == ""
+  expect tab.is_enabled("Zoom out") and heading(tab) is none
 
   // The wheel goes to whatever the pointer is on, and this step fails unless that's the canvas.
   before = tab.bounding_box("Frames")
   tab.point_at(css("canvas"), middle_of(before).0, middle_of(before).1)
   tab.scroll_by(css("canvas"), 0.0, -200.0)
-  expect tab.bounding_box("Frames").width > before.width and heading(tab) == ""
+  expect tab.bounding_box("Frames").width > before.width and heading(tab) is none
 }
 
 test "a tap that lands on a bar's rim, or rolls off the bar, chooses its bench" {

@@ -1,41 +1,16 @@
 // Which belt is lit, where several could end a wait. words.tests has cases that need no picture.
-import shading { vec2 }
-import test_tabs { BrowserTab, css, wait }
+import test_tabs { BrowserTab, wait }
 import ../floor/plan { Station }
-import ../looking { look, open_floor, run_for, shows, touch }
-import ../testing/floors { usual_route }
+import ../testing/acting { open_floor, open_floor_with_spare_wheels, run_for, touch }
+import ../testing/looking { amber, blue, has_beacon, is_lit, look }
+import ../testing/reading { lines }
 
 with test_tabs
-
-const amber = 0xffa826
-const blue = 0x6f9fdc
-const red = 0xff4d55
-
-pub fn open_floor_with_spare_wheels() -> BrowserTab {
-  tab = open_floor()
-  for label in ["from Spokes", "from Tires", "from Rims", "to Bicycles"] {
-    tab.press_in("Spare wheels", "enter")
-    tab.click("Lay a belt {label}")
-  }
-
-  tab
-}
 
 fn proverb_at(tab: BrowserTab, station: Station) -> List<Text> {
   touch(tab, station.center)
   wait(500ms)
-  tab.texts(css(".proverb li"))
-}
-
-// A lit belt has a rim of the chain's color. This looks on the side that has no wire for cards.
-pub fn is_lit(tab: BrowserTab, from: Station, to: Station, color: Int) -> Bool {
-  spot = usual_route(from, to).spot(0.3)
-  shows(tab, spot.at + spot.heading.perpendicular() * 2.1, color)
-}
-
-// The beacon is a ring round the bench, and this looks at its left side.
-pub fn has_beacon(tab: BrowserTab, station: Station) -> Bool {
-  shows(tab, station.center - vec2(station.half.x + 1.5, 0), red)
+  lines(tab)
 }
 
 test "of three cards on their way back, the chain follows the nearest" {

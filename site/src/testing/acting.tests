@@ -1,10 +1,10 @@
-// Helpers for tests that open the page and look at its picture.
+// Helpers that open the page and act on it.
 import shading { Vec2 }
 import test_tabs { BrowserTab, css, open_blank_tab, wait }
 
 // At this size of window, the canvas is just the shape of the world, at five pixels to a unit.
 const window = (880 + 320, 640)
-const pixels_per_unit = 5.0
+pub const pixels_per_unit = 5.0
 
 // The page as a visitor finds it. Drawing in software is slow, so it's off until `look` is called.
 pub fn open_page(size: (Int, Int) = window, has_touch_screen: Bool = false) -> BrowserTab {
@@ -27,24 +27,21 @@ pub fn open_floor() -> BrowserTab {
   tab
 }
 
+pub fn open_floor_with_spare_wheels() -> BrowserTab {
+  tab = open_floor()
+  for label in ["from Spokes", "from Tires", "from Rims", "to Bicycles"] {
+    tab.press_in("Spare wheels", "enter")
+    tab.click("Lay a belt {label}")
+  }
+
+  tab
+}
+
 // Lets this much of the world's time pass, and stops it again.
 pub fn run_for(tab: BrowserTab, seconds: Int) {
   tab.click("Fast")
   wait(250ms * seconds)
   tab.click("Stop")
-}
-
-pub fn look(tab: BrowserTab) {
-  tab.set_gpu_drawing(true)
-  wait(500ms)
-  tab.set_gpu_drawing(false)
-}
-
-// Whether the picture has about this color, which is written as in CSS, at a place in the world.
-pub fn shows(tab: BrowserTab, at: Vec2, hex: Int) -> Bool {
-  seen = tab.color_at(css("canvas"), F64(at.x) * pixels_per_unit, F64(at.y) * pixels_per_unit)
-  wanted = [hex >> 16, (hex >> 8) & 255, hex & 255]
-  every i, channel in [Int(seen.r), Int(seen.g), Int(seen.b)] { (channel - wanted[i]).abs() <= 14 }
 }
 
 pub fn point_at(tab: BrowserTab, at: Vec2) {
@@ -85,6 +82,3 @@ pub fn swipe(tab: BrowserTab, from: (F64, F64), to: (F64, F64)) {
   tab.finger_move(css(".stage"), to.0, to.1)
   tab.finger_up()
 }
-
-// The bench or the belt that the panel is about.
-pub fn heading(tab: BrowserTab) -> Text { tab.texts(css("h2")).join("") }

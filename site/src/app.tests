@@ -4,6 +4,7 @@ import ./floor/world { World }
 import ./testing/acting { open_floor, open_page, run_for }
 import ./testing/floors { belt_of, on_bare_floor, world_after }
 import ./testing/looking { amber, blue, look, shows }
+import ./testing/reading { floor_figures }
 
 with test_tabs
 
@@ -90,7 +91,7 @@ test "riders wait at the shop's door, and leave on bicycles of their own colors"
 test "the board lays out the parts of the last bicycle, and the figures add up" {
   set_time_limit(120s)
   tab = open_floor()
-  expect tab.texts(css("dd")) == ["0", "0", "0", "59"] and tab.is_visible("No bicycle sold yet")
+  expect floor_figures(tab) == ["0", "0", "0", "59"] and tab.is_visible("No bicycle sold yet")
   run_for(tab, 33)
   look(tab)
   expect tab.is_visible("Inside bicycle no. 2")
@@ -101,7 +102,7 @@ test "the board lays out the parts of the last bicycle, and the figures add up" 
   expect shows(tab, vec2(169.1, 10), 0x45d6c0) and shows(tab, vec2(171, 10), 0x14202f)
   stock = world_after(33).factory.belts
     .sum(belt => belt.bins.sum(bin => bin.pieces.size) + (belt.filling?.size else 0))
-  expect tab.texts(css("dd")) == ["2", "{stock}", "0", "59"]
+  expect floor_figures(tab) == ["2", "{stock}", "0", "59"]
 }
 
 test "the page opens with bicycles already being sold, and survives being poked at random" {
@@ -127,6 +128,6 @@ test "a rider who finds the queue full is counted, and walks home under a cloud"
   tab.type("Riders a minute", "20")
   run_for(tab, seconds)
   look(tab)
-  expect tab.texts(css("dd"))[2] == "{world.street.turned_away}"
+  expect floor_figures(tab)[2] == "{world.street.turned_away}"
   expect shows(tab, vec2(world.street.leaving[0].x + 0.5, 106.9), 0x848d94)
 }

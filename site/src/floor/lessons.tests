@@ -1,5 +1,5 @@
 import ../rules/chain { trace }
-import ../testing/floors { lay_spare_wheel_belts }
+import ../testing/floors { lay, lay_spare_wheel_belts }
 
 fn done(world: World, touched: Station, fault: Fault? = none) -> List<Lesson> {
   Lesson.all.filter(lesson => lesson.is_done(world, trace(world.factory, Int(touched)), fault))
@@ -92,6 +92,22 @@ test "a hidden fault can be traced from the shop, wherever it is, and a card soo
   expect done(world, :shop, fault: fault) == []
   world.add_card(belt)
   expect done(world, :shop, fault: fault) == []
+  for _ in 0..30 * 60 {
+    world.tick()
+    fault.observe(world)
+  }
+
+  expect done(world, :shop, fault: fault) == [:fault]
+}
+
+test "wherever a fault is, taking its belt up and laying it again soon mends it" {
+  var world = World.in_full_swing()
+  belt = each(0..19)
+  var fault = hide_fault(edit world, belt) else panic("the shop would miss any loop")
+  _ = world.remove_belt(belt)
+  expect Lesson.fault.progress(world, fault) is none
+  lay(edit world, fault.from, fault.to)
+  expect Lesson.fault.progress(world, fault) is not none and done(world, :shop, fault: fault) == []
   for _ in 0..30 * 60 {
     world.tick()
     fault.observe(world)

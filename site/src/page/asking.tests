@@ -7,7 +7,7 @@ import ../rules/chain { trace }
 import ../testing/acting { open_floor, run_for, touch }
 import ../testing/floors { on_cog_belt }
 import ../testing/looking { amber, blue, has_beacon, is_lit, look, red, shows }
-import ../testing/reading { has_passed, heading, latest_figures, lines, trail_lines }
+import ../testing/reading { floor_figures, has_passed, heading, latest_figures, lines, trail_lines }
 import ./words { link_in_words }
 
 with test_tabs
@@ -155,13 +155,13 @@ test "the second lesson waits for the cause" {
 test "asking why leaves the floor and the study alone, and only a reload clears the box" {
   set_time_limit(480s)
   tab = open_without_screws()
-  figures = tab.texts(css("dd"))
+  figures = floor_figures(tab)
   for presses in [4, 1] {
     touch(tab, Station.shop.center)
     for _ in 0..presses { tab.click("Why?") }
   }
 
-  expect tab.texts(css("dd")) == figures
+  expect floor_figures(tab) == figures
   tab.click("Time study")
   wait(250ms)
   expect not tab.is_visible(checkbox) and not tab.is_visible("Why?")
@@ -220,7 +220,7 @@ test "time goes on while the learner thinks, and the story waits" {
   var world = World()
   world.set_paused(:screws, true)
   world.run_for(240)
-  expect tab.texts(css("dd"))[2] == "{world.street.turned_away}" and not has_passed(tab, 1)
+  expect floor_figures(tab)[2] == "{world.street.turned_away}" and not has_passed(tab, 1)
 }
 
 test "on a busy floor, each link that's shown is waiting now, and nothing comes unasked" {

@@ -3,7 +3,7 @@ import test_tabs { css, wait }
 import ../testing/acting { open_floor, run_for, touch }
 import ../testing/floors { on_bare_floor, on_cog_belt }
 import ../testing/looking { amber, blue, look, red, shows }
-import ../testing/reading { heading, lines }
+import ../testing/reading { floor_figures, heading, lines }
 
 with test_tabs
 
@@ -94,4 +94,23 @@ test "a belt that's taken up is gone from the floor, and is named as the cause" 
   touch(tab, on_bare_floor)
   look(tab)
   expect shows(tab, vec2(85, 62.05), 0x1d2c3c)
+}
+
+test "taking up a full belt scraps its parts and its cards, and it's laid again with two" {
+  set_time_limit(240s)
+  tab = open_floor()
+  tab.type("Riders a minute", "0")
+  run_for(tab, 180)
+  tab.press_in("Cogs", "enter")
+  tab.click("to Cranks")
+  expect tab.is_visible("A bin holds 1 cog, and rides for 9.8 seconds.")
+  expect floor_figures(tab) == ["0", "145", "0", "59"]
+
+  tab.click("Take up the belt")
+  expect tab.is_visible("5 cogs went for scrap.") and heading(tab) is none
+  expect floor_figures(tab) == ["0", "140", "0", "54"]
+
+  tab.press_in("Cogs", "enter")
+  tab.click("Lay a belt to Cranks")
+  expect tab.is_visible("2 free at the supplier") and floor_figures(tab)[3] == "56"
 }

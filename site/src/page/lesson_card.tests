@@ -1,6 +1,6 @@
 import test_tabs { BrowserTab, css, role, wait }
-import ../testing/acting { open_page, run_for }
-import ../testing/reading { has_passed }
+import ../testing/acting { open_floor, open_page, run_for }
+import ../testing/reading { has_passed, heading }
 
 with test_tabs
 
@@ -18,6 +18,10 @@ fn give_the_blamed_belt_a_card(tab: BrowserTab) {
   tab.click("Go to that belt")
   tab.click("Add a card")
   wait(250ms)
+}
+
+fn shows_only_the_task(tab: BrowserTab) -> Bool {
+  tab.texts(css(".lessons p")) == [Lesson.fault.task()]
 }
 
 fn last_sale(tab: BrowserTab) -> List<Text> { tab.texts(css(".plates > strong")) }
@@ -73,6 +77,15 @@ test "a measured lesson shows how near it is" {
   expect tab.is_visible("Last two minutes: 0 sold, with up to 59 cards.")
 }
 
+test "the last lesson counts the sales of two minutes" {
+  set_time_limit(240s)
+  tab = open_floor()
+  tab.click(role(:tab, "5"))
+  expect tab.is_visible("Last two minutes: 0 sold.")
+  run_for(tab, 120)
+  expect tab.is_visible("Last two minutes: 17 sold.")
+}
+
 test "the two measured lessons point to the study" {
   set_time_limit(120s)
   tab = open_page()
@@ -121,4 +134,45 @@ test "the third lesson isn't done by mending just the second of two faults" {
   give_the_blamed_belt_a_card(tab)
   run_for(tab, 30)
   expect last_sale(tab) != before and has_passed(tab, 3)
+}
+
+test "a fault's belt that's taken up and laid again has a card, and a sale then mends it" {
+  set_time_limit(240s)
+  tab = open_third_lesson()
+  tab.click("Hide a fault")
+  tab.press_in("Shop", "enter")
+  tab.click("Go to that belt")
+  ends = (heading(tab) else panic("a belt is open")).split_text(" → ").list()
+  tab.click("Take up the belt")
+  expect shows_only_the_task(tab)
+
+  tab.press_in(ends[0], "enter")
+  tab.click("Lay a belt to {ends[1]}")
+  expect not has_passed(tab, 3) and tab.is_visible(has_a_card)
+  run_for(tab, 30)
+  expect has_passed(tab, 3)
+}
+
+test "Start over forgets the floor and its fault, and keeps the lessons, the speed and the view" {
+  set_time_limit(480s)
+  tab = open_floor()
+  tab.press_in("Screws", "enter")
+  tab.click("Pause")
+  run_for(tab, 120)
+  tab.press_in("Shop", "enter")
+  expect has_passed(tab, 1)
+  tab.click(role(:tab, "3"))
+  tab.click("Hide a fault")
+  give_the_blamed_belt_a_card(tab)
+  expect tab.is_visible(has_a_card)
+  tab.type("Riders a minute", "15")
+  for control in ["Time study", "Zoom in"] { tab.click(control) }
+  zoomed = tab.bounding_box("Frames")
+
+  tab.click("Start over")
+  expect has_passed(tab, 1) and tab.bounding_box("Frames") == zoomed and tab.is_enabled("Zoom out")
+  for control in ["Stop", "Time study"] { expect tab.attribute(control, "aria-pressed") == "true" }
+  expect tab.value("Riders a minute") == "10" and heading(tab) is none and shows_only_the_task(tab)
+  run_for(tab, 60)
+  expect last_sale(tab) == ["Inside bicycle no. 7"] and not has_passed(tab, 3)
 }

@@ -4,7 +4,7 @@ import ../floor/plan { Station }
 import ../testing/acting { begin_drag, drag, open_floor, run_for, touch }
 import ../testing/floors { on_bare_floor }
 import ../testing/looking { blue, look, shows }
-import ../testing/reading { heading }
+import ../testing/reading { floor_figures, heading }
 
 with test_tabs
 
@@ -43,6 +43,16 @@ test "a drag that can't be a belt says why, and one along an old belt moves it" 
   expect heading(tab) == "Bicycles → Shop" and tab.is_visible("3 cards")
   touch(tab, vec2(158, 80))
   expect heading(tab) is none
+}
+
+test "a drag between the shop and the cranks is refused either way, and changes nothing" {
+  set_time_limit(120s)
+  tab = open_floor()
+  drag(tab, [Station.shop.center, Station.cranks.center])
+  expect tab.is_visible("The shop takes only bicycles.") and heading(tab) is none
+  drag(tab, [Station.cranks.center, Station.shop.center])
+  expect tab.is_visible("There's no use for cranks at the shop.") and heading(tab) is none
+  expect floor_figures(tab)[3] == "59"
 }
 
 test "a belt can be laid from the keyboard" {

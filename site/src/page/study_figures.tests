@@ -110,3 +110,16 @@ test "the two minutes that are skipped to hide a fault belong to no study" {
   run_for(tab, 5)
   expect latest_figures(tab)[..2] == ["0:05", "0.0"]
 }
+
+test "the floor doesn't catch up on the time for which its tab was hidden" {
+  set_time_limit(120s)
+  tab = open_floor()
+  for control in ["Time study", "Run"] { tab.click(control) }
+  wait(5s)
+  expect latest_figures(tab)[0] == "0:05"
+  tab.hide()
+  wait(1m)
+  tab.show()
+  wait(1s)
+  expect latest_figures(tab)[0] == "0:06"
+}

@@ -83,6 +83,29 @@ test "a learner follows the trail to a loop, adds cards, and sees that it helped
   expect tab.has_text(css(".trail li:last-child"), "The loop from Spare wheels to Bicycles")
 }
 
+test "the shop's trail stays while a belt is open, and offers the way to any but that one" {
+  set_time_limit(240s)
+  tab = open_floor()
+  tab.click("Time study")
+  touch(tab, on_cog_belt)
+  for _ in 0..5 { tab.click("Remove a card") }
+  tab.press("escape")
+  run_for(tab, 120)
+  trail = trail_lines(tab)
+  expect trail[3..] == [
+    "The loop from Cogs to Cranks held it back 100% of the time, and needs more cards or a shorter belt.",
+  ]
+
+  tab.click("Go to that belt")
+  expect heading(tab) == "Cogs → Cranks" and not tab.is_visible("Go to that belt")
+  expect tab.is_visible("The trail from the Shop") and trail_lines(tab) == trail
+
+  tab.press_in("Pads", "enter")
+  tab.click("to Pedals")
+  expect heading(tab) == "Pads → Pedals" and tab.is_visible("Go to that belt")
+  expect tab.is_visible("The trail from the Shop") and trail_lines(tab) == trail
+}
+
 test "a trail to the paused screws passes no lesson, and the chain does" {
   set_time_limit(480s)
   tab = open_floor()

@@ -2,9 +2,7 @@
 import test_tabs { BoundingBox, BrowserTab, css }
 import ../floor/plan { Station }
 import ../floor/world { World }
-import ../testing/acting {
-  click_at, open_floor_with_spare_wheels, open_page, run_for, swipe, tap_at, touch,
-}
+import ../testing/acting { click_at, drag_between, open_floor_with_spare_wheels, open_page, run_for, swipe, tap_at, touch }
 import ../testing/floors { floor_with_every_belt }
 import ../testing/reading { bar_of, heading }
 import ./viewport { Viewport }
@@ -172,10 +170,7 @@ test "a click on a belt that's dragged over another opens the one on top" {
   set_time_limit(240s)
   tab = open_page(size: (1280, 800))
   tab.click("Stop")
-  tab.point_at(css(".stage"), 71.0, 367.0)
-  tab.pointer_down()
-  tab.point_at(css(".stage"), 513.0, 449.0)
-  tab.pointer_up()
+  drag_between(tab, (71.0, 367.0), (513.0, 449.0))
   for x in [360.0, 400.0, 440.0] {
     tab.press("escape")
     click_at(tab, x, 436.0)
@@ -192,6 +187,29 @@ test "a click on a belt that's dragged over another opens the one on top" {
   expect heading(tab) == "Screws → Saddles" and tab.is_visible("3 cards")
   tab.press_in("Saddles", "enter")
   expect tab.is_visible("Lay a belt from Spare screws")
+}
+
+fn chosen_at(tab: BrowserTab, x: F64, y: F64) -> Text? {
+  tab.press("escape")
+  click_at(tab, x, y)
+  heading(tab)
+}
+
+test "a belt that's moved stays underneath, and one that's taken up and laid again is on top" {
+  set_time_limit(240s)
+  tab = open_page(size: (1280, 800))
+  tab.click("Stop")
+  drag_between(tab, (71.0, 367.0), (513.0, 449.0))
+  expect heading(tab) == "Spare screws → Saddles"
+  drag_between(tab, (71.0, 471.0), (513.0, 449.0))
+  expect heading(tab) == "Screws → Saddles" and tab.is_visible("3 cards")
+  expect chosen_at(tab, 400.0, 444.0) == "Spare screws → Saddles"
+  expect chosen_at(tab, 400.0, 452.0) == "Screws → Saddles"
+
+  tab.click("Take up the belt")
+  tab.press_in("Saddles", "enter")
+  tab.click("Lay a belt from Screws")
+  expect tab.is_visible("2 cards") and chosen_at(tab, 400.0, 436.0) == "Screws → Saddles"
 }
 
 test "with all seven spare belts laid by their buttons, the middle of each belt opens it" {

@@ -65,10 +65,17 @@ pub fn drag(tab: BrowserTab, path: [Vec2]) {
   tab.pointer_up()
 }
 
-// These three take pixels from the window's top left corner, and so suit a window of any size.
+// These four take pixels from the window's top left corner, and so suit a window of any size.
 pub fn click_at(tab: BrowserTab, x: F64, y: F64) {
   tab.point_at(css(".stage"), x, y)
   tab.pointer_down()
+  tab.pointer_up()
+}
+
+pub fn drag_between(tab: BrowserTab, from: (F64, F64), to: (F64, F64)) {
+  tab.point_at(css(".stage"), from.0, from.1)
+  tab.pointer_down()
+  tab.point_at(css(".stage"), to.0, to.1)
   tab.pointer_up()
 }
 

@@ -22,6 +22,9 @@ pub fn has_passed(tab: BrowserTab, lesson: Int) -> Bool {
   label == "{lesson} ✓"
 }
 
+// The four figures that are shown under Now: sales, parts in bins, riders turned away, and cards.
+pub fn floor_figures(tab: BrowserTab) -> List<Text> { tab.texts(css("dd")) }
+
 pub fn latest_figures(tab: BrowserTab) -> List<Text> { tab.texts(css("td:nth-child(2)")) }
 
 pub fn earlier_figures(tab: BrowserTab) -> List<Text> { tab.texts(css("td:nth-child(3)")) }

@@ -36,3 +36,40 @@ test "a floor at rest counts the pieces in a bin for each card" {
   // rim, a tire, three tubes and two screws in all.
   expect world.history.samples.last() == Sample { sales: 0, stock: 152 - 7, cards: 59 }
 }
+
+test "a card stops counting just two minutes after it was removed" {
+  var world = World.in_full_swing()
+  _ = world.remove_card(0)
+  for _ in 0..7199 { world.tick() }
+  expect world.history.most_cards_in(2, world.factory) == 59
+  world.tick()
+  expect world.history.most_cards_in(2, world.factory) == 58
+}
+
+type Spell = add_card | remove_card | wait_ticks(u8) | wait_a_minute
+type Spells = List<Spell> where it.size <= 16
+
+test "the cards that are counted are the most of any tick in the last two minutes" (
+  spells: Spells,
+) {
+  set_time_limit(120s)
+  var world = World(), cards_by_tick = List<Int>()
+  for spell in spells {
+    var ticks = 0
+    match spell {
+      :add_card => world.add_card(2)
+      :remove_card => _ = world.remove_card(2)
+      :wait_ticks(some_ticks) => ticks = Int(some_ticks)
+      :wait_a_minute => ticks = 3600
+    }
+
+    cards = 57 + world.factory.belts[2].issued
+    for _ in 0..ticks {
+      world.tick()
+      cards_by_tick.push(cards)
+    }
+
+    lately = cards_by_tick[max(cards_by_tick.size - 7200, 0)..]
+    expect world.history.most_cards_in(2, world.factory) == max(lately.max() else 0, cards)
+  }
+}

@@ -82,7 +82,7 @@ pub fn World.tick(edit self) {
 
   claim every i, was in old @factory.belts { has_moved_on(@factory.belts[i], was) }
 
-  // A study counts sales by the waits that end.
+  // A wait ends with each sale and at no other time, so a study and a fault can go by that.
   claim @factory.sold == old @factory.sold + Int(@street.ended_wait is not none)
 
   @ticks += 1
@@ -93,6 +93,9 @@ pub fn World.tick(edit self) {
     warmth = mix(warmth, if @factory.can_work(bench) { 1 } else { 0 }, 0.06)
   }
 }
+
+// Whether a bicycle was sold in the latest tick.
+pub fn World.has_just_sold(self) -> Bool { @street.ended_wait is not none }
 
 pub fn World.run_for(edit self, seconds: Int) {
   for _ in 0..seconds * ticks_per_second { @tick() }

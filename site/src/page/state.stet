@@ -3,7 +3,8 @@ import shading { Vec2 }
 import widgets/toasts
 import ../draw/scene { Highlights }
 import ../draw/spotlight { Spotlight }
-import ../floor/lessons { Fault, Lesson, hide_fault }
+import ../floor/fault { Fault, hide_fault }
+import ../floor/lessons { Lesson }
 import ../floor/plan { Station }
 import ../floor/street { Demand }
 import ../floor/stroke { Stroke }

@@ -1,5 +1,5 @@
 import shading { vec2 }
-import ../floor/lessons { hide_fault }
+import ../floor/fault { hide_fault }
 import ../floor/plan { usual_path }
 
 pub fn watch(edit study: Study, edit world: World, ticks: Int) {

@@ -1,8 +1,7 @@
 // The belts that the "+" buttons lay leave each other to be seen.
 import ../floor/plan { first_belts }
-import ../floor/world { Thing }
 import ../rules/belt { most_cards }
-import ../testing/floors { floor_with_every_belt, usual_route }
+import ../testing/floors { belt_thing, floor_with_every_belt, usual_route }
 
 test "the spare screws' belt to the saddles doesn't run along the first one" {
   (spare, first) = (usual_route(:spare_screws, :saddles), usual_route(:screws, :saddles))
@@ -50,6 +49,6 @@ test "on a full floor no waiting bin covers another belt's, even if a spare belt
 test "a touch on the middle of any belt opens it, so a beacon or a trail's sign can be followed" {
   world = floor_with_every_belt()
   for route in world.routes {
-    expect world.thing_at(route.spot(0.5).at) == Thing.belt(route.from, route.to)
+    expect world.thing_at(route.spot(0.5).at) == belt_thing(route.from, route.to)
   }
 }

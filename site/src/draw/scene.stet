@@ -71,7 +71,7 @@ fn sketch_of(world: World, highlights: Highlights) -> Sketch {
 fn draw_choice(edit sketch: Sketch, world: World, thing: Thing) {
   match thing {
     :bench(station) => draw_halo(edit sketch, station, palette.chosen)
-    :belt(from, to) => if world.belt_between(from, to) is some(belt) {
+    :belt(ends) => if world.place_of(ends) is some(belt) {
       draw_belt_glow(edit sketch, world.routes[belt], palette.chosen)
     }
   }

@@ -2,16 +2,16 @@
 import ../rules/chain { trace }
 import ../rules/factory { joins }
 import ./plan { Station }
-import ./world { World }
+import ./world { Ends, World }
 
 // The belt whose cards were hidden. It's mended by a sale that's made while that belt has a card.
-pub type Fault { from: Station, to: Station, pub readonly is_mended: Bool = false }
+pub type Fault { belt: Ends, pub readonly is_mended: Bool = false }
 
 // Call this after each of the world's ticks.
 pub fn Fault.observe(edit self, world: World) {
   spec is_sale = world.street.ended_wait is not none
   spec has_a_card = any belt in world.factory.belts {
-    joins(belt, Int(old @from), Int(old @to)) and belt.issued > 0
+    joins(belt, Int(old @belt.from), Int(old @belt.to)) and belt.issued > 0
   }
 
   claim self == Fault { ..old self, is_mended: old @is_mended or is_sale and has_a_card }
@@ -20,7 +20,7 @@ pub fn Fault.observe(edit self, world: World) {
 }
 
 pub fn Fault.has_a_card(self, world: World) -> Bool {
-  world.belt_between(@from, @to) is some(belt) and world.factory.belts[belt].issued > 0
+  world.place_of(@belt) is some(index) and world.factory.belts[index].issued > 0
 }
 
 // Takes every card from one loop, and skips ahead until that has stopped the shop. It tries each
@@ -34,12 +34,12 @@ pub fn hide_fault(edit world: World, dice: Size) -> Fault? {
   // The belt that's named had cards and has lost them all, and no other has lost any.
   claim if result is some(hidden) {
     any was in before {
-      joins(was, Int(hidden.from), Int(hidden.to)) and was.issued > 0
+      joins(was, Int(hidden.belt.from), Int(hidden.belt.to)) and was.issued > 0
     }
   }
 
   claim every i, was in before {
-    is_hidden = result is some(hidden) and joins(was, Int(hidden.from), Int(hidden.to))
+    is_hidden = result is some(hidden) and joins(was, Int(hidden.belt.from), Int(hidden.belt.to))
     world.factory.belts[i].issued == (if is_hidden { 0 } else { was.issued })
   }
 
@@ -47,7 +47,7 @@ pub fn hide_fault(edit world: World, dice: Size) -> Fault? {
   claim if result is some(hidden) and trace(world.factory, Int(Station.shop)) returns chain {
     chain.cause == :no_cards
       and chain.links.last()?.belt is some(i)
-      and joins(world.factory.belts[i], Int(hidden.from), Int(hidden.to))
+      and joins(world.factory.belts[i], Int(hidden.belt.from), Int(hidden.belt.to))
   }
 
   // It refuses only when the shop would miss no loop.
@@ -64,13 +64,12 @@ pub fn hide_fault(edit world: World, dice: Size) -> Fault? {
     }
 
     index = (dice % count + turn) % count
-    belt = world.factory.belts[index]
-    if belt.issued == 0 { continue }
+    if world.factory.belts[index].issued == 0 { continue }
     later = without_cards(world, index)
     chain = trace(later.factory, Int(Station.shop))
     if chain.cause != :no_cards or chain.links.last()?.belt != index { continue }
 
-    fault = Fault { from: Station.all[belt.from], to: Station.all[belt.to] }
+    fault = Fault { belt: world.ends_of(index) }
     world = later
     return fault
   }

@@ -24,7 +24,7 @@ test "wherever a fault is, taking its belt up and laying it again soon mends it"
   var fault = hide_fault(edit world, belt) else panic("the shop would miss any loop")
   _ = world.remove_belt(belt)
   expect Lesson.fault.progress(world, fault) is none
-  lay(edit world, fault.from, fault.to)
+  lay(edit world, fault.belt.from, fault.belt.to)
   expect Lesson.fault.progress(world, fault) is not none
     and lessons_done(world, :shop, fault: fault) == []
   for _ in 0..30 * 60 {
@@ -49,14 +49,14 @@ type Move =
 type Moves = List<Move> where it.size <= 8
 
 fn make_move(edit world: World, edit fault: Fault, move: Move) {
-  belt = world.belt_between(fault.from, fault.to)
+  belt = world.place_of(fault.belt)
   match move {
     :give_a_card => if belt is some(i) { world.add_card(i) }
     :take_a_card => if belt is some(i) { _ = world.remove_card(i) }
     :take_up_or_lay => if belt is some(i) {
       _ = world.remove_belt(i)
     } else {
-      world.lay_belt(fault.from, fault.to, [])
+      world.lay_belt(fault.belt.from, fault.belt.to, [])
     }
     :hide_another(dice) => if hide_fault(edit world, dice) is some(latest) { fault = latest }
     :lay_spare_belts => lay_spare_wheel_belts(edit world)
@@ -78,7 +78,9 @@ fn follow_the_third_lesson(dice: Size, moves: [Move]) {
     expect Lesson.fault.is_done(world, none, fault) == has_sold_with_a_card
 
     has_a_card = world.factory.belts.any(
-      belt => belt.from == Int(fault.from) and belt.to == Int(fault.to) and belt.issued > 0
+      belt => belt.from == Int(fault.belt.from)
+        and belt.to == Int(fault.belt.to)
+        and belt.issued > 0
     )
     seconds = match move {
       :wait_seconds(some_seconds) => Int(some_seconds) % 40
@@ -124,7 +126,7 @@ test "a fault isn't hidden on a belt that a spare bench makes up for" {
   lay_spare_wheel_belts(edit world)
 
   // The first belt brings spokes to the wheels, and the second brings tires.
-  expect hide_fault(edit world, 0) == Fault { from: :tubes, to: :rims }
+  expect hide_fault(edit world, 0) == Fault { belt: Ends { from: :tubes, to: :rims } }
   expect trace(world.factory, Int(Station.shop)).cause == :no_cards
 }
 

@@ -14,9 +14,12 @@ pub const ticks_per_second = 60
 // A touch that's on no track finds the nearest belt, if it's within this distance of its middle.
 const belt_reach: F32 = 3.5
 
-// Something that can be touched. A belt is known by its benches, since its place in the list
-// changes when another is taken up.
-pub type Thing = bench(Station) | belt(Station, Station)
+// The factory knows a belt by its place in a list, which changes when another is taken up. So
+// whatever has to last knows it by its two benches. `ends_of` and `place_of` go between the two.
+pub data Ends { from: Station, to: Station }
+
+// Something that can be touched.
+pub type Thing = bench(Station) | belt(Ends)
 
 // A bench's `warmth` rises toward 1.0 while it works.
 pub type World {
@@ -101,21 +104,28 @@ pub fn World.run_for(edit self, seconds: Int) {
   for _ in 0..seconds * ticks_per_second { @tick() }
 }
 
-pub fn World.belt_between(self, from: Station, to: Station) -> Size? {
-  @factory.belt_between(Int(from), Int(to))
+pub fn World.ends_of(self, belt: Size) -> Ends {
+  claim joins(@factory.belts[belt], Int(result.from), Int(result.to))
+
+  Ends { from: @routes[belt].from, to: @routes[belt].to }
+}
+
+// It's none if no belt joins the two benches.
+pub fn World.place_of(self, ends: Ends) -> Size? {
+  @factory.belt_between(Int(ends.from), Int(ends.to))
 }
 
 pub fn World.thing_at(self, point: Vec2) -> Thing? {
   if station_at(point) is some(station) { return Thing.bench(station) }
 
   // Belts are drawn in the order of their list, so the last is on top.
-  if @routes.last_where(route => route.covers(point)) is some(top) {
-    return Thing.belt(top.from, top.to)
+  if @routes.find_last_where(route => route.covers(point)) is some(top) {
+    return Thing.belt(@ends_of(top))
   }
 
   nearest = try List.filled_by(@routes.size, i => i).min_by(i => @routes[i].distance_to(point))
   if @routes[nearest].distance_to(point) > belt_reach { return none }
-  Thing.belt(Station.all[@factory.belts[nearest].from], Station.all[@factory.belts[nearest].to])
+  Thing.belt(@ends_of(nearest))
 }
 
 // ## What the user can change
@@ -159,7 +169,7 @@ pub fn World.lay_belt(edit self, from: Station, to: Station, path: [Vec2]) {
   }
 
   route = Route.between(from, to, path)
-  known = @belt_between(from, to)
+  known = @place_of(Ends { from, to })
   @factory.lay_belt(Int(from), Int(to), route.ticks())
   if known is some(belt) { @routes[belt] = route } else { @routes.push(route) }
 }

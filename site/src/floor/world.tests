@@ -1,4 +1,5 @@
 import shading { vec2 }
+import ../testing/floors { belt_thing }
 
 test "the plan has a belt wherever one fits, except at the spare benches" {
   factory = World().factory
@@ -51,9 +52,19 @@ test "the queue in the street is the factory's, and each sale rides away" {
 test "a touch finds a bench, the nearest belt or nothing, even after a belt is taken up" {
   var world = World()
   expect world.thing_at(vec2(13, 12)) == Thing.bench(:spokes)
-  expect world.thing_at(vec2(40, 10)) == Thing.belt(:spokes, :wheels)
+  expect world.thing_at(vec2(40, 10)) == belt_thing(:spokes, :wheels)
   expect world.thing_at(vec2(120, 30)) is none
   _ = world.remove_belt(0)
   expect world.thing_at(vec2(40, 10)) is none
-  expect world.thing_at(vec2(70, 105)) == Thing.belt(:cogs, :cranks)
+  expect world.thing_at(vec2(70, 105)) == belt_thing(:cogs, :cranks)
+}
+
+test "a belt keeps its ends when its place changes" {
+  var world = World()
+  cogs = Ends { from: :cogs, to: :cranks }
+  expect world.place_of(cogs) == 10 and world.ends_of(10) == cogs
+  _ = world.remove_belt(0)
+  expect world.place_of(cogs) == 9 and world.ends_of(9) == cogs
+  _ = world.remove_belt(9)
+  expect world.place_of(cogs) is none
 }

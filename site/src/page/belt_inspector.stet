@@ -1,16 +1,17 @@
 // The controls for belts and their cards.
 import icons { Icon }
 import ../floor/plan { Station, usual_path }
-import ../floor/world { Thing, ticks_per_second }
+import ../floor/world { Ends, Thing, ticks_per_second }
 import ../rules/belt { most_cards }
 import ./state
 import ./study_views { HeldBack }
 
 pub view BeltInspector(index: Size) {
   belt = state.world.factory.belts.get(index) else return
+  ends = state.world.ends_of(index)
   seconds = F64(belt.length) / F64(ticks_per_second)
 
-  <h2>"{Station.all[belt.from].label} → {Station.all[belt.to].label}"</h2>
+  <h2>"{ends.from.label} → {ends.to.label}"</h2>
   <p>
     "A bin holds {belt.part.bin_size.with_noun(belt.part.name, belt.part.plural)}, and rides for {seconds.to_fixed(1)} seconds."
   </p>
@@ -47,25 +48,25 @@ pub view BeltInspector(index: Size) {
 pub view BeltButtons(station: Station) {
   <div class="chips" role="group" aria-label="Belts">
     for from in Station.all {
-      <BeltButton from={from} to={station} label="from {from.label}"/>
+      <BeltButton ends={Ends { from, to: station }} label="from {from.label}"/>
     }
     for to in Station.all {
-      <BeltButton from={station} to={to} label="to {to.label}"/>
+      <BeltButton ends={Ends { from: station, to }} label="to {to.label}"/>
     }
   </div>
 }
 
-view BeltButton(from: Station, to: Station, label: Str) {
-  live is_laid = state.world.belt_between(from, to) is not none
-  live could_be_laid = state.world.factory.can_supply(Int(from), Int(to))
+view BeltButton(ends: Ends, label: Str) {
+  live is_laid = state.world.place_of(ends) is not none
+  live could_be_laid = state.world.factory.can_supply(Int(ends.from), Int(ends.to))
 
   if @is_laid {
-    <button on.click={state.choose(Thing.belt(from, to))}>{label}</button>
+    <button on.click={state.choose(Thing.belt(ends))}>{label}</button>
   } else if @could_be_laid {
     <button
       class="unlaid"
       aria-label="Lay a belt {label}"
-      on.click={state.lay_belt(from, to, usual_path(from, to))}
+      on.click={state.lay_belt(ends, usual_path(ends.from, ends.to))}
     >
       "+ {label}"
     </button>

@@ -1,9 +1,9 @@
 // The part of the panel that's about whatever was touched.
 import browser
 import ../floor/plan { Station }
-import ../floor/world { Thing }
 import ../rules/story { Story }
 import ./belt_inspector { BeltButtons, BeltInspector }
+import ./go_to_belt { GoToBelt }
 import ./state
 import ./study_views { ShareList, StudyLegend, TrailStory }
 import ./words { cause_in_words, link_in_words }
@@ -12,7 +12,7 @@ pub view Inspector() {
   <section class="inspector" aria-label="Inspector">
     match state.chosen {
       some(:bench(station)) => <BenchInspector station={station}/>
-      some(:belt(from, to)) => if state.world.belt_between(from, to) is some(index) {
+      some(:belt(ends)) => if state.world.place_of(ends) is some(index) {
         <BeltInspector index={index}/>
       }
       none => if state.mode == :now { <Legend/> } else { <StudyLegend/> }
@@ -123,13 +123,7 @@ view Proverb(shown: Story) {
   </ol>
   if shown is :whole(chain)
       and chain.cause == :no_cards
-      and chain.links.last()?.belt is some(index)
-      and state.world.factory.belts.get(index) is some(belt) {
-    <button
-      class="small"
-      on.click={state.choose(Thing.belt(Station.all[belt.from], Station.all[belt.to]))}
-    >
-      "Go to that belt"
-    </button>
+      and chain.links.last()?.belt is some(index) {
+    <GoToBelt ends={state.world.ends_of(index)}/>
   }
 }

@@ -8,7 +8,7 @@ import ../floor/lessons { Lesson }
 import ../floor/plan { Station }
 import ../floor/street { Demand }
 import ../floor/stroke { Stroke }
-import ../floor/world { Thing, World, ticks_per_second }
+import ../floor/world { Ends, Thing, World, ticks_per_second }
 import ../rules/chain { trace }
 import ../rules/kit { Piece }
 import ../rules/story { Story, untold }
@@ -113,10 +113,10 @@ pub fn set_paused(station: Station, is_paused: Bool) {
   @study.notice_change(@world)
 }
 
-pub fn lay_belt(from: Station, to: Station, path: [Vec2]) {
-  @world.lay_belt(from, to, path)
+pub fn lay_belt(ends: Ends, path: [Vec2]) {
+  @world.lay_belt(ends.from, ends.to, path)
   @study.notice_change(@world)
-  choose(Thing.belt(from, to))
+  choose(Thing.belt(ends))
 }
 
 pub fn finish_stroke(stroke: Stroke) {
@@ -126,7 +126,7 @@ pub fn finish_stroke(stroke: Stroke) {
     return toasts.show(mistake_in_words(stroke.from, mistake))
   }
 
-  lay_belt(drawn.from, drawn.to, drawn.path)
+  lay_belt(Ends { from: drawn.from, to: drawn.to }, drawn.path)
 }
 
 pub fn add_card(belt: Size) {

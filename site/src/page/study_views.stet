@@ -1,7 +1,7 @@
 // What the study has found about one bench or one belt, and the trail.
 import ../floor/plan { Station }
-import ../floor/world { Thing }
 import ../study/shares { share_of_short, shares_of }
+import ./go_to_belt { GoToBelt }
 import ./state
 import ./study_words { percent_in_words, shares_in_words, title_of, trail_in_words }
 
@@ -50,14 +50,6 @@ pub view HeldBack(index: Size) {
 pub view TrailStory() {
   live sentences =
     state.trail.map(trail => trail_in_words(state.world.factory, state.study.tally, trail))
-  live blamed = if state.trail?.ending == :slow_loop {
-    state.trail?.steps.last()?.belt.map(index => {
-      route = state.world.routes[index]
-      Thing.belt(route.from, route.to)
-    })
-  } else {
-    none
-  }
 
   <div class="trail">
     <h3>"The trail from {title_of(Int(state.trail_start))}"</h3>
@@ -68,8 +60,8 @@ pub view TrailStory() {
     } else {
       <p>"Still measuring"</p>
     }
-    if @blamed is not none and @blamed != state.chosen {
-      <button class="small" on.click={state.choose(@blamed)}>"Go to that belt"</button>
+    if state.trail?.ending == :slow_loop and state.trail?.steps.last()?.belt is some(index) {
+      <GoToBelt ends={state.world.ends_of(index)}/>
     }
   </div>
 }

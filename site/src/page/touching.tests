@@ -2,7 +2,9 @@
 import test_tabs { BoundingBox, BrowserTab, css }
 import ../floor/plan { Station }
 import ../floor/world { World }
-import ../testing/acting { click_at, drag_between, open_floor_with_spare_wheels, open_page, run_for, swipe, tap_at, touch }
+import ../testing/acting {
+  click_at, drag_between, open_floor_with_spare_wheels, open_page, run_for, swipe, tap_at, touch,
+}
 import ../testing/floors { floor_with_every_belt }
 import ../testing/reading { bar_of, heading }
 import ./viewport { Viewport }

@@ -2,7 +2,7 @@
 import shading { vec2 }
 import ../floor/plan { Station, usual_path }
 import ../floor/route { Route }
-import ../floor/world { World }
+import ../floor/world { Ends, Thing, World }
 
 // No bench or belt of the plan is near this.
 pub const on_bare_floor = vec2(120, 33)
@@ -15,8 +15,10 @@ pub fn usual_route(from: Station, to: Station) -> Route {
 }
 
 pub fn belt_of(world: World, from: Station, to: Station) -> Size {
-  world.belt_between(from, to) else panic("there's no such belt")
+  world.place_of(Ends { from, to }) else panic("there's no such belt")
 }
+
+pub fn belt_thing(from: Station, to: Station) -> Thing { :belt(Ends { from, to }) }
 
 pub fn lay(edit world: World, from: Station, to: Station) {
   world.lay_belt(from, to, usual_path(from, to))

@@ -30,11 +30,11 @@ main { display: grid; grid-template: 100dvh / minmax(0, 1fr) 320px; }
   padding: calc(0.23 * var(--unit)) calc(0.95 * var(--unit));
   font-size: max(1em, 11px);
 }
-.rim {
-  --rim: max(0.12em, 1px);
-  translate: -50% calc(1.5 * var(--unit) - var(--rim));
-  padding: var(--rim);
-  border-radius: calc(0.25em + var(--rim));
+.bar-edge {
+  --edge: max(0.12em, 1px);
+  translate: -50% calc(1.5 * var(--unit) - var(--edge));
+  padding: var(--edge);
+  border-radius: calc(0.25em + var(--edge));
   background: #10161f;
 }
 .bar {

@@ -1,6 +1,6 @@
 // A belt, the wire beside it that its cards come back along, and the bins and cards themselves.
 import shading { Vec2, sin, srgb, vec2 }
-import ../floor/route { Route, Spot, belt_speed, track_width }
+import ../floor/route { Route, Spot, belt_speed, track_outer_width }
 import ../rules/belt { Belt }
 import ../rules/kit { Piece }
 import ../rules/part { Part }
@@ -10,7 +10,7 @@ import ./pen { Pen }
 import ./sketch { Sketch }
 
 // This is the colored part of a track, inside its dark edges.
-pub const belt_width: F32 = track_width - 0.7
+pub const track_inner_width: F32 = track_outer_width - 0.7
 
 const wire_offset: F32 = 2.3
 const chevron_spacing: F32 = 3
@@ -21,9 +21,9 @@ const card_paper = srgb(0xfff6dc)
 pub fn draw_belt(edit sketch: Sketch, belt: Belt, route: Route, ticks: Int) {
   color = palette.of_part(belt.part)
   track = route.track()
-  sketch.polyline(track, track_width, palette.night)
-  sketch.polyline(track, belt_width, color * 0.5)
-  sketch.polyline(track, belt_width - 0.55, palette.night.mix(color, 0.075))
+  sketch.polyline(track, track_outer_width, palette.night)
+  sketch.polyline(track, track_inner_width, color * 0.5)
+  sketch.polyline(track, track_inner_width - 0.55, palette.night.mix(color, 0.075))
   draw_chevrons(edit sketch, belt, route, ticks)
   for i in 0..route.points.size {
     sketch.disc(beside(route.spot(F32(i) / F32(route.points.size - 1))), 0.14, card_paper * 0.4)

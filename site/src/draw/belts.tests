@@ -1,11 +1,12 @@
 // The belts that the "+" buttons lay leave each other to be seen.
 import ../floor/plan { first_belts }
+import ../floor/touch { belt_thing, thing_at }
 import ../rules/belt { most_cards }
-import ../testing/floors { belt_thing, floor_with_every_belt, usual_route }
+import ../testing/floors { floor_with_every_belt, usual_route }
 
 test "the spare screws' belt to the saddles doesn't run along the first one" {
   (spare, first) = (usual_route(:spare_screws, :saddles), usual_route(:screws, :saddles))
-  expect first.points.count(point => spare.covers(point)) <= 4
+  expect first.points.count(point => spare.is_on_track(point)) <= 4
 }
 
 test "the spare screws for the handlebars don't wait on top of the tubes" {
@@ -23,10 +24,10 @@ test "any two belts keep clear of each other, or else cross and soon part" {
   expect routes.size == 26
   for i, upper in routes {
     for lower in routes[..i] {
-      gaps = upper.points.map(point => lower.distance_to(point))
-      shared = F32(gaps.count(gap => gap < belt_width)) / F32(gaps.size) * upper.length()
-      does_cross = gaps.any(gap => gap < belt_width / 2)
-      expect if does_cross { shared <= belt_width * 4 } else { shared == 0 }
+      gaps = upper.points.map(point => lower.rough_distance_to(point))
+      shared = F32(gaps.count(gap => gap < track_inner_width)) / F32(gaps.size) * upper.length()
+      does_cross = gaps.any(gap => gap < track_inner_width / 2)
+      expect if does_cross { shared <= track_inner_width * 4 } else { shared == 0 }
     }
   }
 }
@@ -49,6 +50,6 @@ test "on a full floor no waiting bin covers another belt's, even if a spare belt
 test "a touch on the middle of any belt opens it, so a beacon or a trail's sign can be followed" {
   world = floor_with_every_belt()
   for route in world.routes {
-    expect world.thing_at(route.spot(0.5).at) == belt_thing(route.from, route.to)
+    expect thing_at(world, route.spot(0.5).at) == belt_thing(route.from, route.to)
   }
 }

@@ -4,7 +4,8 @@ import graphics { Frame }
 import shading { Camera2d }
 import ../floor/plan { Station }
 import ../floor/stroke { Stroke }
-import ../floor/world { Thing, World }
+import ../floor/touch { Thing }
+import ../floor/world { World }
 import ../study/trail { Trail }
 import ./belts { draw_belt, draw_bins, draw_loose_cards }
 import ./benches { draw_bench, draw_pause_sign, draw_worklight }

@@ -1,9 +1,9 @@
 import shading { vec2 }
 import ../floor/plan { station_at }
+import ../floor/touch { belt_thing, thing_at }
 import ../rules/chain { trace }
 import ../rules/story { asked }
 import ../study/study { Study, watch }
-import ../testing/floors { belt_thing }
 import ./sketch { is_finite, shows_part }
 
 type Change = wait(u8) | pause(Station) | strip_cards(u8) | take_up(u8) | lay(u8, List<(u8, u8)>)
@@ -73,7 +73,7 @@ test "wherever the picture shows a belt's track, a touch opens that belt" (drags
       spot = route.spot(F32(step) / 12)
       at = spot.at + spot.heading.perpendicular() * (F32((step + i) % 5 - 2) * 0.9)
       if station_at(at) is not none or not shows_part(whole, own, at) { continue }
-      expect world.thing_at(at) == belt_thing(route.from, route.to)
+      expect thing_at(world, at) == belt_thing(route.from, route.to)
       touches += 1
     }
   }

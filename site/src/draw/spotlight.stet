@@ -5,7 +5,7 @@ import ../floor/route { Route }
 import ../floor/world { World }
 import ../rules/chain { Chain, Link, Want }
 import ../rules/story { Story }
-import ./belts { belt_width, bin_place, card_place }
+import ./belts { track_inner_width, bin_place, card_place }
 import ./kits { draw_wanted_piece }
 import ./palette
 import ./sketch { Sketch }
@@ -56,7 +56,7 @@ pub fn draw_halo(edit sketch: Sketch, station: Station, color: Rgb) {
 
 pub fn draw_belt_glow(edit sketch: Sketch, route: Route, color: Rgb) {
   for point in route.points { sketch.glow(point, 5.5, color * 0.16) }
-  sketch.polyline(route.track(), belt_width + 1.7, color)
+  sketch.polyline(route.track(), track_inner_width + 1.7, color)
 }
 
 // The part that lies over everything: beads that run toward the cause, and a beacon there.

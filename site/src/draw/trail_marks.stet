@@ -5,7 +5,7 @@ import ../floor/plan { Station }
 import ../floor/route { Route }
 import ../floor/world { World }
 import ../study/trail { Trail }
-import ./belts { belt_width }
+import ./belts { track_inner_width }
 import ./palette
 import ./sketch { Sketch }
 
@@ -40,7 +40,7 @@ fn draw_dashes_round(edit sketch: Sketch, station: Station) {
 fn draw_dashes_along(edit sketch: Sketch, route: Route) {
   for share in places_for_dashes(route.length()) {
     spot = route.spot(share)
-    aside = spot.heading.perpendicular() * (belt_width / 2 + dash_gap)
+    aside = spot.heading.perpendicular() * (track_inner_width / 2 + dash_gap)
     for at in [spot.at + aside, spot.at - aside] { draw_dash(edit sketch, at, spot.heading) }
   }
 }

@@ -7,7 +7,7 @@ import ./plan { Station, station_at }
 pub const belt_speed: F32 = 0.15
 
 // How much of the floor a belt covers, from edge to edge.
-pub const track_width: F32 = 3.8
+pub const track_outer_width: F32 = 3.8
 
 // A belt ends this far from its bench, which leaves room for a bin there.
 const bench_gap: F32 = 2.4
@@ -149,23 +149,18 @@ fn Route.heading_at(self, i: Int) -> Vec2 {
   (@points[min(i + 1, @points.size - 1)] - @points[max(i - 1, 0)]).normalize_or_zero()
 }
 
-pub fn Route.distance_to(self, point: Vec2) -> F32 {
-  var nearest = (@points[0] - point).length()
-  for other in @points { nearest = min(nearest, (other - point).length()) }
-  nearest
-}
-
 // The route, carried on at each end so that the belt runs under the benches.
 pub fn Route.track(self) -> List<Vec2> {
   (first, last) = (@spot(0), @spot(1))
   [first.at - first.heading * 2.2] + @points + [last.at + last.heading * 2.2]
 }
 
-// Whether a point is on the belt's track, as that's drawn.
-pub fn Route.covers(self, point: Vec2) -> Bool {
+// Whether a point is on the belt's track. This has to agree with the picture out to the track's
+// very edge, so it measures to the line that's drawn.
+pub fn Route.is_on_track(self, point: Vec2) -> Bool {
   track = @track()
   for i in 1..track.size {
-    if distance_to_line(track[i - 1], track[i], point) <= track_width / 2 { return true }
+    if distance_to_line(track[i - 1], track[i], point) <= track_outer_width / 2 { return true }
   }
 
   false
@@ -175,4 +170,12 @@ fn distance_to_line(from: Vec2, to: Vec2, point: Vec2) -> F32 {
   heading = (to - from).normalize_or_zero()
   along = min(max((point - from).dot(heading), 0), (to - from).length())
   (from + heading * along - point).length()
+}
+
+// This measures only to the route's points, and leaves out the track's ends under the benches. The
+// points are close together, so that's near enough for a touch that has missed every track.
+pub fn Route.rough_distance_to(self, point: Vec2) -> F32 {
+  var nearest = (@points[0] - point).length()
+  for other in @points { nearest = min(nearest, (other - point).length()) }
+  nearest
 }

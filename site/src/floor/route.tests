@@ -3,6 +3,7 @@ import shading { vec2 }
 import ../rules/part { recipe }
 import ./plan { first_belts, floor_depth, world_size }
 import ./stroke { Stroke }
+import ./touch { Touch }
 
 fn is_near(a: Vec2, b: Vec2) -> Bool { (a - b).length() < 0.15 }
 
@@ -16,7 +17,7 @@ test "a straight route runs from just outside one bench to just outside the othe
 
 test "a detour is followed, and takes longer" {
   route = Route.between(:pedals, :cranks, [vec2(85, 60), vec2(118, 60)])
-  expect route.distance_to(vec2(101, 60)) < 1 and route.ticks() > 400
+  expect route.rough_distance_to(vec2(101, 60)) < 1 and route.ticks() > 400
 }
 
 test "no belt of the plan passes under a bench" {
@@ -59,7 +60,10 @@ test "no belt runs under a bench or leaves the floor, whichever way it's dragged
   for from in Station.all {
     for to in Station.all.filter(it => recipe(it.product).has(from.product)) {
       var stroke = Stroke(from, from.center)
-      for _ in 0..rng.below(5) { stroke.reach(vec2(F32(rng.below(176)), F32(rng.below(110)))) }
+      for _ in 0..rng.below(5) {
+        stroke.reach(Touch { at: vec2(F32(rng.below(176)), F32(rng.below(110))) })
+      }
+
       for point in Route.between(from, to, stroke.points).points {
         expect not Station.all.any(station => station.covers(point, margin: 1))
         expect 0 < point.x < world_size.x and 0 < point.y < floor_depth + 1

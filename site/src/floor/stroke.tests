@@ -3,7 +3,7 @@ import ./world { World }
 
 fn drag(from: Station, to: Vec2) -> Stroke {
   var stroke = Stroke(from, from.center)
-  stroke.reach(to)
+  stroke.reach(Touch { at: to })
   stroke
 }
 
@@ -25,7 +25,7 @@ test "a belt has to end on a bench that fits" {
 test "an endless scribble stays on the floor, stops growing, and can still be finished" {
   var stroke = drag(:tires, vec2(-500, 900))
   expect stroke.points[1] == vec2(2.5, 107.5)
-  for i in 0..2000 { stroke.reach(vec2(F32(i % 2) * 5 + 60, 50)) }
-  stroke.reach(Station.wheels.center)
+  for i in 0..2000 { stroke.reach(Touch { at: vec2(F32(i % 2) * 5 + 60, 50) }) }
+  stroke.reach(Touch { at: Station.wheels.center })
   expect stroke.points.size == most_points and stroke.target() == Station.wheels
 }

@@ -5,21 +5,15 @@ import ../rules/bench { has_worked, is_same_work }
 import ../rules/factory { Factory, are_same_loops, first_cards, is_ready, joins, only_changes }
 import ../rules/kit { Piece }
 import ./history { History }
-import ./plan { Station, first_belts, station_at }
+import ./plan { Station, first_belts }
 import ./route { Route }
 import ./street { Demand, Street, ridden_off }
 
 pub const ticks_per_second = 60
 
-// A touch that's on no track finds the nearest belt, if it's within this distance of its middle.
-const belt_reach: F32 = 3.5
-
 // The factory knows a belt by its place in a list, which changes when another is taken up. So
 // whatever has to last knows it by its two benches. `ends_of` and `place_of` go between the two.
 pub data Ends { from: Station, to: Station }
-
-// Something that can be touched.
-pub type Thing = bench(Station) | belt(Ends)
 
 // A bench's `warmth` rises toward 1.0 while it works.
 pub type World {
@@ -113,19 +107,6 @@ pub fn World.ends_of(self, belt: Size) -> Ends {
 // It's none if no belt joins the two benches.
 pub fn World.place_of(self, ends: Ends) -> Size? {
   @factory.belt_between(Int(ends.from), Int(ends.to))
-}
-
-pub fn World.thing_at(self, point: Vec2) -> Thing? {
-  if station_at(point) is some(station) { return Thing.bench(station) }
-
-  // Belts are drawn in the order of their list, so the last is on top.
-  if @routes.find_last_where(route => route.covers(point)) is some(top) {
-    return Thing.belt(@ends_of(top))
-  }
-
-  nearest = try List.filled_by(@routes.size, i => i).min_by(i => @routes[i].distance_to(point))
-  if @routes[nearest].distance_to(point) > belt_reach { return none }
-  Thing.belt(@ends_of(nearest))
 }
 
 // ## What the user can change

@@ -1,6 +1,3 @@
-import shading { vec2 }
-import ../testing/floors { belt_thing }
-
 test "the plan has a belt wherever one fits, except at the spare benches" {
   factory = World().factory
   for from in Station.all {
@@ -47,16 +44,6 @@ test "the queue in the street is the factory's, and each sale rides away" {
   }
 
   expect seen.size == world.factory.sold
-}
-
-test "a touch finds a bench, the nearest belt or nothing, even after a belt is taken up" {
-  var world = World()
-  expect world.thing_at(vec2(13, 12)) == Thing.bench(:spokes)
-  expect world.thing_at(vec2(40, 10)) == belt_thing(:spokes, :wheels)
-  expect world.thing_at(vec2(120, 30)) is none
-  _ = world.remove_belt(0)
-  expect world.thing_at(vec2(40, 10)) is none
-  expect world.thing_at(vec2(70, 105)) == belt_thing(:cogs, :cranks)
 }
 
 test "a belt keeps its ends when its place changes" {

@@ -1,7 +1,8 @@
 // The controls for belts and their cards.
 import icons { Icon }
 import ../floor/plan { Station, usual_path }
-import ../floor/world { Ends, Thing, ticks_per_second }
+import ../floor/touch { Thing }
+import ../floor/world { Ends, ticks_per_second }
 import ../rules/belt { most_cards }
 import ./state
 import ./study_views { HeldBack }

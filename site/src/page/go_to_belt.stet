@@ -1,5 +1,6 @@
 // The button that leads from a chain or a trail to the belt that it blames.
-import ../floor/world { Ends, Thing }
+import ../floor/touch { Thing }
+import ../floor/world { Ends }
 import ./state
 
 pub view GoToBelt(ends: Ends) {

@@ -3,13 +3,13 @@ import page
 import shading { Vec2, vec2 }
 import ../draw/board { board_center, board_half, rows }
 import ../floor/plan { Station }
-import ../floor/world { Thing }
-import ./pointer
+import ../floor/touch { Thing }
+import ./camera
 import ./state
 import ./study_views { ShareBar }
 
 pub view Plates() {
-  <div class="plates" style.--unit="{pointer.viewport.pixels_per_unit()}px">
+  <div class="plates" style.--unit="{camera.viewport.pixels_per_unit()}px">
     for station in Station.all { <NamePlate station={station}/> }
     <BoardCaptions/>
   </div>
@@ -31,7 +31,7 @@ fn front_of(station: Station) -> Vec2 { station.center + vec2(0, station.half.y)
 
 // A plate lets the pointer through to the canvas, and is a button for the sake of the keyboard.
 view NamePlate(station: Station) {
-  live place = pointer.viewport.pixel_of(front_of(station))
+  live place = camera.viewport.pixel_of(front_of(station))
   live is_chosen = state.chosen == Thing.bench(station)
 
   <button
@@ -39,22 +39,27 @@ view NamePlate(station: Station) {
     class="plain"
     style.left="{@place.0}px"
     style.top="{@place.1}px"
-    style.--room="{pointer.viewport.pixels_per_unit() * F64(station.center.x)}px"
+    style.--room="{camera.viewport.pixels_per_unit() * F64(station.center.x)}px"
     aria-pressed={@is_chosen}
-    on.focus={pointer.pan_to(front_of(station))}
+    on.focus={camera.pan_to(front_of(station))}
     on.click={state.choose(Thing.bench(station))}
   >
     {station.label}
   </button>
   if state.mode == :study {
-    <div id="bar-{station.name}" class="rim" style.left="{@place.0}px" style.top="{@place.1}px">
+    <div
+      id="bar-{station.name}"
+      class="bar-edge"
+      style.left="{@place.0}px"
+      style.top="{@place.1}px"
+    >
       <ShareBar station={station}/>
     </div>
   }
 }
 
 view BoardCaptions() {
-  live place = pointer.viewport.pixel_of(board_center + vec2(0, board_half.y))
+  live place = camera.viewport.pixel_of(board_center + vec2(0, board_half.y))
   live sold = state.world.factory.sold
   live inside = state.world.factory.last_sale?.inside else []
 
@@ -72,7 +77,7 @@ view BoardCaptions() {
 }
 
 view Caption(at: Vec2, words: Str) {
-  live place = pointer.viewport.pixel_of(at)
+  live place = camera.viewport.pixel_of(at)
 
   <span style.left="{@place.0}px" style.top="{@place.1}px">{words}</span>
 }

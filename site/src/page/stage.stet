@@ -4,6 +4,7 @@ import gpu
 import graphics
 import extra/zoomable/buttons
 import ../draw/scene { Highlights, draw_scene }
+import ./camera
 import ./panel { hold_scroll }
 import ./plates { Plates }
 import ./pointer
@@ -39,14 +40,14 @@ task play {
     state.pass_time(min((now - last_frame) / 1000.0, longest_frame_seconds))
     last_frame = now
     graphics.resize_to_display(canvas)
-    pointer.resize(F64(max(canvas.client_width, 1)), F64(max(canvas.client_height, 1)))
+    camera.resize(F64(max(canvas.client_width, 1)), F64(max(canvas.client_height, 1)))
     highlights = Highlights { ..state.highlights(), stroke: pointer.shown_stroke }
-    draw_scene(canvas, pointer.viewport.camera(), state.world, highlights)
+    draw_scene(canvas, camera.viewport.camera(), state.world, highlights)
   }
 }
 
 pub view Stage() {
-  <section class="stage" aria-label="Factory floor" on.keydown={pointer.press_key(event)}>
+  <section class="stage" aria-label="Factory floor" on.keydown={camera.press_key(event)}>
     <canvas
       role="img"
       aria-label="Benches joined by belts, which bring bins of parts together into bicycles."
@@ -56,14 +57,14 @@ pub view Stage() {
       on.pointermove={pointer.move(event)}
       on.pointerup={pointer.lift(event)}
       on.pointercancel={pointer.cancel(event)}
-      on.wheel.prevent={pointer.turn_wheel(event)}
+      on.wheel.prevent={camera.turn_wheel(event)}
     ></canvas>
     if @has_gpu == true {
       <Plates/>
       <buttons.Buttons
-        can_zoom_in={pointer.viewport.zoom.scale < closest_zoom}
-        can_zoom_out={pointer.viewport.zoom.scale > 1.0}
-        on.zoom={pointer.zoom_by(value)}
+        can_zoom_in={camera.viewport.zoom.scale < closest_zoom}
+        can_zoom_out={camera.viewport.zoom.scale > 1.0}
+        on.zoom={camera.zoom_by(value)}
       />
     } else if @has_gpu == false {
       <p class="alert">"This page needs a browser that has WebGPU."</p>

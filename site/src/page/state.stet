@@ -8,7 +8,8 @@ import ../floor/lessons { Lesson }
 import ../floor/plan { Station }
 import ../floor/street { Demand }
 import ../floor/stroke { Stroke }
-import ../floor/world { Ends, Thing, World, ticks_per_second }
+import ../floor/touch { Thing }
+import ../floor/world { Ends, World, ticks_per_second }
 import ../rules/chain { trace }
 import ../rules/kit { Piece }
 import ../rules/story { Story, untold }

@@ -154,7 +154,7 @@ test "the wheel and a pinch zoom over a name or a bar, and choose nothing" {
   expect tab.bounding_box("Frames").width > before.width and heading(tab) is none
 }
 
-test "a tap that lands on a bar's rim, or rolls off the bar, chooses its bench" {
+test "a tap that lands on a bar's edge, or rolls off the bar, chooses its bench" {
   set_time_limit(240s)
   tab = open_phone()
   tab.click("Time study")

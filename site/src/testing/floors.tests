@@ -2,7 +2,7 @@
 import shading { vec2 }
 import ../floor/plan { Station, usual_path }
 import ../floor/route { Route }
-import ../floor/world { Ends, Thing, World }
+import ../floor/world { Ends, World }
 
 // No bench or belt of the plan is near this.
 pub const on_bare_floor = vec2(120, 33)
@@ -17,8 +17,6 @@ pub fn usual_route(from: Station, to: Station) -> Route {
 pub fn belt_of(world: World, from: Station, to: Station) -> Size {
   world.place_of(Ends { from, to }) else panic("there's no such belt")
 }
-
-pub fn belt_thing(from: Station, to: Station) -> Thing { :belt(Ends { from, to }) }
 
 pub fn lay(edit world: World, from: Station, to: Station) {
   world.lay_belt(from, to, usual_path(from, to))

@@ -1,9 +1,13 @@
 @import "stet/look";
 @palette { color: #f0b040; gray: cool }
 
-:root { --font-size: 14px; --font-heading: Georgia, "Times New Roman", serif; }
+:root {
+  --font-size: 14px;
+  --font-heading: Georgia, "Times New Roman", serif;
+  --panel-width: 320px;
+}
 html, body { margin: 0; height: 100%; overflow: hidden; background: #0d1520; }
-main { display: grid; grid-template: 100dvh / minmax(0, 1fr) 320px; }
+main { display: grid; grid-template: 100dvh / minmax(0, 1fr) var(--panel-width); }
 
 /* The floor. With `overflow: hidden`, the focus could scroll the canvas out of sight. */
 .stage { position: relative; overflow: clip; }
@@ -49,19 +53,15 @@ main { display: grid; grid-template: 100dvh / minmax(0, 1fr) 320px; }
 
 /* The panel */
 aside {
-  --panel-width: 319px;
+  --left-border: 1px;
   overflow: hidden auto;
-  overflow-anchor: none;
   background: #111b28;
-  border-left: 1px solid #26364a;
+  border-left: var(--left-border) solid #26364a;
 }
-
-/* Its width is set, so that a scroll bar comes and goes in the margin, and moves nothing. */
 .sheet {
   display: flex;
   flex-direction: column;
   gap: 0.9rem;
-  width: calc(var(--panel-width) - 2.4rem);
   margin-left: 1.2rem;
   padding-top: 1rem;
   background: inherit;
@@ -121,9 +121,7 @@ h2 { margin: 0; font-size: 1.25rem; font-weight: 400; color: #f4ead2; }
 .legend, .proverb { display: grid; gap: 0.3rem; margin: 0; padding: 0; list-style: none; }
 .legend { grid-template-columns: 1fr 1fr; color: #b8c6d6; }
 .shares { font-variant-numeric: tabular-nums; }
-.held-back strong { display: inline-block; width: 3em; }
 .story { display: grid; gap: inherit; outline: none; }
-.story, .story button { scroll-margin-bottom: 7rem; }
 .proverb { font: 0.98rem/1.35 var(--font-heading); }
 .proverb .cause { font-style: italic; --lamp: #ff4d55; }
 .proverb .cause.lamp { color: #ffb3b0; }
@@ -174,12 +172,26 @@ h2 { margin: 0; font-size: 1.25rem; font-weight: 400; color: #f4ead2; }
 .lessons p { margin: 0; font-size: 0.93rem; line-height: 1.35; }
 .lessons .moral { color: #9fe8b8; }
 
+/* The panel holds still. src/page/stillness.stet has the rest of this. */
+
+/* A browser would scroll to keep the lessons in place as a chain above them grew, and move Pause. */
+aside { overflow-anchor: none; }
+
+/* With a set width, a scroll bar comes and goes in the sheet's margin, and moves nothing. */
+.sheet { width: calc(var(--panel-width) - var(--left-border) - 2.4rem); }
+
+/* This has room for "100%", so the sentence can't wrap as the share grows, and move the buttons. */
+.held-back strong { display: inline-block; width: 3em; }
+
+/* The footer covers the bottom of the panel, so scrolling to the story goes this much further. */
+.story, .story button { scroll-margin-bottom: 7rem; }
+
 /* Notices go over the board in the corner, where they cover nothing that can be touched. */
-.toasts { --toasts-inset: 1rem calc(320px + 1rem) auto auto; width: 17rem; }
+.toasts { --toasts-inset: 1rem calc(var(--panel-width) + 1rem) auto auto; width: 17rem; }
 
 /* On a screen that's held upright, the panel goes below the floor. */
 @media (max-aspect-ratio: 1) {
   main { grid-template: min(80vw, 58dvh) minmax(0, 1fr) / 100%; height: 100dvh; }
   .toasts { --toasts-inset: auto 1rem 6rem auto; }
-  aside { --panel-width: 100vw; border-left: none; border-top: 1px solid #26364a; }
+  aside { --panel-width: 100vw; --left-border: 0px; border-top: 1px solid #26364a; }
 }

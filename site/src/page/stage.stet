@@ -5,10 +5,10 @@ import graphics
 import extra/zoomable/buttons
 import ../draw/scene { Highlights, draw_scene }
 import ./camera
-import ./panel { hold_scroll }
 import ./plates { Plates }
 import ./pointer
 import ./state
+import ./stillness { hold_scroll }
 import ./viewport { closest_zoom }
 
 // A hidden tab gets no frames, so a longer gap than this isn't caught up.

@@ -1,7 +1,7 @@
 // A record of how the floor has done over the last five minutes.
 import ../rules/factory { Factory }
+import ./clock { ticks_per_minute }
 
-const ticks_per_minute = 3600
 const samples_per_minute = 12
 const minutes_kept = 5
 pub const most_samples = minutes_kept * samples_per_minute + 1

@@ -44,8 +44,10 @@ pub fn station_at(point: Vec2) -> Station? {
 pub data PlannedBelt { from: Station, to: Station, cards: Int, path: List<Vec2> }
 
 fn belt(from: Station, to: Station, cards: Int, path: [(F32, F32)]) -> PlannedBelt {
-  PlannedBelt { from, to, cards, path: path.map(((x, y)) => vec2(x, y)) }
+  PlannedBelt { from, to, cards, path: points_of(path) }
 }
+
+fn points_of(path: [(F32, F32)]) -> List<Vec2> { path.map(((x, y)) => vec2(x, y)) }
 
 pub fn first_belts() -> List<PlannedBelt> {
   [
@@ -75,32 +77,27 @@ pub fn first_belts() -> List<PlannedBelt> {
 
 // The path for a belt that's laid without being drawn. Every belt that fits has one.
 pub fn usual_path(from: Station, to: Station) -> List<Vec2> {
-  (first_belts() + spare_belts()).first_where(belt => belt.from == from and belt.to == to)?.path
-    else panic("no belt fits there")
+  first_belts().first_where(belt => belt.from == from and belt.to == to)?.path
+    else points_of(spare_path(from, to))
 }
 
 // These paths are kept clear for the spare benches. They cross other belts, but run along none.
-fn spare_belts() -> List<PlannedBelt> {
-  [
-    belt(:spokes, :spare_wheels, 0, [
-      (13, 7), (24, 7), (32, 3.6), (84, 3.6), (96, 7.5), (114, 7.5),
-    ]),
-    belt(:tires, :spare_wheels, 0, [
-      (42, 17.5), (54, 17.5), (74, 9), (90, 9), (98, 12.3), (114, 12.3),
-    ]),
-    belt(:rims, :spare_wheels, 0, [
-      (56, 32), (67, 32), (74, 14), (92, 13.5), (100, 17.5), (114, 17.5),
-    ]),
-    belt(:spare_wheels, :bicycles, 0, [(114, 17), (126, 17), (127, 31), (139, 33), (139, 53)]),
-    belt(:spare_screws, :handlebars, 0, [
+fn spare_path(from: Station, to: Station) -> List<(F32, F32)> {
+  match (from, to) {
+    (:spokes, :spare_wheels) => [(13, 7), (24, 7), (32, 3.6), (84, 3.6), (96, 7.5), (114, 7.5)]
+    (:tires, :spare_wheels) => [(42, 17.5), (54, 17.5), (74, 9), (90, 9), (98, 12.3), (114, 12.3)]
+    (:rims, :spare_wheels) => [(56, 32), (67, 32), (74, 14), (92, 13.5), (100, 17.5), (114, 17.5)]
+    (:spare_wheels, :bicycles) => [(114, 17), (126, 17), (127, 31), (139, 33), (139, 53)]
+    (:spare_screws, :handlebars) => [
       (13, 53.3), (26, 53.3), (35, 49.6), (44, 52.2), (57.5, 52.2), (58, 56),
-    ]),
-    belt(:spare_screws, :saddles, 0, [
+    ]
+    (:spare_screws, :saddles) => [
       (13, 58), (35, 58), (50, 75), (61, 75.5), (68, 83.5), (76, 83), (87, 79.4),
-    ]),
-    belt(:spare_screws, :pedals, 0, [
+    ]
+    (:spare_screws, :pedals) => [
       (13, 62.7), (28, 62.7), (37.5, 84), (38.6, 100.5), (46, 100.7), (66, 100.8), (72, 99.8),
       (79, 98.2),
-    ]),
-  ]
+    ]
+    else => panic("no belt fits there")
+  }
 }

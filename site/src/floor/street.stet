@@ -1,6 +1,7 @@
 // The street outside the shop. Riders come on foot, wait their turn, and leave on a bicycle.
 import shading { random }
 import ../rules/factory { Factory, has_only_new_riders, longest_queue }
+import ./clock { ticks_per_minute }
 import ./plan { world_size }
 
 // Demand is in riders a minute.
@@ -102,7 +103,7 @@ fn Street.hand_over_bicycle(edit self, factory: Factory) {
 
 // Riders come at uneven gaps, which average out to the demand.
 fn Street.send_next_rider(edit self) {
-  @due += F32(@demand) / 3600
+  @due += F32(@demand) / F32(ticks_per_minute)
   gap = 0.5 + random(@arrivals)
   if @due < gap { return }
   @due -= gap

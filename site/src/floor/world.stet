@@ -4,12 +4,11 @@ import ../rules/belt { Belt, gives_up_least, has_moved_on, has_one_more_card, is
 import ../rules/bench { has_worked, is_same_work }
 import ../rules/factory { Factory, are_same_loops, first_cards, is_ready, joins, only_changes }
 import ../rules/kit { Piece }
+import ./clock { ticks_per_second }
 import ./history { History }
 import ./plan { Station, first_belts }
 import ./route { Route }
 import ./street { Demand, Street, ridden_off }
-
-pub const ticks_per_second = 60
 
 // The factory knows a belt by its place in a list, which changes when another is taken up. So
 // whatever has to last knows it by its two benches. `ends_of` and `place_of` go between the two.

@@ -1,8 +1,9 @@
 // The controls for belts and their cards.
 import icons { Icon }
+import ../floor/clock { ticks_per_second }
 import ../floor/plan { Station, usual_path }
 import ../floor/touch { Thing }
-import ../floor/world { Ends, ticks_per_second }
+import ../floor/world { Ends }
 import ../rules/belt { most_cards }
 import ./state
 import ./study_views { HeldBack }

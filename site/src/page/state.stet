@@ -3,13 +3,14 @@ import shading { Vec2 }
 import widgets/toasts
 import ../draw/scene { Highlights }
 import ../draw/spotlight { Spotlight }
+import ../floor/clock { ticks_per_second }
 import ../floor/fault { Fault, hide_fault }
 import ../floor/lessons { Lesson }
 import ../floor/plan { Station }
 import ../floor/street { Demand }
 import ../floor/stroke { Stroke }
 import ../floor/touch { Thing }
-import ../floor/world { Ends, World, ticks_per_second }
+import ../floor/world { Ends, World }
 import ../rules/chain { trace }
 import ../rules/kit { Piece }
 import ../rules/story { Story, untold }

@@ -1,8 +1,9 @@
 // A time study, which watches the world and begins afresh whenever the floor is set up differently.
 import shading { Vec2 }
+import ../floor/clock { ticks_per_minute, ticks_per_second }
 import ../floor/plan { Station }
 import ../floor/street { Demand }
-import ../floor/world { World, ticks_per_second }
+import ../floor/world { World }
 import ./tally { Tally, has_counted }
 import ./trail { Trail, follow }
 
@@ -65,7 +66,7 @@ pub fn Study.figures(self) -> Figures {
   ticks = @tally.ticks()
   Figures {
     length: if ticks > 0 { ratio(ticks, ticks_per_second) } else { none },
-    sales_a_minute: ratio(@tally.sales * 60 * ticks_per_second, ticks),
+    sales_a_minute: ratio(@tally.sales * ticks_per_minute, ticks),
     stock: ratio(@tally.stock, ticks),
     wait: ratio(@tally.waited, @tally.sales * ticks_per_second),
   }

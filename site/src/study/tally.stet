@@ -1,10 +1,11 @@
 // The counts of a time study: how each bench and loop spent the last two minutes.
+import ../floor/clock { ticks_per_minute }
 import ../rules/belt { Belt }
 import ../rules/factory { Factory }
 import ../rules/lamp { Lamp, holds_back, lamp_of, true_lamp }
 import ../rules/part { Part, recipe }
 
-pub const most_ticks = 7200
+pub const most_ticks = 2 * ticks_per_minute
 
 // What was seen in one tick. `stock` is the pieces in bins, and `wait` is that of the rider who was
 // served, if one was.

@@ -1,6 +1,6 @@
 // The panel beside the floor.
 import ../floor/street { highest_demand }
-import ./figures { Figures }
+import ./floor_figures { FloorFigures }
 import ./inspector { Inspector }
 import ./lesson_card { LessonCard }
 import ./state { Mode, Speed }
@@ -12,7 +12,7 @@ pub view Panel() {
     <h1>"For Want of a Screw"</h1>
     <ModeSwitch/>
     if state.mode == :now {
-      <Figures/>
+      <FloorFigures/>
       <WhyCheckbox/>
     } else {
       <StudyFigures/>

@@ -2,7 +2,7 @@
 // bin while that's filled, rides the belt with it, and travels back once the bin is empty.
 must only panic explicitly
 
-import ./kit { Piece, amount_in, brings }
+import ./kit { Piece, amount_in, amount_in_one }
 import ./part { Part }
 
 pub const most_cards = 6
@@ -119,7 +119,7 @@ pub fn Belt.put(edit self, take piece: Piece) {
   proved require @filling is not none and piece.part == @part
   claim identical(self, Belt { ..old self, filling: @filling, bins: @bins })
   claim every kind: Part {
-    cargo(self, kind) == cargo(old self, kind) + brings(@part, kind)
+    cargo(self, kind) == cargo(old self, kind) + amount_in_one(@part, kind)
   }
 
   // A full bin has the whole belt to go.
@@ -148,7 +148,7 @@ pub fn Belt.take_piece(edit self) -> Piece {
   claim identical(self, Belt { ..old self, bins: @bins, returning: @returning })
   claim result.part == @part
   claim every kind: Part {
-    cargo(self, kind) == cargo(old self, kind) - brings(@part, kind)
+    cargo(self, kind) == cargo(old self, kind) - amount_in_one(@part, kind)
   }
 
   // The card of an empty bin has the whole belt to go.

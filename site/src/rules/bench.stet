@@ -1,7 +1,7 @@
 // One bench, which picks up the pieces of a kit one at a time, and then builds its product.
 must only panic explicitly
 
-import ./kit { Kit, Piece, brings }
+import ./kit { Kit, Piece, amount_in_one }
 import ./part { Part, recipe }
 
 pub const pick_ticks = 10
@@ -62,7 +62,7 @@ pub fn Bench.toil(edit self) -> Bool {
 pub fn Bench.fit(edit self, piece: Piece) {
   proved require @kit.missing.has(piece.part)
   claim every kind: Part {
-    handed_on(self, kind) == handed_on(old self, kind) - brings(piece.part, kind)
+    handed_on(self, kind) == handed_on(old self, kind) - amount_in_one(piece.part, kind)
   }
 
   @kit.add(piece)
@@ -74,7 +74,7 @@ pub fn Bench.finish(edit self) -> Piece {
   proved require @kit.missing.is_empty()
   claim result.part == @kit.product == old @kit.product
   claim every kind: Part {
-    handed_on(self, kind) == handed_on(old self, kind) + brings(result.part, kind)
+    handed_on(self, kind) == handed_on(old self, kind) + amount_in_one(result.part, kind)
   }
 
   @made += 1

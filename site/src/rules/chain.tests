@@ -11,7 +11,7 @@ fn settled(take factory: Factory) -> Factory {
 }
 
 // The benches that a chain passes, by what they make, and its cause.
-fn story(factory: Factory, touched: Part) -> (List<Part>, Part, Cause) {
+fn outline_at(factory: Factory, touched: Part) -> (List<Part>, Part, Cause) {
   chain = trace(factory, Int(touched))
   (chain.links.map(link => Part.all[link.bench]), Part.all[chain.end], chain.cause)
 }
@@ -20,42 +20,42 @@ test "an empty shop is traced upstream to the paused bench" {
   var factory = full_floor()
   factory.set_paused(Int(Part.screw), true)
   stopped = settled(factory)
-  expect story(stopped, :ride) == ([:ride, :bicycle, :crank, :pedal], :screw, :paused)
+  expect outline_at(stopped, :ride) == ([:ride, :bicycle, :crank, :pedal], :screw, :paused)
   expect trace(stopped, Int(Part.ride)).links.map(link => link.want)
     == [:piece(:bicycle), :piece(:crank), :piece(:pedal), :piece(:screw)]
-  expect story(stopped, :screw) == ([], :screw, :paused)
+  expect outline_at(stopped, :screw) == ([], :screw, :paused)
 }
 
 test "a bench with no card is traced downstream, and then up another branch" {
   var factory = full_floor()
   factory.set_paused(Int(Part.cog), true)
-  expect story(settled(factory), :spoke) == ([:spoke, :wheel, :bicycle, :crank], :cog, :paused)
+  expect outline_at(settled(factory), :spoke) == ([:spoke, :wheel, :bicycle, :crank], :cog, :paused)
 }
 
 test "a chain can end at a loop with no cards, or where a belt is missing" {
   var factory = full_floor()
   tires = belt_of(factory, :tire, :wheel)
   for _ in 0..2 { _ = factory.remove_card(tires) }
-  expect story(settled(factory), :bicycle) == ([:bicycle, :wheel], :wheel, :no_cards)
+  expect outline_at(settled(factory), :bicycle) == ([:bicycle, :wheel], :wheel, :no_cards)
   _ = factory.remove_belt(tires)
-  expect story(settled(factory), :bicycle) == ([:bicycle, :wheel], :wheel, :no_belt)
-  expect story(factory, :tire) == ([:tire], :tire, :no_belt)
+  expect outline_at(settled(factory), :bicycle) == ([:bicycle, :wheel], :wheel, :no_belt)
+  expect outline_at(factory, :tire) == ([:tire], :tire, :no_belt)
 }
 
 test "a full floor is idle because nobody is buying" {
   var factory = full_floor()
   run_for(edit factory, 6000)
-  expect story(factory, :cog) == ([:cog, :crank, :bicycle], :ride, :no_riders)
+  expect outline_at(factory, :cog) == ([:cog, :crank, :bicycle], :ride, :no_riders)
 }
 
 test "a short wait is traced to the busy bench, the bin or the card" {
   var factory = full_floor()
   _ = factory.remove_card(belt_of(factory, :cog, :crank))
-  expect story(factory, :crank) == ([:crank], :cog, :busy)
+  expect outline_at(factory, :crank) == ([:crank], :cog, :busy)
   run_for(edit factory, Part.cog.build_ticks + 5)
-  expect story(factory, :cog) == ([:cog], :cog, :bin_on_its_way)
+  expect outline_at(factory, :cog) == ([:cog], :cog, :bin_on_its_way)
   run_for(edit factory, 50)
-  expect story(factory, :cog) == ([:cog], :cog, :card_on_its_way)
+  expect outline_at(factory, :cog) == ([:cog], :cog, :card_on_its_way)
 }
 
 test "of two belts for one part, the chain follows the one that has cards" {
@@ -131,13 +131,13 @@ test "the bin and then the card that a chain blames come after their belt's time
 
   // The bin made the first of its 40 steps in the tick that filled it.
   sent = left_alone(factory, List.filled(Part.cog.build_ticks, false))
-  expect story(sent, :crank) == ([:crank], :crank, :bin_on_its_way)
+  expect outline_at(sent, :crank) == ([:crank], :crank, :bin_on_its_way)
   expect not left_alone(sent, List.filled(38, true)).belts[cogs].has_delivery()
   expect left_alone(sent, List.filled(39, true)).belts[cogs].has_delivery()
 
   // The pick takes 10 ticks, and the last of those is the first of the card's 20.
   emptied = left_alone(sent, List.filled(39 + 10, false))
-  expect story(emptied, :cog) == ([:cog], :cog, :card_on_its_way)
-  expect story(left_alone(emptied, List.filled(18, true)), :cog).2 == :card_on_its_way
-  expect story(left_alone(emptied, List.filled(19, true)), :cog).2 == :busy
+  expect outline_at(emptied, :cog) == ([:cog], :cog, :card_on_its_way)
+  expect outline_at(left_alone(emptied, List.filled(18, true)), :cog).2 == :card_on_its_way
+  expect outline_at(left_alone(emptied, List.filled(19, true)), :cog).2 == :busy
 }

@@ -7,7 +7,7 @@ import ./belt {
   is_stretched,
 }
 import ./bench { Bench, handed_on, has_worked, is_same_work }
-import ./kit { Piece, amount_in, brings }
+import ./kit { Piece, amount_in, amount_in_one }
 import ./part { Part, recipe }
 
 pub const longest_queue = 8
@@ -43,7 +43,7 @@ pub type Factory {
 spec fn gone(factory: Factory, kind: Part) -> Int {
   factory.benches.sum(bench => handed_on(bench, kind))
     - factory.belts.sum(belt => cargo(belt, kind))
-    - factory.sold * brings(:ride, kind)
+    - factory.sold * amount_in_one(:ride, kind)
 }
 
 spec fn has_lost_just(scrap: [Piece], after: Factory, before: Factory) -> Bool {

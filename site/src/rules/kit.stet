@@ -21,7 +21,8 @@ pub type Kit {
   pub readonly serial: Int,
 }
   claim every kind: Part {
-    @inside.count(it => it == kind) + @missing.sum(it => brings(it, kind)) == listed(@product, kind)
+    @inside.count(it => it == kind) + @missing.sum(it => amount_in_one(it, kind))
+      == listed(@product, kind)
   }
   claim every part in @missing { recipe(@product).has(part) }
   // What's missing stays in the recipe's order.
@@ -35,13 +36,13 @@ pub type Kit {
 pub spec fn turn_of(part: Part, product: Part) -> Int { recipe(product).find(part) else -1 }
 
 // How many parts of this kind come with one piece, counting the piece itself.
-pub spec fn brings(piece: Part, kind: Part) -> Int {
+pub spec fn amount_in_one(piece: Part, kind: Part) -> Int {
   listed(piece, kind) + (if piece == kind { 1 } else { 0 })
 }
 
 // The same for several pieces.
 pub spec fn amount_in(pieces: [Piece], kind: Part) -> Int {
-  pieces.sum(piece => brings(piece.part, kind))
+  pieces.sum(piece => amount_in_one(piece.part, kind))
 }
 
 pub fn Kit.new(product: Part, serial: Int) -> Kit {

@@ -1,5 +1,4 @@
-// The floors that the owner gave as examples of a study. Shares are good to 3 points, and sales a
-// minute to a half.
+// What a study finds on a whole floor. Shares are good to 3 points, and sales a minute to a half.
 import ../floor/plan { Station }
 import ../floor/world { World }
 import ../rules/part { Part }
@@ -11,7 +10,8 @@ fn shops_trail(study: Study, world: World) -> Trail {
   study.trail(world, :shop) else panic("it's still measuring")
 }
 
-fn story(trail: Trail) -> (List<(Station, Part)>, Station, Ending) {
+// The steps of a trail, where it ends, and why.
+fn outline_of(trail: Trail) -> (List<(Station, Part)>, Station, Ending) {
   steps = trail.steps.map(step => (Station.all[step.bench], step.part))
   (steps, Station.all[trail.end], trail.ending)
 }
@@ -32,7 +32,7 @@ test "the spare wheel bench is held back by its loop of spokes, and then by its 
   var study = study_four_minutes(edit world)
   (spokes, trail) = (belt_of(world, :spokes, :spare_wheels), shops_trail(study, world))
   expect sells(study.figures().sales_a_minute, 4.0)
-  expect story(trail)
+  expect outline_of(trail)
     == (
       [(:shop, :bicycle), (:bicycles, :wheel), (:spare_wheels, :spoke)],
       :spare_wheels,
@@ -61,7 +61,7 @@ test "in a rush, the wheel bench is the bottleneck" {
   world.set_demand(20)
   study = study_four_minutes(edit world)
   expect sells(study.figures().sales_a_minute, 11.0)
-  expect story(shops_trail(study, world))
+  expect outline_of(shops_trail(study, world))
     == ([(:shop, :bicycle), (:bicycles, :wheel)], :wheels, :bottleneck)
   expect was_short(study, :shop, :bicycle, 88) and was_short(study, :bicycles, :wheel, 39)
   expect is_about(study.tally.times[Int(Station.wheels)].working, 100)
@@ -72,7 +72,7 @@ test "with few riders, the shop keeps up" {
   world.set_demand(5)
   study = study_four_minutes(edit world)
   shop = study.tally.times[Int(Station.shop)]
-  expect story(shops_trail(study, world)) == ([], :shop, :keeps_up)
+  expect outline_of(shops_trail(study, world)) == ([], :shop, :keeps_up)
   expect is_about(shop.working, 5) and is_about(shop.unasked, 95)
   expect study.tally.times[Int(Station.spare_screws)].unasked == 7200
 }
@@ -81,7 +81,7 @@ test "a stopped line's trail ends at the paused bench" {
   var world = World()
   world.set_paused(:screws, true)
   study = study_four_minutes(edit world)
-  (steps, end, ending) = story(shops_trail(study, world))
+  (steps, end, ending) = outline_of(shops_trail(study, world))
   expect steps == [(:shop, :bicycle), (:bicycles, :crank), (:cranks, :pedal), (:pedals, :screw)]
   expect end == :screws and ending == :paused
   for (station, part) in steps { expect was_short(study, station, part, 100) }
@@ -93,7 +93,7 @@ test "a spare bench with no supplies ends the trail for want of a belt" {
   world.set_demand(20)
   lay(edit world, :spare_wheels, :bicycles)
   study = study_four_minutes(edit world)
-  expect story(shops_trail(study, world))
+  expect outline_of(shops_trail(study, world))
     == ([(:shop, :bicycle), (:bicycles, :wheel), (:spare_wheels, :rim)], :spare_wheels, :no_belt)
   expect was_short(study, :spare_wheels, :rim, 100)
 }

@@ -1,8 +1,8 @@
-// The figures at the top of the panel, two of them with a line for the last five minutes.
+// The figures that are shown under Now, two of them with a line for the last five minutes.
 import ../floor/history { most_samples }
 import ./state
 
-pub view Figures() {
+pub view FloorFigures() {
   live history = state.world.history
   live now = @history.sample(state.world.factory)
 

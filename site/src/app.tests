@@ -1,10 +1,11 @@
 import shading { vec2 }
 import test_tabs { css, open_tab, wait }
+import ./floor/plan { Station }
 import ./floor/world { World }
-import ./testing/acting { open_floor, open_page, run_for }
+import ./testing/acting { open_floor, open_page, run_for, touch }
 import ./testing/floors { belt_of, on_bare_floor, world_after }
 import ./testing/looking { amber, blue, look, shows }
-import ./testing/reading { floor_figures }
+import ./testing/reading { floor_figures, has_passed, lines }
 
 with test_tabs
 
@@ -103,6 +104,32 @@ test "the board lays out the parts of the last bicycle, and the figures add up" 
   stock = world_after(33).factory.belts
     .sum(belt => belt.bins.sum(bin => bin.pieces.size) + (belt.filling?.size else 0))
   expect floor_figures(tab) == ["2", "{stock}", "0", "59"]
+}
+
+test "README.md's example runs as it's shown, however long the learner waits" {
+  set_time_limit(240s)
+  tab = open_floor()
+  touch(tab, Station.screws.center)
+  for control in ["Pause", "Fast"] { tab.click(control) }
+  wait(15s)
+  touch(tab, Station.shop.center)
+  for _ in 0..10 {
+    expect lines(tab) == [
+      "For want of a bicycle, the rider waits.",
+      "For want of a crank, the bicycle waits.",
+      "For want of a pedal, the crank waits.",
+      "For want of a screw, the pedal waits.",
+      "And all because the screw bench is paused.",
+    ]
+
+    wait(3s)
+  }
+
+  expect has_passed(tab, 1) and tab.is_visible("No bicycle sold yet")
+  touch(tab, Station.screws.center)
+  tab.click("Resume")
+  wait(10s)
+  expect not tab.is_visible("No bicycle sold yet")
 }
 
 test "the page opens with bicycles already being sold, and survives being poked at random" {
